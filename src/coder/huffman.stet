@@ -3,14 +3,14 @@
 import cursor/low_bits
 import /src/damage { Damage }
 
-pub const max_length = 12
+const max_length = 12
 pub const max_symbols = 512
 const table_size = 1 << max_length
 
-pub type Length = u8 where it <= max_length
+type Length = u8 where it <= max_length
 
 // Returns the lengths of a short code for symbols that occur this many times each.
-pub fn lengths_for(counts: [u32]) -> List<Length> {
+fn lengths_for(counts: [u32]) -> List<Length> {
   require counts.size <= max_symbols
 
   var used = List<Size>()
@@ -62,7 +62,7 @@ fn leaf_depths(take weights: List<Int>) -> List<Int> {
 }
 
 // Returns each symbol's bits, or none if there aren't enough bit strings of these lengths.
-pub fn bit_strings(lengths: [Length]) -> List<u16>? {
+fn bit_strings(lengths: [Length]) -> List<u16>? {
   claim if result is some(strings) { strings.size == lengths.size }
 
   var strings = List.filled(lengths.size, u16(0))
@@ -81,7 +81,7 @@ pub fn bit_strings(lengths: [Length]) -> List<u16>? {
 }
 
 // Writes each length in four bits. A 0 is followed by four bits that count the 0s after it.
-pub fn write_lengths(lengths: [Length], edit output: low_bits.Writer) {
+fn write_lengths(lengths: [Length], edit output: low_bits.Writer) {
   for run in lengths.chunks_by(length => length) {
     if run[0] == 0 {
       for zeros in run.chunks(16) { output.put((zeros.size - 1) << 4, 8) }
@@ -105,11 +105,24 @@ fn read_lengths(edit input: low_bits.Reader, symbols: Size) -> List<Length> {
   lengths
 }
 
+pub type Encoder { lengths: List<Length>, strings: List<u16> }
+
+// Chooses a code for symbols that occur this many times each, and writes it for Decoder.read.
+pub fn Encoder.write(counts: [u32], edit output: low_bits.Writer) -> Encoder {
+  lengths = lengths_for(counts)
+  write_lengths(lengths, edit output)
+  strings = bit_strings(lengths) else panic("a tree has a path to each of its leaves")
+  Encoder { lengths, strings }
+}
+
+pub inline fn Encoder.write_symbol(self, symbol: Size, edit output: low_bits.Writer) {
+  output.put(@strings[symbol], @lengths[symbol])
+}
+
 // For each value of the next max_length bits, this has the symbol that they start with, times 16,
 // plus its length. It has 0 where they start with no symbol.
 pub type Decoder { entries: [u16; table_size] }
 
-// Reads a code that write_lengths wrote.
 pub fn Decoder.read(edit input: low_bits.Reader, symbols: Size) -> Decoder {
   require symbols <= max_symbols
 
