@@ -1,0 +1,31 @@
+fn read_all(file: [u8]) -> List<List<u8>> {
+  reader = Reader.open(:memory(file))
+  List.filled_by(reader.count, number => reader.frame(number))
+}
+
+test "frames read back" (frames: List<List<u8>>) { expect read_all(write(frames)) == frames }
+
+test "the format, worked by hand" {
+  file = write([[7, 8]])
+  expect file[..8] == "TOGETHR1".bytes and file.size == 30
+  expect file.le64(8) == 24 and file.le64(16) == 30 and file[24..26] == [7, 8]
+}
+
+test "any flipped bit, missing end or added byte is noticed" {
+  file = write([[1, 2, 3], [], [4]])
+  for at in 0..file.size {
+    expect read_all(file[..at]) fails Damage(:not_an_archive | :cut_short)
+    for bit in 0..8 {
+      var damaged = copy file
+      damaged[at] ^= u8(1) << bit
+      expect read_all(damaged) fails Damage(_)
+    }
+  }
+
+  expect read_all(file + [0]) fails Damage(:extra_bytes)
+}
+
+test "two frames that have changed places are noticed" {
+  file = write([[1], [2]])
+  expect read_all(file[..32] + file[37..] + file[32..37]) fails Damage(:bad_checksum)
+}
