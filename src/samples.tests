@@ -1,0 +1,13 @@
+// Articles and pieces for the other tests.
+import ./layouts { Layout }
+import ./pieces { Article }
+
+// Makes an article of each text, with names that are in the same order.
+pub fn articles_of(texts: [Text]) -> List<Article> {
+  List.filled_by(texts.size, at => Article { name: at.zero_pad(4), contents: texts[at].bytes })
+}
+
+// Returns the ids of the pieces in each block.
+pub fn ids(layout: Layout) -> List<List<Size>> {
+  layout.blocks.map(block => block.members.map(piece => piece.id))
+}
