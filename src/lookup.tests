@@ -1,0 +1,41 @@
+// Makes entries of these sizes, whose places depend on the seed.
+fn entries_of(sizes: [u8], limit: Limit, seed: u8) -> List<Entry> {
+  piece_count = sizes.sum(size => pieces.count(size, limit))
+  List.filled_by(sizes.size, at => Entry {
+    name: "article {at.zero_pad(4)}",
+    size: sizes[at],
+    places: List.filled_by(pieces.count(sizes[at], limit), piece => {
+      Place { block: (at + piece) * seed % piece_count, offset: at * seed % limit }
+    }),
+  })
+}
+
+test "entries read back" (sizes: List<u8>, limit: Limit, seed: u8) {
+  entries = entries_of(sizes, limit, seed)
+  written = write(entries, limit)
+  directory = Directory.read(written[0])
+  expect directory.limit == limit
+  expect written[1..].flat_map(page => directory.read_page(page)) == entries
+}
+
+test "the table's size doesn't depend on the grouping" (sizes: List<u8>, limit: Limit, seed: u8) {
+  expect write(entries_of(sizes, limit, seed), limit).map(part => part.size)
+    == write(entries_of(sizes, limit, 0), limit).map(part => part.size)
+}
+
+test "each name leads to its page" {
+  entries = entries_of(List.filled(513, u8(1)), 10, 1)
+  directory = Directory.read(write(entries, 10)[0])
+  for at, entry in entries { expect directory.page_for(entry.name) == at / 256 }
+  expect directory.page_for("aardvark") is none
+}
+
+test "a page that's cut short, and a limit of 0, are refused" {
+  written = write(entries_of([5, 25], 10, 1), 10)
+  directory = Directory.read(written[0])
+  for size in 0..written[1].size {
+    expect directory.read_page(written[1][..size]) fails :bad_table
+  }
+
+  expect Directory.read([0, 0]) fails :bad_table
+}
