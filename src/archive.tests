@@ -1,0 +1,67 @@
+import ./pieces { Limit }
+import ./samples { articles_of }
+
+type SmallLimit = Int where 1 <= it <= 40
+
+fn archive_of(articles: [Article], limit: Limit) -> List<u8> {
+  all = pieces.cut_all(articles, limit)
+  write(articles, layouts.in_order(all, limit))
+}
+
+fn contents_of(file: [u8], name: Str) -> List<u8>? {
+  var reader = Reader.open(:memory(file)), contents = List<u8>()
+  entry = try reader.find(name)
+  reader.read(entry, piece => contents.extend(piece))
+  contents
+}
+
+test "every article can be looked up" (texts: List<Text>, limit: SmallLimit) {
+  articles = articles_of(texts)
+  file = archive_of(articles, limit)
+  for article in articles { expect contents_of(file, article.name) == article.contents }
+  expect contents_of(file, "") is none and contents_of(file, "0000x") is none
+  expect reads_back(file, articles)
+}
+
+test "articles on both sides of a page's edge can be looked up" {
+  articles = articles_of(List.filled_by(513, at => "article number {at}"))
+  file = archive_of(articles, 1000)
+  for at in [0, 255, 256, 511, 512] {
+    expect contents_of(file, articles[at].name) == articles[at].contents
+  }
+
+  expect reads_back(file, articles)
+}
+
+test "empty blocks aren't written" {
+  articles = articles_of(["a", "b", "c"])
+  all = pieces.cut_all(articles, 2)
+  file = write(articles, Layout.of(all, [3, 1, 3], 2))
+  expect file == write(articles, Layout.of(all, [1, 0, 1], 2)) and reads_back(file, articles)
+}
+
+test "reading back notices an article that's changed, renamed, missing or extra" {
+  file = archive_of(articles_of(["a", "b"]), 10)
+  expect not reads_back(file, articles_of(["a", "c"]))
+  expect not reads_back(file, articles_of(["b", "a"]))
+  expect not reads_back(file, articles_of(["a"]))
+  expect not reads_back(file, articles_of(["a", "b", ""]))
+
+  var renamed = articles_of(["a", "b"])
+  renamed[1].name = "other"
+  expect not reads_back(file, renamed)
+  expect not reads_back(file[1..], articles_of(["a", "b"]))
+}
+
+// The checksums are right, so only the reader's own checks can refuse these.
+fn forged(place: Place, block: Str) -> List<u8> {
+  entry = Entry { name: "a", size: 3, places: [place] }
+  frames.write(lookup.write([entry], 4) + [coder.pack(block)])
+}
+
+test "a forged table or block is refused" {
+  expect contents_of(forged(Place { block: 0, offset: 1 }, "wxyz"), "a") == "xyz".bytes
+  expect contents_of(forged(Place { block: 0, offset: 2 }, "wxyz"), "a") fails Damage(:bad_table)
+  expect contents_of(forged(Place { block: 1, offset: 0 }, "wxyz"), "a") fails Damage(:bad_table)
+  expect contents_of(forged(Place { block: 0, offset: 0 }, "vwxyz"), "a") fails Damage(:over_limit)
+}
