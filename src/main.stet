@@ -1,5 +1,6 @@
 // The command line, and what each kind of failure prints.
 import cli
+import error
 import io
 import settings
 import system
@@ -10,7 +11,10 @@ import ./pieces { Limit }
 // Packs similar articles together in small blocks, so that any one of them opens quickly.
 type Command =
   | pack(folder: cli.File, archive: cli.File, PackOptions)  // pack every file below a folder
-  | show(archive: cli.File, name: Text)                     // print one article
+  | show(archive: cli.File, name: Text)  // print one article
+  | list(archive: cli.File)  // print each article's size, blocks and name
+  | unpack(archive: cli.File, folder: cli.File)  // write every article to a new folder
+  | check(archive: cli.File)  // read every article, to look for damage
 
 data PackOptions {
   block_size: BlockSize = BlockSize { bytes: 64 * 1024 },  // the most that a block may unpack to
@@ -38,6 +42,9 @@ fn run(command: Command) {
     :pack(folder, archive, options) =>
       commands.pack(folder.path(), archive.path(), options.block_size.bytes)
     :show(archive, name) => commands.show(archive.path(), name)
+    :list(archive) => commands.list(archive.path())
+    :unpack(archive, folder) => commands.unpack(archive.path(), folder.path())
+    :check(archive) => commands.check(archive.path())
   }
 }
 
@@ -49,6 +56,7 @@ fn main() -> u8 {
       commands.ArchiveInFolder(_) =>
         report(2, "the archive can't be inside the folder that it packs")
       io.Error(e) => report(2, "{e}")
+      error.Error(e) => report(2, "{e}")
       Damage(damage) => report(3, "can't read the archive: {damage.message}")
     }
   }

@@ -3,6 +3,8 @@ import server/scenarios {
   CommandResult, check_all_or_nothing, check_concurrent, read_file, read_file_bytes, run_command,
   write_file,
 }
+import ./archive
+import ./layouts
 
 const otter =
   "The otter lives by rivers, and the otter eats the fish that live in rivers.\n".repeat(3)
@@ -36,6 +38,35 @@ test "show prints an article exactly" with scenarios {
   })
 }
 
+test "list shows that only the long article spans blocks" with scenarios {
+  with_archive(() => {
+    expect run_command("list all")
+      == CommandResult { stdout: "228\t0,1\tanimals/otter\n0\t\tempty\n27\t1\tmars\n" }
+    expect run_command("check all") == CommandResult { stdout: "no damage in 3 articles\n" }
+  })
+}
+
+test "unpack writes every article, but not over a folder that exists" with scenarios {
+  with_archive(() => {
+    expect run_command("unpack all out") == CommandResult {}
+    expect read_file("out/animals/otter") == otter
+    expect read_file("out/empty") == "" and read_file("out/mars") == mars
+    expect run_command("unpack all other").exit_code == 2 and read_file("other/mars") == "red"
+  })
+}
+
+test "a forged name can't lead out of the folder" with scenarios {
+  articles = [
+    pieces.Article { name: each("../planted", "/here/planted", "a/../../planted"), contents: [1] },
+  ]
+  all = pieces.cut_all(articles, 10)
+  forged = archive.write(articles, layouts.in_order(all, 10))
+  with_archive(() => {
+    write_file("all", forged)
+    expect run_command("unpack all out").exit_code == 2 and read_file_bytes("planted") is none
+  })
+}
+
 test "pack refuses a wrong size, a missing folder, and to write among the articles" with scenarios {
   with_archive(() => {
     for size in ["0", "2G", "lots"] {
@@ -59,6 +90,8 @@ test "a damaged block spoils only its own articles" with scenarios {
     expect run_command("show all mars")
       == failure(3, "can't read the archive: it's damaged: a checksum is wrong")
     expect run_command("show all animals/otter") == CommandResult { stdout: otter }
+    expect run_command("check all").exit_code == 3
+    expect run_command("unpack all out").exit_code == 3 and read_file("out/animals/otter") is none
   })
 }
 

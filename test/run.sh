@@ -1,11 +1,30 @@
 #!/bin/sh
-# Runs the built program, $PROGRAM, on a real disk. It starts in an empty folder.
+# Runs the built program, $PROGRAM, on awkward files on a real disk. It starts in an empty folder.
 set -eu
 
-mkdir -p in/planets
+deep=in/$(seq -s / 1 150)
+mkdir -p in/planets in/.git "$deep" nothing
 printf 'Mars is the fourth planet.\n' > in/planets/mars
 seq 1 50000 > in/numbers
+head -c 100000 "$PROGRAM" > in/binary
+: > in/empty
+echo deep > "$deep/down"
+for name in planets.txt .git/config -dash 'Émile Zola' 'a\b' 'C: drive.' \
+  "$(printf 'two\nlines')" "$(printf 'not\377utf8')" "$(printf '%0255d' 0)"; do
+  echo "$name" > "in/$name"
+done
+ln -s numbers in/link
 
-"$PROGRAM" pack in all
-"$PROGRAM" show all planets/mars | cmp - in/planets/mars
-"$PROGRAM" show all numbers | cmp - in/numbers
+"$PROGRAM" pack in all 2> warnings
+grep -q 'skipped.*link' warnings
+rm in/link
+
+for name in planets/mars numbers binary -dash 'Émile Zola' "$(printf 'not\377utf8')"; do
+  "$PROGRAM" show all -- "$name" | cmp - "in/$name"
+done
+"$PROGRAM" unpack all out
+diff -r in out
+
+"$PROGRAM" pack nothing none
+"$PROGRAM" unpack none still-nothing
+diff -r nothing still-nothing
