@@ -1,4 +1,5 @@
 // Articles and pieces for the other tests.
+import random
 import ./layouts { Layout }
 import ./pieces { Article }
 
@@ -10,4 +11,10 @@ pub fn articles_of(texts: [Text]) -> List<Article> {
 // Returns the ids of the pieces in each block.
 pub fn ids(layout: Layout) -> List<List<Size>> {
   layout.blocks.map(block => block.members.map(piece => piece.id))
+}
+
+// Returns random letters, which have nothing in common with another seed's.
+pub fn passage(seed: Int, size: Size) -> Text {
+  var rng = random.new(seed)
+  List.filled_by(size, _ => u8('a' + rng.below(26))).utf8_lossy()
 }
