@@ -18,9 +18,10 @@ pub fn pack(folder: Path, to: Path, limit: Limit) {
   if io.is_within(to, folder) { fail ArchiveInFolder {} }
 
   articles = read_articles(folder)
-  file = packing.pack(articles, limit)
+  (file, report) = packing.pack(articles, limit)
   if not archive.reads_back(file, articles) { panic("the new archive doesn't read back") }
   io.save(to, file)
+  Console.print(report.text())
 }
 
 fn read_articles(path: Path) -> List<Article> {

@@ -18,3 +18,10 @@ pub fn passage(seed: Int, size: Size) -> Text {
   var rng = random.new(seed)
   List.filled_by(size, _ => u8('a' + rng.below(26))).utf8_lossy()
 }
+
+// Makes articles of 400 bytes that take turns at the topics, so that no two neighbors are alike.
+pub fn interleaved(topics: Size, each_topic: Size) -> List<Article> {
+  articles_of(
+    List.filled_by(topics * each_topic, at => passage(at % topics, 360) + passage(1000 + at, 40))
+  )
+}

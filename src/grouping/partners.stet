@@ -1,6 +1,5 @@
 // Finds which sets of fingerprints have the most in common, without comparing every pair. A set
 // may be a piece's, or a whole group's.
-import ./fingerprints { Prints }
 
 const max_partners = 12
 
@@ -12,10 +11,25 @@ const reach = 16
 const full_weight = 1024
 
 // `affinity` adds up the fingerprints that two sets share, with more weight for the rarer ones.
-pub data Partner { set: Size, affinity: Int }
+data Partner { set: Size, affinity: Int }
 
-// Returns each set's likeliest partners, best first, among the pairs that `allows` accepts.
-pub fn find(sets: [Prints], allows: pure fn(Size, Size) -> Bool) -> List<List<Partner>> {
+// Pairs each set with its likeliest partners among those that `allows` accepts. The closest pairs
+// come first, and each comes once, with its lower number first.
+pub fn closest_pairs(sets: [[u32]], allows: pure fn(Size, Size) -> Bool) -> List<(Size, Size)> {
+  var links = List<(Size, Partner)>()
+  for set, found in find(sets, allows) {
+    for partner in found { links.push((set, partner)) }
+  }
+
+  links.sort_by_int(((_, partner)) => -partner.affinity)
+
+  var pairs = Set<(Size, Size)>()
+  for (set, partner) in links { pairs.add((min(set, partner.set), max(set, partner.set))) }
+  pairs.keys()
+}
+
+// Returns each set's likeliest partners, best first.
+fn find(sets: [[u32]], allows: pure fn(Size, Size) -> Bool) -> List<List<Partner>> {
   index = Index.of(sets)
   var found = List<List<Partner>>.filled(sets.size, [])
   found.parallel_chunks(1 + sets.size / 64, (first, edit chunk) => {
@@ -35,7 +49,7 @@ pub fn find(sets: [Prints], allows: pure fn(Size, Size) -> Bool) -> List<List<Pa
 // The sets that have fingerprint n are holders[starts[n]..starts[n + 1]], in rising order.
 type Index { starts: List<Size>, holders: List<u32> }
 
-fn Index.of(sets: [Prints]) -> Index {
+fn Index.of(sets: [[u32]]) -> Index {
   var starts: List<Size> = [0]
   for prints in sets {
     if prints.last() is some(last) { starts.grow_to(Int(last) + 2, 0) }

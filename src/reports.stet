@@ -1,0 +1,41 @@
+// What pack prints.
+
+// A grouping, with the size of the whole archive that it makes.
+pub data Stage { block_count: Size, file_size: Size }
+
+pub data Report {
+  article_count: Size,
+  unpacked_size: Int,
+  limit: Size,
+  alphabetical: Stage,
+  gathered: Stage,
+  written: Stage,
+}
+
+pub fn Report.text(self) -> Text {
+  saved = @alphabetical.file_size - @written.file_size
+  percent = 100.0 * F64(saved) / F64(@alphabetical.file_size)
+  lines = [
+    "{counted(@article_count, "article")}, {counted(@unpacked_size, "byte")}, "
+      + "in blocks of at most {counted(@limit, "byte")}",
+    row("grouping", "blocks", "archive bytes"),
+    @alphabetical.row("alphabetical"),
+    @gathered.row("by fingerprints"),
+    @written.row("written"),
+    "{counted(saved, "byte")} ({percent.to_fixed(1)}%) smaller than alphabetical",
+  ]
+
+  lines.join("\n")
+}
+
+fn Stage.row(self, title: Str) -> Text {
+  row(title, @block_count.with_commas(), @file_size.with_commas())
+}
+
+fn row(title: Str, blocks: Str, bytes: Str) -> Text {
+  "  {title.pad_end(16)}{blocks.pad_start(10)}{bytes.pad_start(16)}"
+}
+
+fn counted(count: Int, noun: Str) -> Text {
+  if count == 1 { "1 {noun}" } else { "{count.with_commas()} {noun}s" }
+}
