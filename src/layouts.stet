@@ -1,6 +1,7 @@
 // A layout says which pieces share each block.
 import parallel
 import ./blocks { Block, copies }
+import ./changes { Change, is_improvement }
 import ./pieces { Limit, Piece, total_size }
 
 pub type Layout {
@@ -52,7 +53,66 @@ pub fn in_order(pieces: [Piece], limit: Limit) -> Layout {
 }
 
 // Returns how many bytes the blocks add to the archive.
-pub fn Layout.cost(self) -> Int { @blocks.sum(block => block.cost()) }
+pub fn Layout.cost(self) -> Int {
+  claim result == @exact_cost()
+
+  @blocks.sum(block => block.cost())
+}
+
+// The same as cost, for proofs, where the sum can't overflow.
+pub spec fn Layout.exact_cost(self) -> Int { @blocks.sum(block => block.cost()) }
 
 // Returns how many blocks will be written.
 pub fn Layout.block_count(self) -> Size { @blocks.count(block => not block.members.is_empty()) }
+
+// A change to try between the blocks that have these two numbers.
+pub data Proposal { first: Size, second: Size, change: Change } where first != second
+
+fn Proposal.touches(self, block: Size) -> Bool { block == @first or block == @second }
+
+// Tries the proposals on all cores, and returns which were kept. No two may touch the same block.
+pub fn Layout.try_all(edit self, proposals: [Proposal]) -> List<Bool> {
+  require every at, later in proposals {
+    every earlier in proposals[..at] {
+      not earlier.touches(later.first) and not earlier.touches(later.second)
+    }
+  }
+
+  claim @pieces == old @pieces and @limit == old @limit
+
+  // Each change that's kept saves at least a byte, and the others leave no trace.
+  claim @exact_cost() <= old @exact_cost() - result.count(was_kept => was_kept)
+  claim if not result.has(true) { @blocks == old @blocks }
+
+  outcomes = parallel.map(proposals, proposal => {
+    changes.attempt(@blocks[proposal.first], @blocks[proposal.second], proposal.change, @limit)
+  })
+
+  var kept = List<Bool>()
+  for at, outcome in take outcomes {
+    invariant @blocks.size == (old @blocks).size
+    invariant every later in proposals[at..] {
+      @blocks[later.first] == (old @blocks)[later.first]
+        and @blocks[later.second] == (old @blocks)[later.second]
+    }
+
+    invariant @exact_cost() <= old @exact_cost() - kept.count(was_kept => was_kept)
+    invariant if not kept.has(true) { @blocks == old @blocks }
+
+    kept.push(outcome is not none)
+    if take outcome is some(after) { @keep(proposals[at], after) }
+  }
+
+  kept
+}
+
+// This is the only way in which a layout changes.
+fn Layout.keep(edit self, proposal: Proposal, take after: (Block, Block)) {
+  from after
+  require proposal.first < @blocks.size, proposal.second < @blocks.size
+  proved require is_improvement(@blocks[proposal.first], @blocks[proposal.second], after, @limit)
+  claim @exact_cost() < old @exact_cost()
+
+  @blocks[proposal.first] = after.0
+  @blocks[proposal.second] = after.1
+}
