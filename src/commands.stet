@@ -10,7 +10,7 @@ import ./pieces { Article, Limit }
 pub data NoSuchArticle { name: Text }
 pub data ArchiveInFolder {}
 
-pub fn pack(folder: Path, to: Path, limit: Limit) {
+pub fn pack(folder: Path, to: Path, limit: Limit, effort: u16) {
   // An archive is saved only once its articles have been read back from it.
   claim before io.save(_, saved, _) { archive.reads_back(file: saved) returned true }
 
@@ -18,7 +18,7 @@ pub fn pack(folder: Path, to: Path, limit: Limit) {
   if io.is_within(to, folder) { fail ArchiveInFolder {} }
 
   articles = read_articles(folder)
-  (file, report) = packing.pack(articles, limit)
+  (file, report) = packing.pack(articles, limit, effort)
   if not archive.reads_back(file, articles) { panic("the new archive doesn't read back") }
   io.save(to, file)
   Console.print(report.text())

@@ -18,10 +18,14 @@ type Command =
 
 data PackOptions {
   block_size: BlockSize = BlockSize { bytes: 64 * 1024 },  // the most that a block may unpack to
+  effort: u16 = 16,  // how many moves and swaps to try for each block
 }
 
 Command is cli.Cli
-PackOptions is cli.Cli { block_size as "-b --block-size SIZE" }
+
+PackOptions is cli.Cli {
+  block_size as "-b --block-size SIZE", effort as "-e --effort N"
+}
 
 type BlockSize { bytes: Limit }
 
@@ -40,7 +44,7 @@ BlockSize is FromText {
 fn run(command: Command) {
   match command {
     :pack(folder, archive, options) =>
-      commands.pack(folder.path(), archive.path(), options.block_size.bytes)
+      commands.pack(folder.path(), archive.path(), options.block_size.bytes, options.effort)
     :show(archive, name) => commands.show(archive.path(), name)
     :list(archive) => commands.list(archive.path())
     :unpack(archive, folder) => commands.unpack(archive.path(), folder.path())

@@ -67,6 +67,17 @@ test "a forged name can't lead out of the folder" with scenarios {
   })
 }
 
+test "pack reports the size of the file that it wrote" with scenarios {
+  with_archive(() => {
+    lines = run_command("pack in all --effort 0").stdout
+      .lines()
+      .map(line => line.words().list().join(" "))
+    size = read_file_bytes("all")?.size else panic("it was just packed")
+    expect lines[0] == "3 articles, 255 bytes, in blocks of at most 65,536 bytes"
+    expect lines[2] == "alphabetical 1 {size}" and lines[4] == "after moves 1 {size}"
+  })
+}
+
 test "pack refuses a wrong size, a missing folder, and to write among the articles" with scenarios {
   with_archive(() => {
     for size in ["0", "2G", "lots"] {

@@ -2,28 +2,43 @@
 import ./archive
 import ./grouping/fingerprints
 import ./grouping/gathering
+import ./grouping/refining { Trials }
 import ./layouts { Layout }
-import ./pieces { Article, Limit }
+import ./pieces { Article, Limit, Piece }
 import ./reports { Report, Stage }
 
-// The articles have to be in the order of their names.
-pub fn pack(articles: [Article], limit: Limit) -> (List<u8>, Report) {
+// The articles have to be in the order of their names. `effort` is how many moves and swaps may be
+// tried for each block.
+pub fn pack(articles: [Article], limit: Limit, effort: u16) -> (List<u8>, Report) {
   all = pieces.cut_all(articles, limit)
-  prints = fingerprints.of_pieces(all)
-  alphabetical = layouts.in_order(all, limit)
-  gathered = gathering.gather(all, prints, limit)
-  best = if gathered.cost() < alphabetical.cost() { gathered } else { alphabetical }
-
+  groupings = group(all, limit, effort)
   report = Report {
     article_count: articles.size,
     unpacked_size: pieces.total_size(all),
     limit,
-    alphabetical: measure(articles, alphabetical),
-    gathered: measure(articles, gathered),
-    written: measure(articles, best),
+    alphabetical: measure(articles, groupings.alphabetical),
+    gathered: measure(articles, groupings.gathered),
+    written: measure(articles, groupings.best),
+    trials: groupings.trials,
   }
 
-  (archive.write(articles, best), report)
+  (archive.write(articles, groupings.best), report)
+}
+
+data Groupings { alphabetical: Layout, gathered: Layout, best: Layout, trials: Trials }
+
+fn group(all: [Piece], limit: Limit, effort: u16) -> Groupings {
+  claim result.best.pieces == all and result.best.limit == limit
+
+  // Nobody is worse off than if they'd grouped the articles alphabetically.
+  claim result.best.exact_cost() <= layouts.in_order(all, limit).exact_cost() - result.trials.kept
+
+  prints = fingerprints.of_pieces(all)
+  alphabetical = layouts.in_order(all, limit)
+  gathered = gathering.gather(all, prints, limit)
+  var best = if gathered.cost() < alphabetical.cost() { gathered } else { alphabetical }
+  trials = refining.refine(edit best, prints, Int(effort) * best.block_count())
+  Groupings { alphabetical, gathered, best, trials }
 }
 
 fn measure(articles: [Article], layout: Layout) -> Stage {

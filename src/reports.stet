@@ -1,4 +1,5 @@
 // What pack prints.
+import ./grouping/refining { Trials }
 
 // A grouping, with the size of the whole archive that it makes.
 pub data Stage { block_count: Size, file_size: Size }
@@ -10,6 +11,7 @@ pub data Report {
   alphabetical: Stage,
   gathered: Stage,
   written: Stage,
+  trials: Trials,
 }
 
 pub fn Report.text(self) -> Text {
@@ -21,7 +23,8 @@ pub fn Report.text(self) -> Text {
     row("grouping", "blocks", "archive bytes"),
     @alphabetical.row("alphabetical"),
     @gathered.row("by fingerprints"),
-    @written.row("written"),
+    @written.row("after moves"),
+    "moves and swaps: {@trials.tried.with_commas()} tried, {@trials.kept.with_commas()} kept",
     "{counted(saved, "byte")} ({percent.to_fixed(1)}%) smaller than alphabetical",
   ]
 

@@ -6,6 +6,7 @@ test "a report, worked by hand" {
     alphabetical: Stage { block_count: 3, file_size: 4000 },
     gathered: Stage { block_count: 4, file_size: 3600 },
     written: Stage { block_count: 3, file_size: 3500 },
+    trials: Trials { tried: 1200, kept: 7 },
   }
 
   expect report.text() == """
@@ -13,7 +14,8 @@ test "a report, worked by hand" {
       grouping            blocks   archive bytes
       alphabetical             3           4,000
       by fingerprints          4           3,600
-      written                  3           3,500
+      after moves              3           3,500
+    moves and swaps: 1,200 tried, 7 kept
     500 bytes (12.5%) smaller than alphabetical
     """
 }

@@ -1,0 +1,63 @@
+import ./coder/coder
+import ./frames
+import ./samples { articles_of, interleaved, passage }
+
+// Checks the rules on the file itself, and not on the layout that it came from.
+fn expect_rules_hold(articles: [Article], limit: Limit) -> Report {
+  (file, report) = pack(articles, limit, 4)
+  expect file.size == report.written.file_size
+  expect file.size
+    <= min(report.alphabetical.file_size, report.gathered.file_size) - report.trials.kept
+
+  reader = archive.Reader.open(:memory(file))
+  parts = frames.Reader.open(:memory(file))
+  first_block = 1 + reader.directory.first_names.size
+  unpacked = List.filled_by(parts.count - first_block, number => {
+    coder.unpack(parts.frame(first_block + number), coder.max_size)
+  })
+
+  expect unpacked.size == report.written.block_count
+  expect unpacked.all(block => 1 <= block.size <= limit)
+
+  entries = reader.entries()
+  expect entries.map(entry => entry.name[..]) == articles.map(article => article.name[..])
+  var uses = unpacked.map(block => List.filled(block.size, 0))
+  for at, entry in entries {
+    contents = articles[at].contents
+    expect entry.size == contents.size and (entry.places.size > 1) == (contents.size > limit)
+    for position, byte in contents {
+      place = entry.places[position / limit]
+      offset = place.offset + position % limit
+      expect unpacked[place.block][offset] == byte
+      uses[place.block][offset] += 1
+    }
+  }
+
+  // Every byte that's stored belongs to exactly one article.
+  expect uses.all(block => block.all(count => count == 1))
+  report
+}
+
+type Topic = Int where 0 <= it < 4
+
+test "the rules hold for any articles" (drawn: List<(Topic, Topic, u8)>, extra_room: u8) {
+  texts = drawn.map(((one, other, size)) => passage(one, size / 2) + passage(other, size % 100))
+  _ = expect_rules_hold(articles_of(texts), 64 + 2 * Int(extra_room))
+}
+
+test "the rules hold for sizes around the limit" {
+  limit = each(1, 2, 64, 65)
+  sizes = [limit + 1, 0, limit, limit - 1, 2 * limit, 1, limit, 2 * limit + 1]
+  _ = expect_rules_hold(articles_of(sizes.map(size => passage(0, size))), limit)
+}
+
+test "related articles with scattered names take far less room together" {
+  report = expect_rules_hold(interleaved(5, 4), 1600)
+  expect 2 * report.written.file_size < report.alphabetical.file_size
+}
+
+test "moves improve on gathering when topics overlap" {
+  texts = List.filled_by(40, at => passage(at % 5, 150) + passage(10 + at % 7, 100 + 3 * at))
+  report = expect_rules_hold(articles_of(texts), 1500)
+  expect report.written.file_size < report.gathered.file_size < report.alphabetical.file_size
+}
