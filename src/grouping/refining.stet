@@ -20,7 +20,7 @@ pub fn refine(edit layout: Layout, prints: [Prints], budget: Size) -> Trials {
   claim layout.pieces == old layout.pieces and layout.limit == old layout.limit
   claim layout.exact_cost() <= old layout.exact_cost() - result.kept
 
-  var trials = Trials {}, search = Search {}
+  var trials = Trials {}, search = Search.new(layout, prints)
   while trials.tried < budget {
     invariant layout.exact_cost() <= old layout.exact_cost() - trials.kept
 
@@ -35,23 +35,30 @@ pub fn refine(edit layout: Layout, prints: [Prints], budget: Size) -> Trials {
   trials
 }
 
-type Search { waiting: Deque<Pair> = Deque(), refused: Map<Pair, List<Change>> = Map() }
+type Search {
+  pairs_by_block: List<List<Pair>>,
+  waiting: PairQueue = PairQueue {},
+  refused: Map<Pair, List<Change>> = Map(),
+}
 
-// Returns up to `most` proposals that share no block. If it has been through every pair of
-// partners without finding any, it returns an empty list.
+fn Search.new(layout: Layout, prints: [Prints]) -> Search {
+  var search = Search { pairs_by_block: List<List<Pair>>.filled(layout.blocks.size, []) }
+  for pair in partner_blocks(layout, prints) {
+    search.pairs_by_block[pair.0].push(pair)
+    search.pairs_by_block[pair.1].push(pair)
+    search.waiting.add(pair)
+  }
+
+  search
+}
+
+// Returns up to `most` proposals that share no block, or an empty list if there are no more.
 fn Search.propose(edit self, layout: Layout, prints: [Prints], most: Size) -> List<Proposal> {
-  var has_refilled = false
   loop {
-    if @waiting.is_empty() {
-      if has_refilled { return [] }
-      for pair in partner_blocks(layout, prints) { @waiting.push_back(pair) }
-      has_refilled = true
-    }
-
-    batch = @take_batch(most)
-    proposals =
-      parallel.map(batch, pair => @best_for(pair, layout, prints)).filter_map(found => found)
-    if not proposals.is_empty() { return proposals }
+    batch = @waiting.take_batch(most)
+    found = parallel.map(batch, pair => @best_for(pair, layout, prints))
+    proposals = found.filter_map(proposal => proposal)
+    if batch.is_empty() or not proposals.is_empty() { return proposals }
   }
 }
 
@@ -64,23 +71,6 @@ fn partner_blocks(layout: Layout, prints: [Prints]) -> List<Pair> {
   })
 
   partners.closest_pairs(sets.map(set => set[..]), (_, _) => true)
-}
-
-// A pair that shares a block with the batch goes to the back of the queue.
-fn Search.take_batch(edit self, most: Size) -> List<Pair> {
-  var batch = List<Pair>(), busy = Set<Size>()
-  for _ in 0..min(batch_window, @waiting.size) {
-    if batch.size == most { break }
-    (first, second) = @waiting.pop_front() else panic("the loop is no longer than the queue")
-    if busy.has(first) or busy.has(second) {
-      @waiting.push_back((first, second))
-    } else {
-      busy.extend([first, second])
-      batch.push((first, second))
-    }
-  }
-
-  batch
 }
 
 fn Search.best_for(self, pair: Pair, layout: Layout, prints: [Prints]) -> Proposal? {
@@ -96,12 +86,43 @@ fn Search.best_for(self, pair: Pair, layout: Layout, prints: [Prints]) -> Propos
   Proposal { first, second, change }
 }
 
-// A pair that gained once may gain again, but a change that the coder refused isn't tried twice.
+// A pair that had nothing to offer is looked at again only when one of its blocks has changed. A
+// change that the coder refused isn't tried twice.
 fn Search.learn(edit self, proposal: Proposal, was_kept: Bool) {
-  pair = (proposal.first, proposal.second)
   if was_kept {
-    @waiting.push_back(pair)
+    for block in [proposal.first, proposal.second] {
+      for pair in @pairs_by_block[block] { @waiting.add(pair) }
+    }
   } else {
+    pair = (proposal.first, proposal.second)
     @refused.get_or_insert(pair, []).push(proposal.change)
+    @waiting.add(pair)
   }
+}
+
+// A queue that holds each pair at most once.
+type PairQueue { order: Deque<Pair> = Deque(), held: Set<Pair> = Set() }
+
+fn PairQueue.add(edit self, pair: Pair) {
+  if @held.has(pair) { return }
+  @held.add(pair)
+  @order.push_back(pair)
+}
+
+// Removes up to `most` pairs that share no block. One that clashes goes to the back.
+fn PairQueue.take_batch(edit self, most: Size) -> List<Pair> {
+  var batch = List<Pair>(), busy = Set<Size>()
+  for _ in 0..min(batch_window, @order.size) {
+    if batch.size == most { break }
+    pair = @order.pop_front() else panic("the loop is no longer than the queue")
+    if busy.has(pair.0) or busy.has(pair.1) {
+      @order.push_back(pair)
+    } else {
+      _ = @held.swap_remove(pair)
+      busy.extend([pair.0, pair.1])
+      batch.push(pair)
+    }
+  }
+
+  batch
 }
