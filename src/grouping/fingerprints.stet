@@ -3,7 +3,7 @@
 import parallel
 import /src/pieces { Piece }
 
-const substring_size = 12
+const substring_size = 16
 
 // One substring in 2^sampling_bits is sampled.
 const sampling_bits = 3

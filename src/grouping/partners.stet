@@ -5,7 +5,7 @@ const max_partners = 12
 
 // A set meets only this many of a common fingerprint's holders on each side of itself, which keeps
 // the work linear when every article has the same footer.
-const reach = 16
+const reach = 12
 
 // What a fingerprint adds to the affinity of its two holders, if it has only two.
 const full_weight = 1024
@@ -73,7 +73,11 @@ fn Index.of(sets: [[u32]]) -> Index {
 // all zeros before and after.
 fn Index.meet(self, set: Size, prints: [u32], edit affinities: [Int]) -> List<Partner> {
   var met = List<u32>()
-  for print in prints {
+  for at, print in prints {
+    // Nearly every lookup misses the cache, so both of its steps are started early.
+    if prints.get(at + 16) is some(later) { @starts.prefetch(later) }
+    if prints.get(at + 8) is some(soon) { @holders.prefetch(@starts[soon]) }
+
     holders = @holders[@starts[print]..@starts[print + 1]]
     if holders.size == 1 { continue }
     weight = full_weight.ceil_div(holders.size - 1)
