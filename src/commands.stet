@@ -1,4 +1,5 @@
 // What each command does with files and streams.
+import error
 import file_trees
 import io
 import printf
@@ -9,6 +10,7 @@ import ./pieces { Article, Limit }
 
 pub data NoSuchArticle { name: Text }
 pub data ArchiveInFolder {}
+pub data CantUnpack { folder: Text, reason: Text }
 
 pub fn pack(folder: Path, to: Path, limit: Limit, effort: u16) {
   // An archive is saved only once its articles have been read back from it.
@@ -68,7 +70,9 @@ pub fn unpack(from: Path, folder: Path) {
   entries = reader.entries_by_block()
   file_trees.save_tree_with(folder, tree_options, (edit tree) => {
     for entry in entries { tree.add_file(entry.name, add => reader.read(entry, add)) }
-  })
+  }) catch error.Error(e) {
+    fail CantUnpack { folder: "{folder}", reason: "{e}" }
+  }
 }
 
 pub fn check(from: Path) {

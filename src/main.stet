@@ -1,6 +1,5 @@
 // The command line, and what each kind of failure prints.
 import cli
-import error
 import io
 import settings
 import system
@@ -60,7 +59,7 @@ fn main() -> u8 {
       commands.ArchiveInFolder(_) =>
         report(2, "the archive can't be inside the folder that it packs")
       io.Error(e) => report(2, "{e}")
-      error.Error(e) => report(2, "{e}")
+      commands.CantUnpack(e) => report(2, "can't unpack into \"{e.folder}\": {e.reason}")
       Damage(damage) => report(3, "can't read the archive: {damage.message}")
     }
   }

@@ -51,7 +51,9 @@ test "unpack writes every article, but not over a folder that exists" with scena
     expect run_command("unpack all out") == CommandResult {}
     expect read_file("out/animals/otter") == otter
     expect read_file("out/empty") == "" and read_file("out/mars") == mars
-    expect run_command("unpack all other").exit_code == 2 and read_file("other/mars") == "red"
+    expect run_command("unpack all other")
+      == failure(2, "can't unpack into \"other\": it already exists")
+    expect read_file("other/mars") == "red"
   })
 }
 
