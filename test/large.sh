@@ -1,0 +1,25 @@
+#!/bin/sh
+# Packs about 40 MB of articles with the built program, $PROGRAM. It starts in an empty folder.
+set -eu
+
+sh "$(dirname "$0")/../demo/make-articles.sh" in 10000
+"$PROGRAM" pack in all > report
+"$PROGRAM" check all
+"$PROGRAM" unpack all out
+diff -r in out
+
+reported() { awk -v row="  $1" 'index($0, row) == 1 { gsub(",", ""); print $NF }' report; }
+
+# The report is of the real file, moves help, and grouping saves at least a third.
+size=$(wc -c < all)
+[ "$size" -eq "$(reported 'after moves')" ]
+[ "$size" -lt "$(reported 'by fingerprints')" ]
+[ $((3 * size)) -lt $((2 * $(reported alphabetical))) ]
+
+# Exactly the articles that are over the limit span blocks.
+"$PROGRAM" list all > listing
+awk -F '\t' '($1 > 65536) != ($2 ~ /,/) { wrong = 1 } END { exit wrong || NR != 10000 }' listing
+
+# However its threads are scheduled, it writes the same archive.
+"$PROGRAM" pack in again > /dev/null
+cmp all again
