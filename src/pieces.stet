@@ -12,13 +12,26 @@ pub data Piece { id: Size, bytes: [u8] }
 pub fn cut_all(articles: [Article], limit: Limit) -> List<Piece> {
   claim every id, piece in result { piece.id == id and piece.bytes.size <= limit }
 
+  // Cutting loses no byte, and repeats none.
+  claim joined(result) == articles.flat_map(article => article.contents[..])
+
   var pieces = List<Piece>()
-  for article in articles {
-    for bytes in cut(article.contents, limit) { pieces.push(Piece { id: pieces.size, bytes }) }
+  for done, article in articles {
+    invariant joined(pieces) == articles[..done].flat_map(earlier => earlier.contents[..])
+
+    spec before = joined(pieces)
+    parts = cut(article.contents, limit)
+    for at, bytes in parts {
+      invariant joined(pieces) == before + parts[..at].flat_map(part => part)
+
+      pieces.push(Piece { id: pieces.size, bytes })
+    }
   }
 
   pieces
 }
+
+spec fn joined(pieces: [Piece]) -> [u8] { pieces.flat_map(piece => piece.bytes) }
 
 // Every piece but the last fills a block. An empty article has no pieces.
 fn cut(contents: [u8], limit: Limit) -> List<[u8]> {
