@@ -65,3 +65,34 @@ test "a forged table or block is refused" {
   expect contents_of(forged(Place { block: 1, offset: 0 }, "wxyz"), "a") fails Damage(:bad_table)
   expect contents_of(forged(Place { block: 0, offset: 0 }, "vwxyz"), "a") fails Damage(:over_limit)
 }
+
+fn sample_articles() -> List<Article> {
+  articles_of(["a long one, ".repeat(12), "", "a short one", "one more, one more, one more"])
+}
+
+test "a flipped bit never shows wrong text" {
+  articles = sample_articles()
+  file = archive_of(articles, 100)
+  for at in 0..file.size {
+    var damaged = copy file
+    damaged[at] ^= u8(1) << (at % 8)
+    expect not reads_back(damaged, articles)
+    for article in articles {
+      shown = contents_of(damaged, article.name) catch Damage(_) { continue }
+      expect shown == article.contents
+    }
+  }
+}
+
+test "damage behind a correct checksum can't crash the reader" (edits: List<(u8, u8, u8)>) {
+  articles = sample_articles()
+  file = archive_of(articles, 100)
+  reader = frames.Reader.open(:memory(file))
+  var parts = List.filled_by(reader.count, number => reader.frame(number))
+  for (number, at, byte) in edits.first_items(3) {
+    edit part = parts[Int(number) % reader.count]
+    part[Int(at) % part.size] = byte
+  }
+
+  _ = reads_back(frames.write(parts), articles)
+}
