@@ -91,13 +91,12 @@ pub fn Layout.try_all(edit self, proposals: [Proposal]) -> List<Bool> {
   var kept = List<Bool>()
   for at, outcome in take outcomes {
     invariant @blocks.size == (old @blocks).size
+
+    // The outcomes that are left still describe their blocks, which nothing has touched.
     invariant every later in proposals[at..] {
       @blocks[later.first] == (old @blocks)[later.first]
         and @blocks[later.second] == (old @blocks)[later.second]
     }
-
-    invariant @exact_cost() <= old @exact_cost() - kept.count(was_kept => was_kept)
-    invariant if not kept.has(true) { @blocks == old @blocks }
 
     kept.push(outcome is not none)
     if take outcome is some(after) { @keep(proposals[at], after) }

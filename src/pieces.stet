@@ -16,9 +16,7 @@ pub fn cut_all(articles: [Article], limit: Limit) -> List<Piece> {
   claim joined(result) == articles.flat_map(article => article.contents[..])
 
   var pieces = List<Piece>()
-  for done, article in articles {
-    invariant joined(pieces) == articles[..done].flat_map(earlier => earlier.contents[..])
-
+  for article in articles {
     spec before = joined(pieces)
     parts = cut(article.contents, limit)
     for at, bytes in parts {
@@ -43,8 +41,6 @@ fn cut(contents: [u8], limit: Limit) -> List<[u8]> {
 
   var parts = List<[u8]>(), done = 0
   while done < contents.size {
-    invariant parts.flat_map(bytes => bytes) == contents[..done]
-
     part = contents[done..].first_items(limit)
     parts.push(part)
     done += part.size

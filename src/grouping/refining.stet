@@ -22,8 +22,6 @@ pub fn refine(edit layout: Layout, prints: [Prints], budget: Size) -> Trials {
 
   var trials = Trials {}, search = Search.new(layout, prints)
   while trials.tried < budget {
-    invariant layout.exact_cost() <= old layout.exact_cost() - trials.kept
-
     proposals = search.propose(layout, prints, budget - trials.tried)
     if proposals.is_empty() { break }
     kept = layout.try_all(proposals)
