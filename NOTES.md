@@ -13,3 +13,16 @@
 5. A move or a swap is kept only when the archive really gets smaller.
 6. The archive is never larger than grouping the articles alphabetically would make it.
 7. A damaged archive is reported as damaged, and isn't shown as wrong text.
+
+## Other rules that a user would notice
+- Only names and contents are stored. Times, permissions and empty folders aren't.
+- `pack` skips links, pipes and devices with a warning, and still exits with 0. Hidden files are articles.
+- Two files with the same contents are two articles, and each is stored.
+- An article over the limit fills as many whole blocks as it can, and only the rest of it is grouped with others. An empty article is in no block.
+- If gathering by fingerprints doesn't beat alphabetical grouping, the moves start from the alphabetical one.
+- The same articles and options give the same archive, on any number of cores.
+- `pack` replaces a file that's already at the archive's path, but refuses a path inside the folder that it packs.
+- `unpack` refuses a folder that exists, and leaves nothing if it fails.
+- A damaged block spoils only its own articles. `show` prints a long article block by block, so it may print the start of one before it reports damage.
+- The size limit is for blocks. A page of the lookup table has up to 256 names, whatever the limit.
+- `list` replaces control characters in names.
