@@ -13,10 +13,11 @@ import leb128
 import cursor/low_bits
 import /src/damage { Damage }
 import ./huffman
-import ./repeats { Repeat, min_length }
+import ./repeats { Repeat }
 
 pub const max_size = repeats.max_size
 
+const min_length = 4
 const bucket_count = 64
 const token_count = 256 + bucket_count
 

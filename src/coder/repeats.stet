@@ -1,103 +1,183 @@
 // Finds the parts of a block that repeat something earlier in it. Packing spends most of its time
-// here, since every move that's tried packs two blocks again.
+// here.
+import masks
+import ./links { Links }
 
-// Positions are kept in 32 bits.
-pub const max_size = 1 << 30
-pub const min_length = 4
+pub const max_size = links.max_size
+pub const min_length = 5
 
-// How many earlier positions are compared, and a length that's good enough to stop at.
-const search_depth = 16
-const long_enough = 128
+// Each step of a search waits on memory, and the next step can't start until it ends. So several
+// stretches of the block are searched in turn, a step at a time, and the processor overlaps them.
+const search_count = 8
+const stretch_size = 2048
+const most_per_stretch = stretch_size / min_length + 2
+
+// How many bytes one vector compares.
+const compared = 32
 
 // The `length` bytes at `start` are the same as those `distance` bytes before. The two may overlap.
-pub data Repeat { start: u32, length: u32, distance: u32 }
+pub data Repeat { start: u32 = 0, length: u32 = 0, distance: u32 = 0 }
 
 pub fn Repeat.end(self) -> Size { Int(@start) + Int(@length) }
 
-// A possible repeat. `worth` is roughly how many bits it saves, and is 0 if there's none.
-data Candidate { length: Size = 0, distance: Size = 0, worth: Int = 0 }
+// Where a stretch's search has got to, and where its next candidate goes.
+data Search { at: u32 = 0, end: u32 = 0, next: u32 = 0 }
 
 // Returns repeats in order. None of them starts before the last has ended.
 pub fn find(block: [u8]) -> List<Repeat> {
   require block.size <= max_size
 
-  links = link_alike_positions(block)
-  var found = List<Repeat>(), at = 1, last_distance = 1
-  while at < links.size {
-    var best = best_at(block, links, at, last_distance)
-    if best.worth == 0 {
-      at += 1
-      continue
+  var padded = List<u8>()
+  padded.reserve(block.size + links.margin)
+  padded.extend(block)
+  padded.grow_by(links.margin, 0)
+  linked = Links.of(padded)
+  var found = List<Repeat>()
+  found.reserve(block.size / 8)
+  stretch_count = min(block.size.ceil_div(stretch_size), search_count)
+  var candidates = List.filled(stretch_count * most_per_stretch, Repeat {}), start = 0
+  while start < block.size {
+    ends = search(padded, linked.earlier, linked.marks, start, edit candidates)
+    for stretch in 0..stretch_count {
+      settle(padded, candidates[stretch * most_per_stretch..ends[stretch]], edit found)
     }
 
-    // Waiting a byte pays if a clearly better repeat starts there.
-    while best.length < long_enough and at + 1 < links.size {
-      later = best_at(block, links, at + 1, last_distance)
-      if later.worth <= best.worth + 3 { break }
-      best = later
-      at += 1
-    }
-
-    found.push(Repeat { start: u32(at), length: u32(best.length), distance: u32(best.distance) })
-    last_distance = best.distance
-    at += best.length
+    start = max(start + search_count * stretch_size, found.last()?.end() else 0)
   }
 
   found
 }
 
-// Links each position to the last one before it whose four bytes have the same hash, or to -1.
-fn link_alike_positions(block: [u8]) -> List<i32> {
-  hash_bits = u64(block.size).bit_width().clamp(2, 18) - 1
-  var latest = List.filled(1 << hash_bits, i32(-1))
-  var links = List.filled(max(block.size - min_length + 1, 0), i32(0))
-  for at in 0..links.size {
-    hash = (block.load_le32(at) *% 0x9e37_79b1) >> (32 - hash_bits)
-    links[at] = latest[hash]
-    latest[hash] = i32(at)
+// Finds candidates in the stretches from `start` on. Each stretch has its own part of `candidates`,
+// and this returns how far each part was filled.
+simd fn search(
+  padded: [u8],
+  earlier: [u32],
+  marks: [u8],
+  start: Size,
+  edit candidates: [Repeat],
+) -> [u32; search_count] {
+  require earlier.size + links.group_size == padded.size, padded.size <= max_size + links.margin
+
+  size = padded.size - links.margin
+  var searches = [Search {}; search_count], ends = [u32(0); search_count]
+  for stretch in 0..search_count {
+    at = start + stretch * stretch_size
+    end = min(at + stretch_size, size)
+    searches[stretch] = Search { at: u32(at), end: u32(end), next: u32(stretch * most_per_stretch) }
   }
 
-  links
+  var active = search_count
+  while active > 0 {
+    for turn in reverse 0..active {
+      from = Int(searches[turn].at)
+      next = searches[turn].next
+      if from >= searches[turn].end {
+        ends[next / most_per_stretch] = next
+        active -= 1
+        searches[turn] = searches[active]
+        continue
+      }
+
+      at = next_marked(marks, from)
+      nearest = earlier[at]
+      if nearest == 0 {
+        searches[turn].at = u32(at)
+        continue
+      }
+
+      best = max(
+        max(score(padded, nearest, at, 0), score(padded, earlier[nearest], at, 0)),
+        score(padded, earlier[at + 1], at, 1),
+      )
+
+      chosen = at + 1 - ((best >> 31) & 1)
+      source = best & ((1 << 31) - 1)
+      var length = best >> 32
+      if length == compared or chosen + length > size {
+        length = common_length(padded, source, chosen)
+      }
+
+      // One that's too short is overwritten by the next.
+      candidates[next] = Repeat {
+        start: u32(chosen),
+        length: u32(length),
+        distance: u32(chosen - source),
+      }
+
+      searches[turn].next = next + u32(length >= min_length)
+      searches[turn].at = u32(chosen + max(length, 1))
+    }
+  }
+
+  ends
 }
 
-inline fn best_at(block: [u8], links: [i32], at: Size, last_distance: Size) -> Candidate {
-  var best = Candidate {}
+// Returns the first position from `from` on that has a link, but looks no more than 56 ahead.
+inline fn next_marked(marks: [u8], from: Size) -> Size {
+  from + ((marks.load_le64(from / 8) >> (from % 8)) | (1 << 56)).trailing_zeros()
+}
 
-  // Using the last distance again is nearly free, and is common where articles share a template.
-  if block.load_le32(at - last_distance) == block.load_le32(at) {
-    length = common_length(block, at - last_distance, at)
-    best = Candidate { length, distance: last_distance, worth: worth(length, 1) }
+// Rates the repeat of `source` that starts `delay` bytes after `at`. The score is its length, then
+// a bit for not being delayed, and then its source. So `max` chooses one with no branch.
+inline fn score(padded: [u8], source: u32, at: Size, delay: Size) -> Int {
+  (same_bytes(padded, source, at + delay) << 32) + ((1 - delay) << 31) + Int(source)
+}
+
+// Counts the bytes that are the same from two positions on, up to `compared`.
+inline fn same_bytes(padded: [u8], source: Size, at: Size) -> Size {
+  require source + compared <= padded.size, at + compared <= padded.size
+
+  masks.bitmask_x32(lane => padded[source + lane] != padded[at + lane]).trailing_zeros()
+}
+
+// Counts them as far as the block's end.
+inline fn common_length(padded: [u8], source: Size, at: Size) -> Size {
+  most = max(padded.size - links.margin - at, 0)
+  var length = 0
+  while length < most {
+    same = same_bytes(padded, source + length, at + length)
+    if same < compared { return min(length + same, most) }
+    length += compared
   }
 
-  var earlier = Int(links[at])
-  for _ in 0..search_depth {
-    if earlier < 0 or best.length >= long_enough or at + best.length == block.size { break }
+  most
+}
 
-    // A longer repeat has to match in the four bytes that end just past the best one.
-    probe = max(best.length + 1 - min_length, 0)
-    if block.load_le32(earlier + probe) == block.load_le32(at + probe) {
-      length = common_length(block, earlier, at)
-      candidate = Candidate { length, distance: at - earlier, worth: worth(length, at - earlier) }
-      if candidate.worth > best.worth { best = candidate }
+// Grows each candidate backward, over literals and over any repeats that it makes needless.
+fn settle(padded: [u8], candidates: [Repeat], edit found: List<Repeat>) {
+  var last = span_of_last(found)
+  for candidate in candidates {
+    end = candidate.end()
+    if end - last.end < min_length { continue }
+    reach = common_start(padded, candidate.start, candidate.distance)
+    while reach < last.start + min_length - 1 {
+      found.pop()
+      last = span_of_last(found)
     }
 
-    earlier = links[earlier]
+    last = Span { start: max(reach, last.end), end }
+    found.push(Repeat { ..candidate, start: u32(last.start), length: u32(end - last.start) })
   }
-
-  best
 }
 
-fn worth(length: Size, distance: Size) -> Int { 5 * length - u64(distance).bit_width() - 5 }
+data Span { start: Int, end: Int }
 
-// Counts the bytes that are the same from two positions on, eight at a time.
-inline fn common_length(block: [u8], earlier: Size, at: Size) -> Size {
-  var length = 0
-  while at + length + 8 <= block.size {
-    difference = block.load_le64(earlier + length) ^ block.load_le64(at + length)
-    if difference != 0 { return length + difference.trailing_zeros() / 8 }
-    length += 8
+// If there's no repeat yet, this starts too early for any candidate to replace it.
+fn span_of_last(found: [Repeat]) -> Span {
+  last = found.last() else return Span { start: -min_length, end: 0 }
+  Span { start: last.start, end: last.end() }
+}
+
+// Returns the first position from which the bytes up to `at` repeat those `distance` before.
+inline fn common_start(padded: [u8], at: Size, distance: Size) -> Size {
+  var source = at - distance
+  while source >= 8 {
+    difference = padded.load_le64(source - 8) ^ padded.load_le64(source + distance - 8)
+    if difference != 0 { return source + distance - difference.leading_zeros() / 8 }
+    source -= 8
   }
 
-  while at + length < block.size and block[earlier + length] == block[at + length] { length += 1 }
-  length
+  while source > 0 and padded[source - 1] == padded[source + distance - 1] { source -= 1 }
+  source + distance
 }

@@ -1,15 +1,21 @@
+import /src/samples { passage }
+
 test "repeats worked by hand" {
-  expect find("") == [] and find("abcabc") == []
-  expect find("the cat, the hat") == [Repeat { start: 9, length: 4, distance: 9 }]
+  expect find("") == [] and find("-abcd+abcd") == []
+  expect find("on the cat, the hat") == [Repeat { start: 11, length: 5, distance: 9 }]
   expect find("a".repeat(1000)) == [Repeat { start: 1, length: 999, distance: 1 }]
 }
 
 test "a short repeat gives way to a long one that starts a byte later" {
-  expect find("abcd-bcdefghij+abcdefghij") == [Repeat { start: 16, length: 9, distance: 11 }]
+  expect find(".abcde-bcdefghij+abcdefghij") == [Repeat { start: 18, length: 9, distance: 11 }]
 }
 
-test "every repeat is true, can't be made longer, and follows the last" (bits: List<Bool>) {
-  block = bits.map(bit => if bit { "ab" } else { "a" }).join("").into_bytes()
+test "a repeat grows backward over one that it makes needless" {
+  expect find(".abcdefghijk-abcde1abcde2abcdefghijk").last()
+    == Repeat { start: 25, length: 11, distance: 24 }
+}
+
+fn expect_true_repeats(block: [u8]) {
   var covered = 0
   for repeat in find(block) {
     expect repeat.start >= covered and repeat.length >= min_length and repeat.distance >= 1
@@ -17,4 +23,17 @@ test "every repeat is true, can't be made longer, and follows the last" (bits: L
     for at in Int(repeat.start)..covered { expect block[at] == block[at - repeat.distance] }
     expect block.get(covered) != block[covered - repeat.distance]
   }
+}
+
+test "every repeat is true, can't be made longer, and follows the last" (bits: List<Bool>) {
+  expect_true_repeats(bits.map(bit => if bit { "ab" } else { "a" }).join(""))
+
+  // Zeros look like the padding after the block.
+  expect_true_repeats(bits.map(bit => u8(bit)) + List.filled(bits.size, u8(0)))
+}
+
+test "repeats cross the edges of stretches" {
+  block = List.filled_by(400, at => passage(at % 7, 1 + at * at % 199)).join("")
+  expect_true_repeats(block)
+  expect find(block + block).last()?.length == u32(block.size)
 }
