@@ -1,4 +1,5 @@
-// An archive is a file of frames: the lookup table's directory, then its pages, then the blocks.
+// An archive is a file of frames: the blocks, then the lookup table's pages, then its directory.
+// In the first version it was the directory, the pages and then the blocks.
 import ./coder/coder
 import ./damage { Damage }
 import ./frames
@@ -17,7 +18,7 @@ pub fn write(articles: [Article], layout: Layout) -> List<u8> {
     first = end
   }
 
-  frames.write(lookup.write(entries, layout.limit) + block_frames(layout))
+  frames.write(block_frames(layout) + lookup.write(entries, layout.limit))
 }
 
 fn block_frames(layout: Layout) -> List<List<u8>> {
@@ -47,6 +48,9 @@ fn places_of(layout: Layout) -> List<Place> {
 pub type Reader {
   file: frames.Reader,
   pub readonly directory: Directory,
+  first_page: Size,
+  first_block: Size,
+  pub readonly block_count: Size,
   last_shared: UnpackedBlock? = none,
 }
 
@@ -54,8 +58,16 @@ data UnpackedBlock { number: Size, bytes: List<u8> }
 
 pub fn Reader.open(take source: frames.Source) -> Reader {
   file = frames.Reader.open(source)
-  directory = Directory.read(file.frame(0))
-  Reader { file, directory }
+  directory = Directory.read(file.frame(if file.version is :first { 0 } else { file.count - 1 }))
+  table_frames = 1 + directory.first_names.size
+  block_count = Size.of(file.count - table_frames) else fail Damage.bad_table
+  (first_page, first_block) = if file.version is :first {
+    (1, table_frames)
+  } else {
+    (block_count, 0)
+  }
+
+  Reader { file, directory, first_page, first_block, block_count }
 }
 
 pub fn Reader.find(self, name: Str) -> Entry? {
@@ -67,7 +79,7 @@ pub fn Reader.find(self, name: Str) -> Entry? {
 }
 
 fn Reader.page(self, number: Size) -> List<Entry> {
-  entries = @directory.read_page(@file.frame(1 + number))
+  entries = @directory.read_page(@file.version, @file.frame(@first_page + number))
   if entries.first()?.name != @directory.first_names[number] { fail Damage.bad_table }
   entries
 }
@@ -109,8 +121,9 @@ pub fn Reader.read<E>(edit self, entry: Entry, add: fn([u8]) fails E) {
 fn Reader.unpack(self, number: Size) -> UnpackedBlock {
   claim if succeeds { result.bytes.size <= @directory.limit }
 
-  packed = @file.frame(1 + @directory.first_names.size + number)
-  UnpackedBlock { number, bytes: coder.unpack(packed, @directory.limit) }
+  if number >= @block_count { fail Damage.bad_table }
+  packed = @file.frame(@first_block + number)
+  UnpackedBlock { number, bytes: coder.unpack_from(@file.version, packed, @directory.limit) }
 }
 
 fn UnpackedBlock.piece(self, place: Place, size: Size) -> [u8] {

@@ -56,7 +56,7 @@ test "reading back notices an article that's changed, renamed, missing or extra"
 // The checksums are right, so only the reader's own checks can refuse these.
 fn forged(place: Place, block: Str) -> List<u8> {
   entry = Entry { name: "a", size: 3, places: [place] }
-  frames.write(lookup.write([entry], 4) + [coder.pack(block)])
+  frames.write([coder.pack(block)] + lookup.write([entry], 4))
 }
 
 test "a forged table or block is refused" {

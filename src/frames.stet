@@ -1,44 +1,45 @@
 // The outer layer of an archive: numbered frames of bytes, any of which can be read and checked
 // without the others. Numbers are little-endian.
 //
-//   8 bytes        "TOGETHR1"
-//   8 bytes each   the offset at which each frame starts, and then the size of the file
+//   8 bytes        "TOGETHR2"
+//   8 bytes        where the frames end
+//   8 bytes        how many frames there are
 //   the frames     each its contents, and then a CRC-32 of its number and its contents
+//   8 bytes each   the offset at which each frame starts, and then where the last one ends
 //
-// The first offset says where the offsets end, and so how many frames there are.
+// The first version, which is only read, has "TOGETHR1", the offsets, and then the frames. There
+// the first offset says where the offsets end, and so how many frames there are.
 import crc
 import io
 import ./damage { Damage }
 
-const magic = "TOGETHR1"
+pub table Version | magic: Str {
+  first           | "TOGETHR1"
+  second          | "TOGETHR2"
+}
+
+const magic_size = 8
 const offset_size = 8
+const head_size = magic_size + 2 * offset_size
 const checksum_size = 4
 
 // The size of a file with no frames, and what each frame adds besides its contents.
-pub const empty_size = magic.size + offset_size
+pub const empty_size = head_size + offset_size
 pub const overhead = offset_size + checksum_size
 
 pub fn write(frames: [List<u8>]) -> List<u8> {
-  claim result.size == empty_size + frames.sum(frame => frame.size + overhead)
+  tested claim result.size == empty_size + frames.sum(frame => frame.size + overhead)
 
-  var file = copy magic.bytes, offset = empty_size + frames.size * offset_size
-  for frame in frames {
-    file.put_le64(u64(offset))
-    offset += frame.size + checksum_size
-  }
-
-  file.put_le64(u64(offset))
+  var file = List.filled(head_size, u8(0)), offsets = List<u8>()
   for number, frame in frames {
-    invariant file.size
-      == empty_size
-        + (frames.size - number) * offset_size
-        + frames[..number].sum(done => done.size + overhead)
-
+    offsets.put_le64(u64(file.size))
     file.extend(frame)
     file.put_le32(checksum(number, frame))
   }
 
-  file
+  end = u64(file.size).le_bytes()
+  file[..head_size].copy_from(concat([Version.second.magic, end, u64(frames.size).le_bytes()]))
+  concat([file, offsets, end])
 }
 
 // The number is included so that one whole frame can't pass for another.
@@ -63,31 +64,50 @@ fn Source.read(self, start: Int, end: Int) -> List<u8> {
   }
 }
 
-pub type Reader { source: Source, file_size: Int, pub readonly count: Size = 0 }
+pub type Reader {
+  source: Source,
+  file_size: Int,
+  offsets_start: Size,
+  pub readonly version: Version,
+  pub readonly count: Size,
+}
 
 pub fn Reader.open(take source: Source) -> Reader {
   file_size = source.size()
-  if file_size < magic.size or source.read(0, magic.size) != magic.bytes {
-    fail Damage.not_an_archive
+  head = source.read(0, min(head_size, file_size))
+  version =
+    Version.all.first_where(known => head.starts_with(known.magic)) else fail Damage.not_an_archive
+  first = offset_at(head, magic_size, file_size)
+  (offsets_start, offsets_end, frames_end) = match version {
+    :first => (magic_size, first, file_size)
+    :second => {
+      end = first + (offset_at(head, magic_size + offset_size, file_size) + 1) * offset_size
+      if end < file_size { fail Damage.extra_bytes }
+      (first, end, first)
+    }
   }
 
-  var reader = Reader { source, file_size }
-  reader.count = Size.of((reader.offset(0) - empty_size) / offset_size) else fail Damage.bad_table
-  if reader.offset(reader.count) != file_size { fail Damage.extra_bytes }
-  reader
+  count = Size.of((offsets_end - offsets_start) / offset_size - 1) else fail Damage.bad_table
+  last = offsets_start + count * offset_size
+  if offset_at(source.read(last, last + offset_size), 0, file_size) != frames_end {
+    fail Damage.extra_bytes
+  }
+
+  Reader { source, file_size, offsets_start, version, count }
 }
 
-fn Reader.offset(self, number: Size) -> Size {
-  start = magic.size + number * offset_size
-  offset = @source.read(start, start + offset_size).load_le64(0)
-  if offset > @file_size { fail Damage.cut_short }
+fn offset_at(bytes: [u8], at: Size, file_size: Int) -> Size {
+  offset = bytes.le64(at) else fail Damage.cut_short
+  if offset > file_size { fail Damage.cut_short }
   Int(offset)
 }
 
 pub fn Reader.frame(self, number: Int) -> List<u8> {
   if not 0 <= number < @count { fail Damage.bad_table }
-  start = @offset(number)
-  end = @offset(number + 1)
+  at = @offsets_start + number * offset_size
+  offsets = @source.read(at, at + 2 * offset_size)
+  start = offset_at(offsets, 0, @file_size)
+  end = offset_at(offsets, offset_size, @file_size)
   size = Size.of(end - start - checksum_size) else fail Damage.bad_table
 
   var frame = @source.read(start, end)

@@ -7,8 +7,9 @@ test "frames read back" (frames: List<List<u8>>) { expect read_all(write(frames)
 
 test "the format, worked by hand" {
   file = write([[7, 8]])
-  expect file[..8] == "TOGETHR1".bytes and file.size == 30
-  expect file.le64(8) == 24 and file.le64(16) == 30 and file[24..26] == [7, 8]
+  expect file[..8] == "TOGETHR2".bytes and file.size == 46
+  expect file.le64(8) == 30 and file.le64(16) == 1 and file[24..26] == [7, 8]
+  expect file.le64(30) == 24 and file.le64(38) == 30
 }
 
 test "any flipped bit, missing end or added byte is noticed" {
@@ -27,5 +28,5 @@ test "any flipped bit, missing end or added byte is noticed" {
 
 test "two frames that have changed places are noticed" {
   file = write([[1], [2]])
-  expect read_all(file[..32] + file[37..] + file[32..37]) fails Damage(:bad_checksum)
+  expect read_all(file[..24] + file[29..34] + file[24..29] + file[34..]) fails Damage(:bad_checksum)
 }

@@ -16,9 +16,11 @@
 // the blocks saves a byte in the file.
 import cursor
 import leb128
+import parallel
 import cursor/low_bits
 import ./coder/coder
 import ./damage { Damage }
+import ./frames { Version }
 import ./pieces { Limit }
 
 const articles_per_page = 256
@@ -34,7 +36,7 @@ fn Directory.block_bits(self) -> Size { max(u64(@piece_count).bit_width(), 1) }
 
 fn Directory.offset_bits(self) -> Size { u64(@limit - 1).bit_width() }
 
-// Returns the directory, and then the pages.
+// Returns the pages, and then the directory.
 pub fn write(entries: [Entry], limit: Limit) -> List<List<u8>> {
   require is_in_order(entries)
 
@@ -45,9 +47,7 @@ pub fn write(entries: [Entry], limit: Limit) -> List<List<u8>> {
     first_names: pages.map(page => copy page[0].name),
   }
 
-  var written: List<List<u8>> = [directory.write()]
-  for page in pages { written.push(directory.write_page(page)) }
-  written
+  parallel.map(pages, page => directory.write_page(page)) + [directory.write()]
 }
 
 pub fn is_in_order(entries: [Entry]) -> Bool {
@@ -97,12 +97,12 @@ pub fn Directory.page_for(self, name: Str) -> Size? {
   Size.of(@first_names.partition_point(first => first <= name) - 1)
 }
 
-pub fn Directory.read_page(self, bytes: [u8]) -> List<Entry> fails Damage {
-  claim never panics
+pub fn Directory.read_page(self, version: Version, bytes: [u8]) -> List<Entry> fails Damage {
+  tested claim never panics
 
   var input = cursor.new(bytes), entries = List<Entry>()
   {
-    unpacked = coder.unpack(input.length_prefixed(), coder.max_size)
+    unpacked = coder.unpack_from(version, input.length_prefixed(), coder.max_size)
     var names = cursor.new(unpacked), bits = low_bits.reader(input.rest)
     while not names.is_at_end() {
       name = read_name(edit names)

@@ -13,9 +13,9 @@ fn entries_of(sizes: [u8], limit: Limit, seed: u8) -> List<Entry> {
 test "entries read back" (sizes: List<u8>, limit: Limit, seed: u8) {
   entries = entries_of(sizes, limit, seed)
   written = write(entries, limit)
-  directory = Directory.read(written[0])
+  directory = Directory.read(written[written.size - 1])
   expect directory.limit == limit
-  expect written[1..].flat_map(page => directory.read_page(page)) == entries
+  expect written[..written.size - 1].flat_map(page => directory.read_page(:second, page)) == entries
 }
 
 test "the table's size doesn't depend on the grouping" (sizes: List<u8>, limit: Limit, seed: u8) {
@@ -25,16 +25,16 @@ test "the table's size doesn't depend on the grouping" (sizes: List<u8>, limit: 
 
 test "each name leads to its page" {
   entries = entries_of(List.filled(513, u8(1)), 10, 1)
-  directory = Directory.read(write(entries, 10)[0])
+  directory = Directory.read(write(entries, 10)[3])
   for at, entry in entries { expect directory.page_for(entry.name) == at / 256 }
   expect directory.page_for("aardvark") is none
 }
 
 test "a page that's cut short, and a limit of 0, are refused" {
   written = write(entries_of([5, 25], 10, 1), 10)
-  directory = Directory.read(written[0])
-  for size in 0..written[1].size {
-    expect directory.read_page(written[1][..size]) fails :bad_table
+  directory = Directory.read(written[1])
+  for size in 0..written[0].size {
+    expect directory.read_page(:second, written[0][..size]) fails :bad_table
   }
 
   expect Directory.read([0, 0]) fails :bad_table

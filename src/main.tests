@@ -1,4 +1,5 @@
 // These tests run the real main on a simulated machine.
+import codec
 import server/scenarios {
   CommandResult, check_all_or_nothing, check_concurrent, read_file, read_file_bytes, run_command,
   write_file,
@@ -98,7 +99,7 @@ test "a damaged block spoils only its own articles" with scenarios {
   with_archive(() => {
     expect run_command("pack in all -b {otter.size}").exit_code == 0
     var file = read_file_bytes("all") else panic("it was just packed")
-    file[file.size - 6] ^= 1
+    file[file.find_bytes("planet") else panic("so short a block is stored as it is")] ^= 1
     write_file("all", file)
     expect run_command("show all mars")
       == failure(3, "can't read the archive: it's damaged: a checksum is wrong")
@@ -121,4 +122,24 @@ test "whatever fails, pack leaves the old archive or the new one" with scenarios
 
 test "a command that runs during a pack acts as if it ran before or after" with scenarios {
   with_archive(() => check_concurrent("pack other all", each("show all mars", "pack in all")))
+}
+
+// The first version of the program wrote this, by `pack in all -b 200`.
+const first_archive = "VE9HRVRIUjEwAAAAAAAAAEUAAAAAAAAAbAAAAAAAAADIAAAAAAAAAAQBAAAAAAAAyAEDDWFu"
+  + "aW1hbHMvb3R0ZXJhOhwQHgANYW5pbWFscy9vdHRlcuQBBWVtcHR5AARtYXJzGwAEEAeMf5bN"
+  + "yAGQBg80oAZg8PBABksGYGMARBAGUAZBNAAFYfDw8PDw8PDwYAVgBlfw8PAQYAIgACLw8PAg"
+  + "uxOPxMQdnYXjRUZn1gprJ/T3NNXgK8ohN40E0b5iWyaeAe3IKVEAZSBmaXNoIHRoYXQgbGl2"
+  + "ZSBpbiByaXZlcnMuCk1hcnMgaXMgdGhlIGZvdXJ0aCBwbGFuZXQuCnNfhMY="
+
+test "an archive of the first version still opens" with scenarios {
+  with_archive(() => {
+    file = codec.from_base64(first_archive) else panic("it's base64")
+    write_file("first", file)
+    for command in ["show _ animals/otter", "show _ mars", "show _ venus", "list _", "check _"] {
+      expect run_command(command.replace("_", "first")) == run_command(command.replace("_", "all"))
+    }
+
+    write_file("first", each(file[..file.size - 1].list(), file + [0]))
+    expect run_command("check first").exit_code == 3
+  })
 }

@@ -11,9 +11,8 @@ fn expect_rules_hold(articles: [Article], limit: Limit) -> Report {
 
   reader = archive.Reader.open(:memory(file))
   parts = frames.Reader.open(:memory(file))
-  first_block = 1 + reader.directory.first_names.size
-  unpacked = List.filled_by(parts.count - first_block, number => {
-    coder.unpack(parts.frame(first_block + number), coder.max_size)
+  unpacked = List.filled_by(reader.block_count, number => {
+    coder.unpack(parts.frame(number), coder.max_size)
   })
 
   expect unpacked.size == report.written.block_count

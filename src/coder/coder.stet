@@ -1,81 +1,45 @@
-// Packs one block by itself, as literal bytes and repeats under two Huffman codes.
-//
-// A block that wouldn't shrink is a 0 byte and then the block. Any other is, lowest bit first:
-//
-//   varint     its unpacked size, which isn't 0
-//   two codes  for tokens and for distances, as huffman.write_lengths writes them
-//   tokens     each a literal byte, or 256 plus the bucket of a repeat's length less 4
-//
-// A repeat's token is followed by the bucket's extra bits, and then by its distance's bucket and
-// extra bits. A distance of 0 means the same as the last repeat's, or 1 for the first.
+// Packs one block by itself, and unpacks it. format.stet describes the packed bytes.
 import cursor
-import leb128
-import cursor/low_bits
 import /src/damage { Damage }
-import ./huffman
-import ./repeats { Repeat }
+import /src/frames { Version }
+import ./decoding
+import ./encoding { Encoding }
+import ./repeats
+import ./v1/coder as first_coder
 
 pub const max_size = repeats.max_size
 
-const min_length = 4
-const bucket_count = 64
-const token_count = 256 + bucket_count
+// A block this small can't shrink, since the header and the streams alone are larger.
+const too_small = 12
 
 pub fn pack(block: [u8]) -> List<u8> {
   require block.size <= max_size
-  claim 1 <= result.size <= block.size + 1
+  tested claim 1 <= result.size <= block.size + 1
+  tested claim result.size == packed_size(block)
   tested claim unpack(result, block.size) == block
 
-  coded = code(block)
-  if 1 <= coded.size <= block.size { coded } else { concat([[0], block]) }
+  encoding_for(block)?.write() else concat([[0], block])
 }
 
-fn code(block: [u8]) -> List<u8> {
-  found = repeats.find(block)
-  var token_counts = [u32(0); token_count], distance_counts = [u32(0); bucket_count]
-  each_step(block, found, (literals, repeat) => {
-    for byte in literals { token_counts[byte] += 1 }
-    if repeat is some((length, distance)) {
-      token_counts[256 + length.bucket] += 1
-      distance_counts[distance.bucket] += 1
-    }
-  })
+// Returns the size of what pack would, in less time.
+pub fn packed_size(block: [u8]) -> Size {
+  require block.size <= max_size
 
-  var header = List<u8>()
-  leb128.put(edit header, u64(block.size))
-  var output = low_bits.Writer.append_to(header)
-  tokens = huffman.Encoder.write(token_counts, edit output)
-  distances = huffman.Encoder.write(distance_counts, edit output)
-  each_step(block, found, (literals, repeat) => {
-    for byte in literals { tokens.write_symbol(byte, edit output) }
-    if repeat is some((length, distance)) {
-      tokens.write_symbol(256 + length.bucket, edit output)
-      output.put(length.extra, extra_bits(length.bucket))
-      distances.write_symbol(distance.bucket, edit output)
-      output.put(distance.extra, extra_bits(distance.bucket))
-    }
-  })
-
-  output.finish()
+  encoding_for(block)?.size() else (block.size + 1)
 }
 
-// Calls visit with each run of literals, and the length and distance of the repeat that follows it.
-inline fn each_step(block: [u8], found: [Repeat], visit: fn([u8], (Bucketed, Bucketed)?)) {
-  var at = 0, last_distance = u32(1)
-  for repeat in found {
-    distance = if repeat.distance == last_distance { 0 } else { repeat.distance }
-    visit(block[at..repeat.start], (bucketed(repeat.length - min_length), bucketed(distance)))
-    at = repeat.end()
-    last_distance = repeat.distance
-  }
-
-  visit(block[at..], none)
+// Returns none if the block wouldn't shrink.
+fn encoding_for(block: [u8]) -> Encoding? {
+  if block.size <= too_small { return none }
+  chosen = Encoding.of(block)
+  if chosen.size() <= block.size { chosen } else { none }
 }
 
-// Unpacks a block. One that says it's larger than the limit is refused before anything is done.
-pub fn unpack(packed: [u8], limit: Size) -> List<u8> fails Damage {
-  claim never panics
-  claim if succeeds { result.size <= limit }
+// Unpacks a block, or at least its first `wanted` bytes. One that says it's larger than the limit
+// is refused before anything is done.
+pub fn unpack(packed: [u8], limit: Size, wanted: Size = max_size) -> List<u8> fails Damage {
+  tested claim never panics
+  tested claim if succeeds { result.size <= limit }
 
   var input = cursor.new(packed)
   size = input.varint_size() catch _ { fail Damage.bad_coding }
@@ -84,59 +48,17 @@ pub fn unpack(packed: [u8], limit: Size) -> List<u8> fails Damage {
     return input.rest
   }
 
-  if size > limit { fail Damage.over_limit }
-  decode(input.rest, size) catch cursor.Error(_) { fail Damage.cut_short }
+  if size > min(limit, max_size) { fail Damage.over_limit }
+  decoding.decode(input.rest, size, wanted)
 }
 
-fn decode(coded: [u8], size: Size) -> List<u8> {
-  claim if succeeds { result.size == size }
+// The same, for a block from an archive of either version.
+pub fn unpack_from(version: Version, packed: [u8], limit: Size, wanted: Size = max_size) -> List<u8>
+    fails Damage {
+  tested claim if succeeds { result.size <= limit }
 
-  var input = low_bits.reader(coded)
-  tokens = huffman.Decoder.read(edit input, token_count)
-  distances = huffman.Decoder.read(edit input, bucket_count)
-  var block = List.filled(size, u8(0)), at = 0, distance = 1
-  while at < size {
-    token = tokens.read_symbol(edit input)
-    if token < 256 {
-      block[at] = u8(token)
-      at += 1
-      continue
-    }
-
-    length = min_length + read_number(token - 256, edit input)
-    bucket = distances.read_symbol(edit input)
-    new_distance = read_number(bucket, edit input)
-    if new_distance != 0 { distance = new_distance }
-    if distance > at or length > size - at { fail Damage.bad_coding }
-
-    if distance >= length {
-      block.copy_items(at - distance, at, length)
-    } else {
-      for to in at..at + length { block[to] = block[to - distance] }
-    }
-
-    at += length
+  match version {
+    :first => first_coder.unpack(packed, limit)
+    :second => unpack(packed, limit, wanted)
   }
-
-  if input.remaining() >= 8 { fail Damage.bad_coding }
-  block
-}
-
-// A number is split into a bucket, which is Huffman coded, and extra bits, which aren't. 0 to 3
-// have a bucket each, and after that there are two for each power of two.
-type Bucket = Int where 0 <= it < bucket_count
-data Bucketed { bucket: Bucket, extra: u32 }
-
-fn extra_bits(bucket: Bucket) -> Size { max(bucket / 2 - 1, 0) }
-
-fn first_in(bucket: Bucket) -> Size { (bucket - 2 * extra_bits(bucket)) << extra_bits(bucket) }
-
-fn bucketed(number: u32) -> Bucketed {
-  bits = (number | 2).bit_width() - 2
-  Bucketed { bucket: 2 * bits + Int(number >> bits), extra: number & ((u32(1) << bits) - 1) }
-}
-
-inline fn read_number(symbol: Size, edit input: low_bits.Reader) -> Size {
-  bucket = Bucket.of(symbol) else fail Damage.bad_coding
-  first_in(bucket) + input.unsigned(extra_bits(bucket))
 }

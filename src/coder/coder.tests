@@ -1,4 +1,6 @@
 import random
+import ./format { bucketed, extra_bits, first_in }
+import ./v1/packer
 
 const sample = "The otter is a mammal of rivers. The beaver is a mammal of rivers too. ".repeat(5)
 
@@ -16,9 +18,9 @@ fn PlainReader.bits(edit self, count: Int) -> Int {
 }
 
 // Returns the symbol for each length and bit string.
-fn PlainReader.code(edit self, symbols: Size) -> Map<(Int, Int), Int> {
+fn PlainReader.code(edit self) -> Map<(Int, Int), Int> {
   var lengths = List<Int>(), meanings = Map<(Int, Int), Int>(), next = 0
-  while lengths.size < symbols {
+  while lengths.sum(length => if length == 0 { 0 } else { 4096 >> length }) < 4096 {
     length = @bits(4)
     lengths.push(length)
     if length == 0 { lengths.grow_by(@bits(4), 0) }
@@ -26,7 +28,7 @@ fn PlainReader.code(edit self, symbols: Size) -> Map<(Int, Int), Int> {
 
   for length in 1..=12 {
     next *= 2
-    for symbol in 0..symbols {
+    for symbol in 0..lengths.size {
       if lengths[symbol] != length { continue }
       meanings[(length, next)] = symbol
       next += 1
@@ -54,33 +56,49 @@ fn PlainReader.number(edit self, bucket: Int) -> Int {
   }
 }
 
+fn PlainReader.count(edit self, short: Int, meanings: Map<(Int, Int), Int>) -> Int {
+  if short < 15 { return short }
+  bucket = @symbol(meanings)
+  short + @number(bucket)
+}
+
 fn plain_unpack(packed: [u8]) -> List<u8> {
   if packed[0] == 0 { return packed[1..] }
   var header = cursor.new(packed)
   size = header.varint_size()
-  var input = PlainReader { bytes: header.rest }, block = List<u8>(), distance = 1
-  tokens = input.code(320)
-  distances = input.code(64)
-  while block.size < size {
-    token = input.symbol(tokens)
-    if token < 256 {
-      block.push(u8(token))
-      continue
-    }
+  literal_count = header.varint_size()
+  stream_sizes = List.filled_by(6, _ => header.varint_size())
+  var input = PlainReader { bytes: header.rest }
+  codes = List.filled_by(4, _ => input.code())
+  var streams = List.filled_by(6, number => {
+    start = input.position.ceil_div(8) + stream_sizes[..number].sum()
+    PlainReader { bytes: header.rest[start..start + stream_sizes[number]] }
+  })
 
-    length = 4 + input.number(token - 256)
-    bucket = input.symbol(distances)
-    if bucket != 0 { distance = input.number(bucket) }
+  literals = List.filled_by(literal_count, at => u8(streams[at % 4].symbol(codes[0])))
+  var block = List<u8>(), used = 0, distance = 1
+  while block.size + literal_count - used < size {
+    token = streams[4].symbol(codes[1])
+    run = streams[4].count(token % 16, codes[2])
+    length = 5 + streams[4].count(token / 16, codes[2])
+    bucket = streams[5].symbol(codes[3])
+    if bucket != 0 { distance = streams[5].number(bucket) }
+    block.extend(literals[used..used + run])
+    used += run
     for _ in 0..length { block.push(block[block.size - distance]) }
   }
 
-  block
+  block + literals[used..]
 }
 
 fn expect_round_trip(block: [u8]) {
   packed = pack(block)
   expect unpack(packed, block.size) == block
   expect plain_unpack(packed) == block
+  expect packed_size(block) == packed.size
+
+  start = unpack(packed, block.size, wanted: block.size / 2)
+  expect start.size >= block.size / 2 and block.starts_with(start)
 }
 
 type Part = fresh(List<u8>) | again(distance: u16, length: u8)
@@ -126,4 +144,18 @@ test "a coded block with bytes missing or added is refused" {
   packed = pack(sample)
   for size in 2..packed.size { expect unpack(packed[..size], sample.size) fails :cut_short }
   expect unpack(packed + [0], sample.size) fails :bad_coding
+}
+
+test "a forged block is refused or stays within the limit" (edits: List<(u8, u8)>) {
+  var packed = pack(sample + "a".repeat(40) + sample.upper_ascii())
+  for (at, byte) in edits.first_items(3) { packed[Int(at) % packed.size] = byte }
+  block = unpack(packed, 1000) catch Damage(_) { return }
+  expect block.size <= 1000 and block == plain_unpack(packed)
+}
+
+const real_text: [u8] = embed "v1/packer.tests"
+
+test "real text packs nearly as small as the first version's slow search made it" {
+  expect_round_trip(real_text)
+  expect 100 * pack(real_text).size <= 106 * packer.pack(real_text).size
 }

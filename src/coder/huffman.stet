@@ -1,146 +1,174 @@
-// Canonical Huffman codes, written lowest bit first. A code is described by the length of each
-// symbol's bit string, which is 0 for a symbol that's never used.
+// Canonical Huffman codes for up to 256 symbols, written lowest bit first.
+//
+// A code is described by the length of each symbol's bit string, in four bits. A 0 is for a symbol
+// that's never used, and is followed by four bits that count the 0s after it. Every code is
+// complete, so any bits start with some symbol, and its description ends with its last symbol.
+import masks
 import cursor/low_bits
+import sorted/numbers
 import /src/damage { Damage }
 
-const max_length = 12
-pub const max_symbols = 512
-const table_size = 1 << max_length
+pub const symbol_count = 256
+const longest = 11
 
-type Length = u8 where it <= max_length
+pub type Length = u8 where it <= longest
+pub type MaxLength = Int where 8 <= it <= longest
 
-// Returns the lengths of a short code for symbols that occur this many times each.
-fn lengths_for(counts: [u32]) -> List<Length> {
-  require counts.size <= max_symbols
+// How many times each symbol occurs.
+pub type Counts = [u32; symbol_count]
 
-  var used = List<Size>()
+pub type Code { pub readonly lengths: [Length; symbol_count] }
+
+// Returns a short code, in which no bit string is longer than `max_length`.
+pub fn Code.of(counts: Counts, max_length: MaxLength) -> Code {
+  // Each of these is a count and then its symbol.
+  var used = [u64(0); symbol_count + 1], size = 0
   for symbol, count in counts {
-    if count > 0 { used.push(symbol) }
+    used[size] = (u64(count) << 8) | u64(symbol)
+    size += Int(count > 0)
   }
 
-  used.sort_by(symbol => counts[symbol])
-
-  // Treating rare symbols as commoner than they are flattens a tree that's too deep.
-  var least_weight = 1 + counts.sum(count => Int(count)) / (2 * table_size)
-  loop {
-    depths = leaf_depths(used.map(symbol => max(Int(counts[symbol]), least_weight)))
-    if depths.all(depth => depth <= max_length) {
-      var lengths = List<Length>.filled(counts.size, 0)
-      for rank, symbol in used { lengths[symbol] = u8(depths[rank]) }
-      return lengths
-    }
-
-    least_weight *= 2
+  // A complete code has at least two symbols.
+  for symbol in 0..2 {
+    if size >= 2 or counts[symbol] > 0 { continue }
+    used[size] = u64(symbol)
+    size += 1
   }
+
+  numbers.sort_u64s(edit used[..size])
+  var lengths: [Length; symbol_count] = [0; symbol_count], rank = 0
+  for length, leaves in reverse leaves_by_depth(used[..size], max_length) {
+    for leaf in used[rank..rank + leaves] { lengths[leaf % 256] = u8(length) }
+    rank += leaves
+  }
+
+  Code { lengths }
 }
 
-// Returns each leaf's depth in a Huffman tree, given their weights in rising order. Branches are
-// made in rising order too, so the lightest node is always the next leaf or the next branch.
-fn leaf_depths(take weights: List<Int>) -> List<Int> {
-  leaves = weights.size
-  if leaves <= 1 { return List.filled(leaves, 1) }
+// Counts the leaves at each depth of a Huffman tree, given them in rising order. Branches are made
+// in rising order too, so the lightest node is always the next leaf or the next branch.
+fn leaves_by_depth(leaves: [u64], max_length: MaxLength) -> [Int; longest + 1] {
+  require 2 <= leaves.size <= symbol_count
 
-  nodes = 2 * leaves - 1
-  var parents = List.filled(nodes, 0), leaf = 0, branch = leaves
-  for parent in leaves..nodes {
+  // A node that isn't there weighs too much to be chosen.
+  first_branch = leaves.size + 1
+  root = 2 * leaves.size - 1
+  var weights = [Int.max_value(); 2 * symbol_count], parents = [u16(0); 2 * symbol_count]
+  for at, leaf in leaves { weights[at] = Int(leaf >> 8) }
+  var leaf = 0, branch = first_branch
+  for parent in first_branch..=root {
     var weight = 0
     for _ in 0..2 {
-      is_leaf = leaf < leaves and (branch == parent or weights[leaf] <= weights[branch])
-      child = if is_leaf { leaf } else { branch }
-      if is_leaf { leaf += 1 } else { branch += 1 }
-      parents[child] = parent
+      is_leaf = Int(weights[leaf] <= weights[branch])
+      child = branch + is_leaf * (leaf - branch)
+      leaf += is_leaf
+      branch += 1 - is_leaf
+      parents[child] = u16(parent)
       weight += weights[child]
     }
 
-    weights.push(weight)
+    weights[parent] = weight
   }
 
-  var depths = List.filled(nodes, 0)
-  for node in reverse 0..nodes - 1 { depths[node] = depths[parents[node]] + 1 }
-  depths.truncate(leaves)
-  depths
+  var depths = [u8(0); 2 * symbol_count], by_depth = [0; longest + 1]
+  for node in reverse first_branch..root { depths[node] = depths[parents[node]] + 1 }
+  for parent in parents[..leaves.size] { by_depth[min(Int(depths[parent]) + 1, max_length)] += 1 }
+  make_room(edit by_depth, max_length)
+  by_depth
 }
 
-// Returns each symbol's bits, or none if there aren't enough bit strings of these lengths.
-fn bit_strings(lengths: [Length]) -> List<u16>? {
-  claim if result is some(strings) { strings.size == lengths.size }
-
-  var strings = List.filled(lengths.size, u16(0))
-  var next = u16(0)  // The next free string, padded with zeros to max_length bits.
-  for length in 1..=max_length {
-    step = u16(table_size >> length)
-    for symbol, wanted in lengths {
-      if wanted != length { continue }
-      if next >= table_size { return none }
-      strings[symbol] = next.reverse_bits() >> (16 - max_length)
-      next += step
-    }
+// Leaves that were too deep have been raised to `max_length`, where there isn't room for them all.
+// Each pass moves one of them beside a higher leaf, which goes down a level.
+fn make_room(edit by_depth: [Int; longest + 1], max_length: MaxLength) {
+  var needed = 0
+  for depth in 1..=max_length { needed += by_depth[depth] << (max_length - depth) }
+  for _ in (1 << max_length)..needed {
+    higher = by_depth[..max_length].find_last_where(leaves => leaves > 0)
+      else panic("the deepest level has room for every symbol")
+    by_depth[max_length] -= 1
+    by_depth[higher] -= 1
+    by_depth[higher + 1] += 2
   }
+}
 
+// Returns how many bits it takes to write symbols that occur this many times each.
+pub fn Code.bits_for(self, counts: Counts) -> Size {
+  var bits = 0
+  for symbol, count in counts { bits += Int(count) * Int(@lengths[symbol]) }
+  bits
+}
+
+// Returns each symbol's bits.
+pub fn Code.strings(self) -> [u16; symbol_count] {
+  var strings = [u16(0); symbol_count]
+  @each_string((symbol, _, string) => { strings[symbol] = string })
   strings
 }
 
-// Writes each length in four bits. A 0 is followed by four bits that count the 0s after it.
-fn write_lengths(lengths: [Length], edit output: low_bits.Writer) {
-  for run in lengths.chunks_by(length => length) {
-    if run[0] == 0 {
-      for zeros in run.chunks(16) { output.put((zeros.size - 1) << 4, 8) }
-    } else {
-      for length in run { output.put(length, 4) }
+// Visits each symbol that's used, with its length and its bits, from the shortest to the longest.
+inline fn Code.each_string(self, visit: fn(u8, Length, u16)) {
+  var next = u16(0)  // The next free string, highest bit first. It wraps to 0 after the last.
+  for length in 1..=longest {
+    for first in 0..symbol_count by 64 {
+      var found = masks.bitmask_x64(lane => @lengths[first + lane] == u8(length))
+      while found != 0 {
+        visit(u8(first + masks.first_set_bit(found)), u8(length), next.reverse_bits())
+        next = next +% (u16(1) << (16 - length))
+        found = masks.clear_first_set_bit(found)
+      }
     }
   }
 }
 
-fn read_lengths(edit input: low_bits.Reader, symbols: Size) -> List<Length> {
-  require symbols <= max_symbols
-  claim if succeeds { result.size == symbols }
+// Fills a table that has, for each value of the next few bits, what `meaning` makes of the symbol
+// that they start with and its length. Its size has to be 2 to the power of the code's max_length.
+pub inline fn Code.fill_table<T: Plain>(self, edit table: [T], meaning: fn(u8, Length) -> T) {
+  var filled = 1
+  @each_string((symbol, length, string) => {
+    while filled < 1 << Int(length) {
+      table.copy_items(0, filled, filled)
+      filled *= 2
+    }
 
-  var lengths = List<Length>()
-  while lengths.size < symbols {
-    length = Length.of(input.unsigned(4)) else fail Damage.bad_coding
-    lengths.grow_by(if length == 0 { 1 + input.unsigned(4) } else { 1 }, length)
+    table[string] = meaning(symbol, length)
+  })
+
+  while filled < table.size {
+    table.copy_items(0, filled, filled)
+    filled *= 2
+  }
+}
+
+pub fn Code.write(self, edit output: low_bits.Writer) {
+  var zeros = 0
+  for length in @lengths {
+    if length == 0 {
+      zeros += 1
+      continue
+    }
+
+    while zeros > 0 {
+      output.put((min(zeros, 16) - 1) << 4, 8)
+      zeros -= min(zeros, 16)
+    }
+
+    output.put(length, 4)
+  }
+}
+
+// Reads a code whose symbols are all below `symbols`.
+pub fn Code.read(edit input: low_bits.Reader, symbols: Size, max_length: MaxLength) -> Code {
+  require symbols <= symbol_count
+
+  var lengths: [Length; symbol_count] = [0; symbol_count], symbol = 0, room = 1 << max_length
+  while room > 0 {
+    length = input.unsigned(4)
+    if symbol >= symbols or length > max_length { fail Damage.bad_coding }
+    lengths[symbol] = u8(length)
+    symbol += 1
+    if length == 0 { symbol += input.unsigned(4) } else { room -= 1 << (max_length - length) }
   }
 
-  if lengths.size > symbols { fail Damage.bad_coding }
-  lengths
-}
-
-pub type Encoder { lengths: List<Length>, strings: List<u16> }
-
-// Chooses a code for symbols that occur this many times each, and writes it for Decoder.read.
-pub fn Encoder.write(counts: [u32], edit output: low_bits.Writer) -> Encoder {
-  lengths = lengths_for(counts)
-  write_lengths(lengths, edit output)
-  strings = bit_strings(lengths) else panic("a tree has a path to each of its leaves")
-  Encoder { lengths, strings }
-}
-
-pub inline fn Encoder.write_symbol(self, symbol: Size, edit output: low_bits.Writer) {
-  output.put(@strings[symbol], @lengths[symbol])
-}
-
-// For each value of the next max_length bits, this has the symbol that they start with, times 16,
-// plus its length. It has 0 where they start with no symbol.
-pub type Decoder { entries: [u16; table_size] }
-
-pub fn Decoder.read(edit input: low_bits.Reader, symbols: Size) -> Decoder {
-  require symbols <= max_symbols
-
-  lengths = read_lengths(edit input, symbols)
-  strings = bit_strings(lengths) else fail Damage.bad_coding
-  var entries = [u16(0); table_size]
-  for symbol, length in lengths {
-    if length == 0 { continue }
-    entry = u16(symbol * 16 + length)
-    for bits in Int(strings[symbol])..table_size by 1 << Int(length) { entries[bits] = entry }
-  }
-
-  Decoder { entries }
-}
-
-pub inline fn Decoder.read_symbol(self, edit input: low_bits.Reader) -> Size {
-  entry = Int(@entries[Int(input.peek() % table_size)])
-  if entry == 0 { fail Damage.bad_coding }
-  input.skip(entry % 16)
-  entry / 16
+  if room < 0 { fail Damage.bad_coding }
+  Code { lengths }
 }

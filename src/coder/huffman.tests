@@ -1,45 +1,50 @@
-fn decoder_for(lengths: [Length]) -> Decoder {
-  var output = low_bits.Writer.new()
-  write_lengths(lengths, edit output)
-  written = output.finish()
-  var input = low_bits.reader(written)
-  Decoder.read(edit input, lengths.size)
+fn padded(some_counts: [u32]) -> Counts {
+  var counts = [u32(0); symbol_count]
+  for symbol, count in some_counts.first_items(symbol_count) { counts[symbol] = count }
+  counts
 }
 
-fn expect_round_trip(counts: [u32]) {
-  lengths = lengths_for(counts)
-  strings = bit_strings(lengths) else panic("the lengths are too short")
-  decoder = decoder_for(lengths)
-  for symbol, count in counts {
-    expect (lengths[symbol] == 0) == (count == 0)
-    if count == 0 { continue }
-    written = strings[symbol].le_bytes()
-    var input = low_bits.reader(written)
-    found = decoder.read_symbol(edit input)
-    expect found == symbol and input.position == lengths[symbol]
+fn read_code(bytes: [u8], symbols: Size, max_length: MaxLength) -> Code {
+  var input = low_bits.reader(bytes)
+  Code.read(edit input, symbols, max_length)
+}
+
+fn expect_round_trip(counts: [u32], max_length: MaxLength) {
+  code = Code.of(padded(counts), max_length)
+  var output = low_bits.Writer.new()
+  code.write(edit output)
+  expect read_code(output.finish(), symbol_count, max_length) == code
+
+  var entries = List.filled(1 << max_length, (u8(0), u8(0)))
+  code.fill_table(edit entries, (symbol, length) => (symbol, u8(length)))
+  strings = code.strings()
+  for bits, (symbol, length) in entries {
+    expect 0 < length == code.lengths[symbol] and bits % (1 << Int(length)) == strings[symbol]
   }
+
+  for symbol, count in padded(counts) { expect count == 0 or entries[strings[symbol]].0 == symbol }
 }
 
 test "a code worked by hand" {
-  expect lengths_for([1, 0, 9, 1, 3]) == [3, 0, 1, 3, 2]
-  expect bit_strings([3, 0, 1, 3, 2]) == [0b011, 0, 0b0, 0b111, 0b01]
-  expect lengths_for([0, 7]) == [0, 1]
-  expect lengths_for([0, 0]) == [0, 0]
+  code = Code.of(padded([1, 0, 9, 1, 3]), 8)
+  expect code.lengths[..6] == [3, 0, 1, 3, 2, 0]
+  expect code.strings()[..5] == [0b011, 0, 0b0, 0b111, 0b01]
+  expect Code.of(padded([0, 0, 7]), 8).lengths[..3] == [1, 0, 1]
+  expect Code.of(padded([]), 8).lengths[..3] == [1, 1, 0]
 }
 
-test "every symbol that's used reads back" (counts: List<u32>) {
-  expect_round_trip(counts.first_items(max_symbols))
+test "every symbol that's used reads back" (counts: List<u32>, max_length: MaxLength) {
+  expect_round_trip(counts, max_length)
 }
 
 test "the deepest and the widest trees fit the longest length" {
-  expect_round_trip(List.filled_by(31, i => u32(1) << i))
-  expect_round_trip(List.filled_by(max_symbols, i => u32(1) << (i % 31)))
+  max_length = each(8..=longest)
+  expect_round_trip(List.filled_by(31, i => u32(1) << i), max_length)
+  expect_round_trip(List.filled_by(symbol_count, i => u32(1) << (i % 31)), max_length)
 }
 
-test "impossible codes and unused bit strings are refused" {
-  expect decoder_for([1, 1, 1]) fails Damage(:bad_coding)
-
-  var input = low_bits.reader([0xff])
-  expect decoder_for([1, 0]).read_symbol(edit input) fails Damage(:bad_coding)
-  expect Decoder.read(edit input, 2) fails Damage(:bad_coding)
+test "impossible codes are refused" {
+  expect read_code([0x21, 0x01], 256, 8) fails Damage(:bad_coding)  // It has too many strings.
+  expect read_code([0x21, 0x02], 2, 8) fails Damage(:bad_coding)    // It has too many symbols.
+  expect read_code([0x91], 256, 8) fails Damage(:bad_coding)        // A string is too long.
 }
