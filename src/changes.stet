@@ -41,7 +41,7 @@ pub spec fn is_improvement(first: Block, second: Block, after: (Block, Block), l
     }
 }
 
-// Members stay in the order of their names, which tends to keep the most alike close together.
+// Members stay in their order, which tends to keep the most alike close together.
 fn members_after(own: [Piece], other: [Piece], change: Change) -> List<Piece> {
   claim every piece: Piece {
     copies(result, piece) == copies(if change.moves(piece) { other } else { own }, piece)
@@ -49,5 +49,5 @@ fn members_after(own: [Piece], other: [Piece], change: Change) -> List<Piece> {
 
   staying = own.filter(piece => not change.moves(piece))
   arriving = other.filter(piece => change.moves(piece))
-  (staying + arriving).sorted_by(piece => piece.id)
+  staying + arriving
 }

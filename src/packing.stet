@@ -1,7 +1,9 @@
 // The steps from articles to an archive's bytes.
+import parallel
 import ./archive
 import ./grouping/fingerprints
 import ./grouping/gathering
+import ./grouping/partners
 import ./grouping/refining { Trials }
 import ./layouts { Layout }
 import ./pieces { Article, Limit, Piece }
@@ -33,11 +35,27 @@ fn group(all: [Piece], limit: Limit, effort: u16) -> Groupings {
   // Nobody is worse off than if they'd grouped the articles alphabetically.
   claim result.best.exact_cost() <= layouts.in_order(all, limit).exact_cost() - result.trials.kept
 
-  prints = fingerprints.of_pieces(all)
+  // A piece that fills a block can't have a partner.
+  loose = all.filter(piece => piece.bytes.size < limit)
+  sheets = parallel.map(loose.chunks(256).list(), close => fingerprints.sheets_of(close))
+  index = fingerprints.Index.of(sheets.flatten())
+  prints = index.prints(all.size)
+  pairs = partners.closest_pairs(index, prints)
+  groups = gathering.gather(all.map(piece => piece.bytes.size), pairs, limit, id => id)
+  var homes = List<Size>.filled(all.size, 0)
+  for home, members in groups {
+    for id in members { homes[id] = home }
+  }
+
   alphabetical = layouts.in_order(all, limit)
-  gathered = gathering.gather(all, prints, limit)
+  gathered = Layout.of(all, homes, limit)
   var best = if gathered.cost() < alphabetical.cost() { gathered } else { alphabetical }
-  trials = refining.refine(edit best, prints, Int(effort) * best.block_count())
+  trials = refining.refine(
+    edit best,
+    prints,
+    Int(effort) * best.block_count(),
+    limit.ceil_div(8 * Int(effort) + 1),
+  )
   Groupings { alphabetical, gathered, best, trials }
 }
 

@@ -1,9 +1,9 @@
 // Guesses which change between two blocks would save the most, far faster than the coder could
 // tell. A block pays once for each different passage in it, so a change's gain is the fall in the
-// number of different fingerprints in each block, added up.
+// number of different fingerprints in each block, added up, times the bytes that each stands for.
 import /src/changes { Change }
 import /src/pieces { Piece, total_size }
-import ./fingerprints { Prints }
+import ./fingerprints { Prints, bytes_per_print }
 
 // How many of each block's members are considered, starting with the keenest to leave.
 const shortlist_size = 24
@@ -11,20 +11,21 @@ const shortlist_size = 24
 // A member, and the gain if it alone moved to the other block.
 data Leaver { id: Size, size: Size, gain: Int }
 
-// Returns the change with the largest gain, among those that fit, gain something, and aren't in
-// `refused`. `prints` has each piece's fingerprints, by its id.
+// Returns the change with the largest gain, among those that fit, gain at least `least_gain`, and
+// aren't in `refused`. `prints` has each piece's fingerprints, by its id.
 pub fn best_change(
   first: [Piece],
   second: [Piece],
   prints: [Prints],
   limit: Size,
   refused: [Change],
+  least_gain: Size = 1,
 ) -> Change? {
   tally = Tally.of([first, second], prints)
   shortlists = [tally.shortlist(first, 0, prints), tally.shortlist(second, 1, prints)]
   room = [limit - total_size(first), limit - total_size(second)]
 
-  var best: Change? = none, best_gain = 0
+  var best: Change? = none, best_gain = least_gain - 1
   for side, shortlist in shortlists {
     for leaver in shortlist {
       change = Change.move(leaver.id)
@@ -40,7 +41,8 @@ pub fn best_change(
       if one.gain + other.gain <= best_gain { break }
       change = Change.swap(one.id, other.id)
       if not -room[0] <= one.size - other.size <= room[1] or refused.has(change) { continue }
-      gain = one.gain + other.gain - tally.undone_by_swap(prints[one.id], prints[other.id])
+      undone = tally.undone_by_swap(prints[one.id], prints[other.id])
+      gain = one.gain + other.gain - undone * bytes_per_print(max(one.size, other.size))
       if gain > best_gain {
         best = change
         best_gain = gain
@@ -90,7 +92,7 @@ fn Tally.shortlist(self, members: [Piece], side: Size, prints: [Prints]) -> List
       Int(counts[side] == 1) - Int(counts[1 - side] == 0)
     })
 
-    Leaver { id: piece.id, size: piece.bytes.size, gain }
+    Leaver { id: piece.id, size: piece.bytes.size, gain: gain * bytes_per_print(piece.bytes.size) }
   })
 
   leavers.sort_by(leaver => -leaver.gain)

@@ -1,66 +1,157 @@
-// A piece's fingerprints stand for a sample of its substrings. A substring's own hash decides
+// A piece's fingerprints stand for a sample of its substrings. A substring's own bytes decide
 // whether it's sampled, so pieces that share a passage share fingerprints, wherever it is in each.
+import masks
 import parallel
+import sorted/numbers
 import /src/pieces { Piece }
 
-const substring_size = 16
+const substring_size = 24
 
-// One substring in 2^sampling_bits is sampled.
-const sampling_bits = 3
+// A short piece is sampled more densely than a long one, so that each has about this many samples.
+const samples_per_piece = 48
+
+// Returns how many of every 256 substrings are sampled. A lower rate's are among a higher one's.
+fn sampling_rate(piece_size: Size) -> u8 {
+  u8((256 * samples_per_piece).ceil_div(max(piece_size, 1)).clamp(2, 32))
+}
+
+// Returns how many bytes each fingerprint of such a piece stands for.
+pub fn bytes_per_print(piece_size: Size) -> Size { 256 / Int(sampling_rate(piece_size)) }
+
+// The samples of up to 256 pieces whose ids are close together, in four bytes each.
+pub type Sheet {
+  first_id: Size,
+  // Each is the low 24 bits of a hash, and then its piece's id less first_id.
+  samples: List<u32>,
+  // The samples whose hashes have n as their top byte are samples[starts[n]..starts[n + 1]].
+  starts: [u32; 257],
+}
+
+// The pieces have to be in the order of their ids.
+pub fn sheets_of(pieces: [Piece]) -> List<Sheet> {
+  pieces.chunks_by(piece => (piece.id - pieces[0].id) / 256).map(close => Sheet.of(close))
+}
+
+fn Sheet.of(pieces: [Piece]) -> Sheet {
+  first_id = pieces[0].id
+  var found = List<u64>(), starts = [u32(0); 257]
+  for piece in pieces { sample(piece.bytes, u8(piece.id - first_id), edit found) }
+  numbers.sort_u64s(edit found)
+  found.dedup()
+  for top in 1..=256 {
+    starts[top] = u32(found.partition_point(held => held >> 32 < top))
+  }
+
+  Sheet { first_id, samples: found.map(held => u32.wrap(held)), starts }
+}
+
+// Adds each sampled substring's hash, with `holder` in the byte below it.
+simd fn sample(bytes: [u8], holder: u8, edit found: List<u64>) {
+  rate = sampling_rate(bytes.size)
+  var first = 0
+  while first + 64 + substring_size <= bytes.size {
+    window = bytes[first..first + 64 + substring_size]
+    var chosen = masks.bitmask_x64(lane => ticket_at(window, lane) < rate)
+    while chosen != 0 {
+      found.push((u64(hash_at(window, masks.first_set_bit(chosen))) << 8) | holder)
+      chosen = masks.clear_first_set_bit(chosen)
+    }
+
+    first += 64
+  }
+
+  for at in first..=bytes.size - substring_size {
+    if ticket_at(bytes, at) < rate { found.push((u64(hash_at(bytes, at)) << 8) | holder) }
+  }
+}
+
+// A substring is sampled if this is below the rate. It's a hash of one byte, so that a vector can
+// work out many at once.
+inline fn ticket_at(bytes: [u8], at: Size) -> u8 {
+  var ticket = u8(0x5b)
+  for step in 0..6 { ticket = (ticket +% ticket +% ticket) ^ bytes[at + 3 * step] }
+  ticket
+}
+
+inline fn hash_at(bytes: [u8], at: Size) -> u32 {
+  var hash = u64(0)
+  for word in 0..substring_size / 8 {
+    hash = (hash.rotate_left(31) ^ bytes.load_le64(at + 8 * word)) *% 0x9e37_79b9_7f4a_7c15
+  }
+
+  u32(hash >> 32)
+}
 
 // A set of fingerprints, in rising order. They're numbered from 0, so that they can index a list.
 pub type Prints = List<u32>
 
-// Returns each piece's fingerprints, leaving out those that no other piece has.
-pub fn of_pieces(pieces: [Piece]) -> List<Prints> {
-  // Each of these is a hash and then its piece, so a sort brings a hash's holders together.
-  var held = List<u64>()
-  for id, hashes in take parallel.map(pieces, piece => sampled_hashes(piece.bytes)) {
-    for hash in hashes { held.push((u64(hash) << 32) | u32(id)) }
+// Which pieces have each fingerprint, leaving out those that only one piece has.
+pub data Index {
+  // The pieces that have fingerprint n are holders[starts[n]..starts[n + 1]], in rising order.
+  starts: List<Size>,
+  holders: List<u32>,
+}
+
+pub fn Index.of(take sheets: List<Sheet>) -> Index {
+  parts = parts_of(sheets)
+  var index = Index { starts: [0], holders: [] }
+  index.starts.reserve_exact(parts.sum(part => part.starts.size - 1))
+  index.holders.reserve_exact(parts.sum(part => part.holders.size))
+  for part in take parts {
+    for end in part.starts[1..] { index.starts.push(index.holders.size + end) }
+    index.holders.extend(part.holders)
   }
 
-  parallel.sort_by_int(edit held, pair => Int(pair >> 32))
+  index
+}
 
-  var prints = List<Prints>.filled(pieces.size, []), next = u32(0)
-  for holders in held.chunks_by(pair => pair >> 32) {
-    if holders.size == 1 { continue }
-    for pair in holders { prints[u32.wrap(pair)].push(next) }
-    next += 1
+// This takes the sheets so that they're freed before the parts are joined.
+fn parts_of(take sheets: List<Sheet>) -> List<Index> {
+  parallel.filled_by(256, top => part_for(sheets, top))
+}
+
+// Indexes the hashes that have this top byte. There are few enough to sort in the cache.
+fn part_for(sheets: [Sheet], top: Size) -> Index {
+  // Each of these is a hash and then its piece, so a sort brings a hash's holders together.
+  var held = List<u64>()
+  for sheet in sheets {
+    for stored in sheet.samples[sheet.starts[top]..sheet.starts[top + 1]] {
+      held.push((u64(stored >> 8) << 32) | u32(sheet.first_id + stored % 256))
+    }
+  }
+
+  numbers.sort_u64s(edit held)
+
+  // Storing every holder, and counting only those that share, avoids a branch that can't be
+  // predicted.
+  var holders = List.filled(held.size, u32(0)), starts = List<Size>.filled(held.size / 2 + 2, 0)
+  var holder_count = 0, print_count = 0, joins_last = false
+  held.push(u64.max_value())
+  for at in 0..held.size - 1 {
+    joins_next = held[at] >> 32 == held[at + 1] >> 32
+    holders[holder_count] = u32.wrap(held[at])
+    holder_count += Int(joins_last | joins_next)
+    starts[print_count + 1] = holder_count
+    print_count += Int(joins_last & (not joins_next))
+    joins_last = joins_next
+  }
+
+  Index { starts: starts[..print_count + 1], holders: holders[..holder_count] }
+}
+
+pub inline fn Index.holders_of(self, print: Size) -> [u32] {
+  @holders[@starts[print]..@starts[print + 1]]
+}
+
+// Returns each piece's fingerprints, by its id.
+pub fn Index.prints(self, piece_count: Size) -> List<Prints> {
+  var counts = List.filled(piece_count, u32(0))
+  for holder in @holders { counts[holder] += 1 }
+  var prints = List<Prints>.filled(piece_count, [])
+  for id, count in counts { prints[id].reserve_exact(count) }
+  for print in 0..@starts.size - 1 {
+    for holder in @holders_of(print) { prints[holder].push(u32(print)) }
   }
 
   prints
-}
-
-fn sampled_hashes(bytes: [u8]) -> List<u32> {
-  // Storing every hash, and counting only the sampled ones, avoids a branch that can't be
-  // predicted.
-  var hashes = List.filled(max(bytes.size - substring_size + 1, 0), u32(0)), count = 0
-  for at in 0..hashes.size {
-    head = bytes.load_le64(at) *% 0x9e37_79b9_7f4a_7c15
-    hash =
-      (head.rotate_left(31) ^ bytes.load_le64(at + substring_size - 8)) *% 0xc2b2_ae3d_27d4_eb4f
-    hashes[count] = u32.wrap(hash >> (32 - sampling_bits))
-    count += Int(hash >> (64 - sampling_bits) == 0)
-  }
-
-  hashes.truncate(count)
-  hashes.sort_by_int(hash => hash)
-  hashes.dedup()
-  hashes[..]  // A copy has no spare room.
-}
-
-pub fn union(first: [u32], second: [u32]) -> Prints {
-  var all = List.filled(first.size + second.size, u32(0)), i = 0, j = 0, count = 0
-  while i < first.size and j < second.size {
-    least = min(first[i], second[j])
-    all[count] = least
-    count += 1
-    i += Int(first[i] == least)
-    j += Int(second[j] == least)
-  }
-
-  all.truncate(count)
-  all.extend(first[i..])
-  all.extend(second[j..])
-  all
 }

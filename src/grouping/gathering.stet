@@ -1,77 +1,59 @@
-// Makes a first grouping from fingerprints alone. Each piece starts as a group, and groups pair up
-// with their likeliest partners, over and over, while they fit in a block.
-import /src/layouts { Layout }
-import /src/pieces { Limit, Piece }
-import ./fingerprints { Prints }
-import ./partners
+// Makes a first grouping from fingerprints alone. Each piece starts as a group, and the closest
+// partners' groups merge first, while they fit.
+import sorted { SortedMap }
+import ./partners { Pair }
 
-// A pass makes one merge for every so many groups. The rest wait for a later pass, where they can
-// still join a first choice that was taken. Fewer merges give slightly better groups, more slowly.
-const groups_per_merge = 8
+// Returns groups of items, whose sizes add up to no more than `limit`. An item may be a piece or a
+// whole block, and `item_of` says which one holds a piece.
+pub fn gather(
+  sizes: [Size],
+  pairs: [Pair],
+  limit: Size,
+  item_of: fn(u32) -> u32,
+) -> List<List<u32>> {
+  require every size in sizes { size <= limit }
 
-type Group { members: List<Size> = [], size: Size = 0, prints: Prints = [] }
-
-fn Group.absorb(edit self, take other: Group) {
-  @members.append(other.members)
-  @size += other.size
-  @prints = fingerprints.union(@prints, other.prints)
-}
-
-pub fn gather(pieces: [Piece], prints: [Prints], limit: Limit) -> Layout {
-  claim result.pieces == pieces and result.limit == limit
-
-  var groups = pieces.map(piece => {
-    Group { members: [piece.id], size: piece.bytes.size, prints: prints[piece.id] }
-  })
-
-  // A pass reads every fingerprint, so it isn't repeated for the sake of a few groups.
-  loop {
-    before = groups.size
-    pair_up(edit groups, limit)
-    if before - groups.size <= before / 100 { break }
-  }
-
-  Layout.of(pieces, homes_for(groups, pieces.size, limit), limit)
-}
-
-// Merges the closest pairs of groups. A group merges at most once, since its partners then change.
-fn pair_up(edit groups: List<Group>, limit: Limit) {
-  pairs = partners.closest_pairs(
-    groups.map(group => group.prints[..]),
-    (a, b) => groups[a].size + groups[b].size <= limit,
-  )
-
-  var merges_left = groups.size.ceil_div(groups_per_merge)
-  var has_merged = List.filled(groups.size, false)
-  for (a, b) in pairs {
-    if merges_left == 0 { break }
-    if has_merged[a] or has_merged[b] { continue }
-    has_merged[a] = true
-    has_merged[b] = true
-    merges_left -= 1
-    absorbed = replace(edit groups[b], Group {})
-    groups[a].absorb(absorbed)
+  var groups = List.filled_by(sizes.size, item => Group { members: [u32(item)], size: sizes[item] })
+  var homes = List.filled_by(sizes.size, item => u32(item))
+  for pair in pairs {
+    (one, other) = (homes[item_of(pair.piece)], homes[item_of(pair.partner)])
+    if one == other or groups[one].size + groups[other].size > limit { continue }
+    is_larger = groups[one].members.size >= groups[other].members.size
+    (stays, leaves) = if is_larger { (one, other) } else { (other, one) }
+    for item in groups[leaves].members { homes[item] = stays }
+    absorbed = replace(edit groups[leaves], Group {})
+    groups[stays].absorb(absorbed)
   }
 
   groups.retain(group => not group.members.is_empty())
+  fill(groups, limit)
 }
 
-// Gives each group a block. Even unrelated groups are cheaper in one block than in two, so the
-// smallest go in whatever room the largest leave.
-fn homes_for(take groups: List<Group>, piece_count: Size, limit: Limit) -> List<Size> {
-  groups.sort_by(group => group.size)
-  var homes = List<Size>.filled(piece_count, 0), smallest = 0
-  for largest in reverse 0..groups.size {
-    if largest < smallest { break }
-    home = groups.size - 1 - largest
-    var room = limit - groups[largest].size
-    for id in groups[largest].members { homes[id] = home }
-    while smallest < largest and groups[smallest].size <= room {
-      for id in groups[smallest].members { homes[id] = home }
-      room -= groups[smallest].size
-      smallest += 1
-    }
+type Group { members: List<u32> = [], size: Size = 0 }
+
+// Members stay in the order in which they joined, which keeps the most alike close together.
+fn Group.absorb(edit self, take other: Group) {
+  @members.append(other.members)
+  @size += other.size
+}
+
+// Even unrelated groups are cheaper in one block than in two. So whatever room the largest leaves
+// goes to the largest that fit in it.
+fn fill(take groups: List<Group>, limit: Size) -> List<List<u32>> {
+  var waiting = SortedMap<(Size, Size), Group>(), filled = List<List<u32>>()
+  for number, group in take groups { _ = waiting.put((group.size, number), group) }
+  while not waiting.is_empty() {
+    var joined = Group {}
+    while take_largest(edit waiting, limit - joined.size) is some(group) { joined.absorb(group) }
+    filled.push(joined.members)
   }
 
-  homes
+  filled
+}
+
+// Removes the largest group that fits. Each one's key is its size, and then a number of its own.
+fn take_largest(edit waiting: SortedMap<(Size, Size), Group>, room: Size) -> Group? {
+  var fitting = waiting.iter().at_most((room, Size.largest())).descending()
+  key = (try fitting.next()).key
+  waiting.remove(key)
 }

@@ -1,9 +1,12 @@
-import /src/pieces { Article }
-import /src/samples { articles_of, ids, interleaved, passage }
+import /src/pieces { Article, Limit }
+import /src/samples { articles_of, index_of, interleaved, passage }
 
-fn gathered(articles: [Article], limit: Limit) -> List<List<Size>> {
+fn gathered(articles: [Article], limit: Limit) -> List<List<u32>> {
   all = pieces.cut_all(articles, limit)
-  ids(gather(all, fingerprints.of_pieces(all), limit)).sorted()
+  index = index_of(all)
+  pairs = partners.closest_pairs(index, index.prints(all.size))
+  groups = gather(all.map(piece => piece.bytes.size), pairs, limit, id => id)
+  groups.map(group => group.sorted()).sorted()
 }
 
 test "each topic gets a block" {

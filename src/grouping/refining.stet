@@ -1,26 +1,30 @@
 // Improves a layout by moves and swaps. Fingerprints propose them, and the real coder decides.
 import parallel
+import sorted/numbers
 import /src/changes { Change }
 import /src/layouts { Layout, Proposal }
 import ./estimates
 import ./fingerprints { Prints }
-import ./partners
 
 // How many waiting pairs are looked at to make a batch. It doesn't depend on the number of cores,
 // so every machine writes the same archive.
 const batch_window = 512
+
+// How many pairs of blocks are looked at, for each block.
+const pairs_per_block = 2
 
 pub data Trials { tried: Size = 0, kept: Size = 0 }
 
 // Two blocks to look for a change between, with the lower number first.
 type Pair = (Size, Size)
 
-// Stops when nothing more looks promising, or when it has tried `budget` changes.
-pub fn refine(edit layout: Layout, prints: [Prints], budget: Size) -> Trials {
+// Stops when nothing more looks promising, or when it has tried `budget` changes. A change
+// is promising if it seems to store at least `least_gain` fewer different bytes.
+pub fn refine(edit layout: Layout, prints: [Prints], budget: Size, least_gain: Size = 1) -> Trials {
   claim layout.pieces == old layout.pieces and layout.limit == old layout.limit
   claim layout.exact_cost() <= old layout.exact_cost() - result.kept
 
-  var trials = Trials {}, search = Search.new(layout, prints)
+  var trials = Trials {}, search = Search.new(layout, prints, least_gain)
   while trials.tried < budget {
     proposals = search.propose(layout, prints, budget - trials.tried)
     if proposals.is_empty() { break }
@@ -34,13 +38,18 @@ pub fn refine(edit layout: Layout, prints: [Prints], budget: Size) -> Trials {
 }
 
 type Search {
+  least_gain: Size,
   pairs_by_block: List<List<Pair>>,
   waiting: PairQueue = PairQueue {},
   refused: Map<Pair, List<Change>> = Map(),
 }
 
-fn Search.new(layout: Layout, prints: [Prints]) -> Search {
-  var search = Search { pairs_by_block: List<List<Pair>>.filled(layout.blocks.size, []) }
+fn Search.new(layout: Layout, prints: [Prints], least_gain: Size) -> Search {
+  var search = Search {
+    least_gain,
+    pairs_by_block: List<List<Pair>>.filled(layout.blocks.size, []),
+  }
+
   for pair in partner_blocks(layout, prints) {
     search.pairs_by_block[pair.0].push(pair)
     search.pairs_by_block[pair.1].push(pair)
@@ -60,15 +69,33 @@ fn Search.propose(edit self, layout: Layout, prints: [Prints], most: Size) -> Li
   }
 }
 
+// Returns the pairs of blocks that share the most fingerprints, best first.
 fn partner_blocks(layout: Layout, prints: [Prints]) -> List<Pair> {
-  sets = parallel.map(layout.blocks, block => {
-    var all = block.members.flat_map(piece => prints[piece.id])
-    all.sort_by_int(print => print)
-    all.dedup()
-    all
-  })
+  // Each of these is a fingerprint and then a block that has it.
+  var held = List<u64>()
+  for number, block in layout.blocks {
+    for piece in block.members {
+      for print in prints[piece.id] { held.push((u64(print) << 32) | u32(number)) }
+    }
+  }
 
-  partners.closest_pairs(sets.map(set => set[..]), (_, _) => true)
+  numbers.sort_u64s(edit held)
+  held.dedup()
+
+  // A block meets only the next two that have a fingerprint, which keeps the work linear.
+  var meetings = List.filled(2 * held.size, u64(0)), count = 0
+  for step in 1..=2 {
+    for at in step..held.size {
+      meetings[count] = (held[at - step] <<% 32) | u32.wrap(held[at])
+      count += Int(held[at - step] >> 32 == held[at] >> 32)
+    }
+  }
+
+  numbers.sort_u64s(edit meetings[..count])
+  var runs = meetings[..count].chunks_by(meeting => meeting)
+  runs.sort_by_int(run => -run.size)
+  best = runs.first_items(pairs_per_block * layout.blocks.size)
+  best.map(run => (Size(run[0] >> 32), Size(u32.wrap(run[0]))))
 }
 
 fn Search.best_for(self, pair: Pair, layout: Layout, prints: [Prints]) -> Proposal? {
@@ -79,6 +106,7 @@ fn Search.best_for(self, pair: Pair, layout: Layout, prints: [Prints]) -> Propos
     prints,
     layout.limit,
     @refused.get(pair) else [],
+    @least_gain,
   )
 
   Proposal { first, second, change }

@@ -1,10 +1,10 @@
 import /src/pieces
-import /src/samples { ids, interleaved }
+import /src/samples { ids, interleaved, prints_of }
 
 test "swaps sort out blocks that are full of strangers" {
   articles = interleaved(3, 3)
   all = pieces.cut_all(articles, 1200)
-  prints = fingerprints.of_pieces(all)
+  prints = prints_of(all)
   var layout = layouts.in_order(all, 1200)
   expect refine(edit layout, prints, 100).kept >= 3
   expect ids(layout).sorted() == [[0, 3, 6], [1, 4, 7], [2, 5, 8]]
@@ -16,7 +16,7 @@ test "the search stops at its budget" {
   articles = interleaved(4, 4)
   all = pieces.cut_all(articles, 1600)
   var layout = layouts.in_order(all, 1600)
-  expect refine(edit layout, fingerprints.of_pieces(all), budget).tried == budget
+  expect refine(edit layout, prints_of(all), budget).tried == budget
 }
 
 test "fingerprints that mislead can't spoil a good layout" {
