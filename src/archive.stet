@@ -1,48 +1,77 @@
 // An archive is a file of frames: the blocks, then the lookup table's pages, then its directory.
 // In the first version it was the directory, the pages and then the blocks.
+import ./blocks { Block }
 import ./coder/coder
+import ./collections { Collection }
 import ./damage { Damage }
-import ./frames
+import ./frames { Sink }
 import ./layouts { Layout }
 import ./lookup { Directory, Entry, Place }
-import ./pieces { Article }
+import ./pieces
 
-// The layout has to be of these articles' pieces, and the articles in the order of their names.
-pub fn write(articles: [Article], layout: Layout) -> List<u8> {
-  places = places_of(layout)
-  var entries = List<Entry>(), first = 0
-  for article in articles {
-    size = article.contents.size
-    end = first + pieces.count(size, layout.limit)
-    entries.push(Entry { name: article.name, size, places: places[first..end] })
-    first = end
-  }
+// A block that's ready to be written, with the id and the offset of each piece in it.
+pub type Finished { packed: List<u8>, offsets: List<(Size, Size)> }
 
-  frames.write(block_frames(layout) + lookup.write(entries, layout.limit))
-}
-
-fn block_frames(layout: Layout) -> List<List<u8>> {
+pub fn finished_blocks(layout: Layout) -> List<Finished> {
   // The cost that the search lowers is what the blocks really take up in the file.
-  claim result.sum(frame => frame.size + frames.overhead) == layout.cost()
+  claim result.sum(block => block.packed.size + frames.overhead) == layout.cost()
 
-  layout.blocks.filter(block => not block.members.is_empty()).map(block => copy block.packed)
+  layout.blocks.filter(block => not block.members.is_empty()).map(block => Finished.of(block))
 }
 
-// Returns each piece's place, by its id.
-fn places_of(layout: Layout) -> List<Place> {
-  var places = List<Place?>.filled(layout.pieces.size, none), number = 0
-  for block in layout.blocks {
-    if block.members.is_empty() { continue }
-    var offset = 0
-    for piece in block.members {
-      places[piece.id] = Place { block: number, offset }
-      offset += piece.bytes.size
-    }
+// Nothing else makes one, so a block is written only once its pieces have been read back from it.
+fn Finished.of(block: Block) -> Finished {
+  claim result.packed == block.packed
 
-    number += 1
+  unpacked = coder.unpack(block.packed, pieces.total_size(block.members)) catch Damage(_) {
+    panic("a new block can't be unpacked")
   }
 
-  places.map(place => place else panic("a layout has every piece"))
+  var offsets = List<(Size, Size)>(), offset = 0
+  for piece in block.members {
+    if not unpacked[offset..].starts_with(piece.bytes) { panic("a new block doesn't read back") }
+    offsets.push((piece.id, offset))
+    offset += piece.bytes.size
+  }
+
+  Finished { packed: block.packed, offsets }
+}
+
+// `places` has each piece's place, by its id, once its block has been added.
+pub type Writer { file: frames.Writer, places: List<Place?> }
+
+pub fn Writer.new(take sink: Sink, piece_count: Size) -> Writer {
+  Writer { file: frames.Writer.new(sink), places: List<Place?>.filled(piece_count, none) }
+}
+
+pub fn Writer.add(edit self, block: Finished) {
+  for (id, offset) in block.offsets {
+    if @places[id] is not none { panic("a piece would be stored twice") }
+    @places[id] = Place { block: @file.count, offset }
+  }
+
+  @file.add(block.packed)
+}
+
+// Adds the lookup table, and returns the sink and the archive's size.
+pub fn Writer.finish(take self, collection: Collection) -> (Sink, Size) {
+  Writer { file, places } = take self
+  var output = file
+  table = lookup.write(collection.articles.size, places.size, collection.limit, at => {
+    entry_for(collection, at, places)
+  })
+
+  for frame in table { output.add(frame) }
+  file_size = output.file_size()
+  (output.finish(), file_size)
+}
+
+fn entry_for(collection: Collection, at: Size, places: [Place?]) -> Entry {
+  article = collection.articles[at]
+  first = collection.first_piece(at)
+  own = places[first..first + pieces.count(article.size, collection.limit)]
+  found = own.map(place => place else panic("a piece would be left out"))
+  Entry { name: article.name, size: article.size, places: found }
 }
 
 pub type Reader {
@@ -128,23 +157,4 @@ fn Reader.unpack(self, number: Size) -> UnpackedBlock {
 
 fn UnpackedBlock.piece(self, place: Place, size: Size) -> [u8] {
   @bytes.slice(place.offset, place.offset + size) else fail Damage.bad_table
-}
-
-// Returns whether reading the file gives exactly these articles, which are in the order of their
-// names.
-pub fn reads_back(file: [u8], articles: [Article]) -> Bool {
-  {
-    var reader = Reader.open(:memory(file))
-    entries = reader.entries_by_block()
-    for entry in entries {
-      at = articles.partition_point(article => article.name < entry.name)
-      var contents = List<u8>()
-      reader.read(entry, piece => contents.extend(piece))
-      if articles.get(at) != (Article { name: entry.name, contents }) { return false }
-    }
-
-    entries.size == articles.size
-  } catch Damage(_) {
-    false
-  }
 }

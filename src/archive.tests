@@ -1,11 +1,12 @@
+import ./collections { Article }
 import ./pieces { Limit }
-import ./samples { articles_of }
+import ./samples { articles_of, reads_back, write_archive }
 
 type SmallLimit = Int where 1 <= it <= 40
 
 fn archive_of(articles: [Article], limit: Limit) -> List<u8> {
-  all = pieces.cut_all(articles, limit)
-  write(articles, layouts.in_order(all, limit))
+  all = samples.cut_all(articles, limit)
+  write_archive(articles, samples.in_order(all, limit))
 }
 
 fn contents_of(file: [u8], name: Str) -> List<u8>? {
@@ -35,9 +36,10 @@ test "articles on both sides of a page's edge can be looked up" {
 
 test "empty blocks aren't written" {
   articles = articles_of(["a", "b", "c"])
-  all = pieces.cut_all(articles, 2)
-  file = write(articles, Layout.of(all, [3, 1, 3], 2))
-  expect file == write(articles, Layout.of(all, [1, 0, 1], 2)) and reads_back(file, articles)
+  all = samples.cut_all(articles, 2)
+  file = write_archive(articles, Layout.of(all, [3, 1, 3], 2))
+  expect file == write_archive(articles, Layout.of(all, [1, 0, 1], 2))
+    and reads_back(file, articles)
 }
 
 test "reading back notices an article that's changed, renamed, missing or extra" {
@@ -56,7 +58,7 @@ test "reading back notices an article that's changed, renamed, missing or extra"
 // The checksums are right, so only the reader's own checks can refuse these.
 fn forged(place: Place, block: Str) -> List<u8> {
   entry = Entry { name: "a", size: 3, places: [place] }
-  frames.write([coder.pack(block)] + lookup.write([entry], 4))
+  samples.write_frames([coder.pack(block)] + lookup.write(1, 2, 4, _ => entry))
 }
 
 test "a forged table or block is refused" {
@@ -94,5 +96,5 @@ test "damage behind a correct checksum can't crash the reader" (edits: List<(u8,
     part[Int(at) % part.size] = byte
   }
 
-  _ = reads_back(frames.write(parts), articles)
+  _ = reads_back(samples.write_frames(parts), articles)
 }

@@ -5,23 +5,20 @@ import io
 import printf
 import system
 import ./archive
+import ./collections { Article, Collection }
 import ./packing
-import ./pieces { Article, Limit }
+import ./pieces { Limit }
 
 pub data NoSuchArticle { name: Text }
 pub data ArchiveInFolder {}
 pub data CantUnpack { folder: Text, reason: Text }
 
 pub fn pack(folder: Path, to: Path, limit: Limit, effort: u16) {
-  // An archive is saved only once its articles have been read back from it.
-  claim before io.save(_, saved, _) { archive.reads_back(file: saved) returned true }
-
   // It could replace an article, and the next run would take it for one.
   if io.is_within(to, folder) { fail ArchiveInFolder {} }
 
   articles = read_articles(folder)
-  (file, report) = packing.pack(articles, limit, effort)
-  if not archive.reads_back(file, articles) { panic("the new archive doesn't read back") }
+  (file, report) = packing.pack(Collection.of(articles, limit), effort)
   io.save(to, file)
   Console.print(report.text())
 }

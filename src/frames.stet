@@ -10,6 +10,7 @@
 // The first version, which is only read, has "TOGETHR1", the offsets, and then the frames. There
 // the first offset says where the offsets end, and so how many frames there are.
 import crc
+import file_changes
 import io
 import ./damage { Damage }
 
@@ -23,23 +24,59 @@ const offset_size = 8
 const head_size = magic_size + 2 * offset_size
 const checksum_size = 4
 
-// The size of a file with no frames, and what each frame adds besides its contents.
-pub const empty_size = head_size + offset_size
+// What each frame adds to the file besides its contents.
 pub const overhead = offset_size + checksum_size
 
-pub fn write(frames: [List<u8>]) -> List<u8> {
-  tested claim result.size == empty_size + frames.sum(frame => frame.size + overhead)
+// Where a new archive goes.
+pub type Sink = file(file_changes.Writer) | memory(List<u8>)
 
-  var file = List.filled(head_size, u8(0)), offsets = List<u8>()
-  for number, frame in frames {
-    offsets.put_le64(u64(file.size))
-    file.extend(frame)
-    file.put_le32(checksum(number, frame))
+fn Sink.add(edit self, bytes: [u8]) {
+  match edit self {
+    :file(file) => file.add(bytes)
+    :memory(held) => held.extend(bytes)
   }
+}
 
-  end = u64(file.size).le_bytes()
-  file[..head_size].copy_from(concat([Version.second.magic, end, u64(frames.size).le_bytes()]))
-  concat([file, offsets, end])
+fn Sink.rewrite_start(edit self, bytes: [u8]) {
+  match edit self {
+    :file(file) => file.rewrite(0, bytes)
+    :memory(held) => held[..bytes.size].copy_from(bytes)
+  }
+}
+
+pub fn Sink.into_bytes(take self) -> List<u8> {
+  :memory(held) = take self else panic("only a sink in memory is asked for its bytes")
+  held
+}
+
+pub type Writer {
+  sink: Sink,
+  offsets: List<u8> = [],
+  end: Size = head_size,
+  pub readonly count: Size = 0,
+}
+
+pub fn Writer.new(take sink: Sink) -> Writer {
+  sink.add([u8(0); head_size])
+  Writer { sink }
+}
+
+pub fn Writer.add(edit self, contents: [u8]) {
+  @sink.add(contents)
+  @sink.add(checksum(@count, contents).le_bytes())
+  @offsets.put_le64(u64(@end))
+  @end += contents.size + checksum_size
+  @count += 1
+}
+
+// Returns the size that the file would have if it were finished now.
+pub fn Writer.file_size(self) -> Size { @end + @offsets.size + offset_size }
+
+pub fn Writer.finish(take self) -> Sink {
+  @sink.add(@offsets)
+  @sink.add(u64(@end).le_bytes())
+  @sink.rewrite_start(concat([Version.second.magic, u64(@end).le_bytes(), u64(@count).le_bytes()]))
+  @sink
 }
 
 // The number is included so that one whole frame can't pass for another.

@@ -34,24 +34,6 @@ pub fn Layout.of(pieces: [Piece], homes: [Size], limit: Limit) -> Layout {
   Layout { pieces, limit, blocks: parallel.map(groups, group => Block.of(group)) }
 }
 
-// Fills each block with pieces in their given order, until the next one doesn't fit.
-pub fn in_order(pieces: [Piece], limit: Limit) -> Layout {
-  claim result.pieces == pieces and result.limit == limit
-
-  var homes = List<Size>(), home = 0, room: Int = limit
-  for piece in pieces {
-    if piece.bytes.size > room {
-      home += 1
-      room = limit
-    }
-
-    homes.push(home)
-    room -= piece.bytes.size
-  }
-
-  Layout.of(pieces, homes, limit)
-}
-
 // Returns how many bytes the blocks add to the archive.
 pub fn Layout.cost(self) -> Int {
   claim result == @exact_cost()

@@ -1,9 +1,8 @@
-import ./archive
-import ./samples { articles_of, ids, interleaved }
+import ./samples { articles_of, ids, in_order, interleaved }
 
 test "blocks are filled in order, right up to the limit" {
   articles = articles_of(["ab", "cd", "e", "", "fghijk", "l"])
-  all = pieces.cut_all(articles, 4)
+  all = samples.cut_all(articles, 4)
   layout = in_order(all, 4)
   expect ids(layout) == [[0, 1], [2], [3], [4, 5]]
   expect layout.blocks[3].packed == concat([[0], "jkl"])
@@ -14,7 +13,7 @@ test "no pieces make no blocks" { expect in_order([], 4).block_count() == 0 }
 
 test "a change is kept only if it fits and is smaller" {
   articles = interleaved(2, 4)
-  all = pieces.cut_all(articles, 1199)
+  all = samples.cut_all(articles, 1199)
   var layout = Layout.of(all, [0, 0, 1, 1, 2, 3, 2, 3], 1199)
   overfills = Proposal { first: 0, second: 1, change: :move(0) }
   unites = Proposal { first: 0, second: 1, change: :swap(1, 2) }
@@ -26,7 +25,7 @@ test "a change is kept only if it fits and is smaller" {
 
 test "a tie isn't kept, but emptying a block is" {
   articles = articles_of(["a", "b"])
-  all = pieces.cut_all(articles, 2)
+  all = samples.cut_all(articles, 2)
   var layout = Layout.of(all, [0, 1], 2)
   expect layout.try_all([Proposal { first: 0, second: 1, change: :swap(0, 1) }]) == [false]
   expect layout.try_all([Proposal { first: 0, second: 1, change: :move(0) }]) == [true]
@@ -37,16 +36,16 @@ type Few = Int where 0 <= it < 6
 
 test "the real file shrinks by what each kept change saves" (steps: List<(Few, Few, Few)>) {
   articles = interleaved(2, 3)
-  all = pieces.cut_all(articles, 1200)
+  all = samples.cut_all(articles, 1200)
   var layout = Layout.of(all, [0, 0, 1, 1, 2, 2], 1200)
   for (block, one, other) in steps {
-    (file, cost) = (archive.write(articles, layout), layout.cost())
+    (file, cost) = (samples.write_archive(articles, layout), layout.cost())
     change: Change = if one == other { :move(one) } else { :swap(one, other) }
     kept = layout.try_all([Proposal { first: block % 3, second: (block + 1) % 3, change }])
-    new_file = archive.write(articles, layout)
+    new_file = samples.write_archive(articles, layout)
     expect if kept[0] { new_file.size < file.size } else { new_file == file }
     expect file.size - new_file.size == cost - layout.cost()
   }
 
-  expect archive.reads_back(archive.write(articles, layout), articles)
+  expect samples.reads_back(samples.write_archive(articles, layout), articles)
 }

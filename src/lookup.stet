@@ -36,18 +36,34 @@ fn Directory.block_bits(self) -> Size { max(u64(@piece_count).bit_width(), 1) }
 
 fn Directory.offset_bits(self) -> Size { u64(@limit - 1).bit_width() }
 
-// Returns the pages, and then the directory.
-pub fn write(entries: [Entry], limit: Limit) -> List<List<u8>> {
-  require is_in_order(entries)
+// Returns the pages, and then the directory, once every entry has been read back from them.
+// Entries are asked for a page at a time, so that they needn't all be in memory.
+pub fn write(
+  count: Size,
+  piece_count: Size,
+  limit: Limit,
+  entry_at: pure fn(Size) -> Entry,
+) -> List<List<u8>> {
+  page_count = count.ceil_div(articles_per_page)
+  first_names = List.filled_by(page_count, page => entry_at(page * articles_per_page).name)
+  written = Directory { limit, piece_count, first_names }.write()
+  directory = Directory.read(written) catch _ { panic("a new directory can't be read") }
+  var pages = parallel.filled_by(page_count, page => {
+    first = page * articles_per_page
+    entries = List.filled_by(min(count - first, articles_per_page), at => entry_at(first + at))
+    bytes = directory.write_page(entries)
+    if not directory.reads_back(page, bytes, entries) { panic("a new page doesn't read back") }
+    bytes
+  })
 
-  pages = entries.chunks(articles_per_page).list()
-  directory = Directory {
-    limit,
-    piece_count: entries.sum(entry => entry.places.size),
-    first_names: pages.map(page => copy page[0].name),
-  }
+  pages.push(written)
+  pages
+}
 
-  parallel.map(pages, page => directory.write_page(page)) + [directory.write()]
+fn Directory.reads_back(self, page: Size, bytes: [u8], entries: [Entry]) -> Bool {
+  is_in_order(entries)
+    and [0, entries.size - 1].all(at => @page_for(entries[at].name) == page)
+    and ((@read_page(:second, bytes) == entries) catch _ { false })
 }
 
 pub fn is_in_order(entries: [Entry]) -> Bool {

@@ -4,8 +4,8 @@ import server/scenarios {
   CommandResult, check_all_or_nothing, check_concurrent, read_file, read_file_bytes, run_command,
   write_file,
 }
-import ./archive
-import ./layouts
+import ./collections
+import ./samples
 
 const otter =
   "The otter lives by rivers, and the otter eats the fish that live in rivers.\n".repeat(3)
@@ -60,10 +60,13 @@ test "unpack writes every article, but not over a folder that exists" with scena
 
 test "a forged name can't lead out of the folder" with scenarios {
   articles = [
-    pieces.Article { name: each("../planted", "/here/planted", "a/../../planted"), contents: [1] },
+    collections.Article {
+      name: each("../planted", "/here/planted", "a/../../planted"),
+      contents: [1],
+    },
   ]
-  all = pieces.cut_all(articles, 10)
-  forged = archive.write(articles, layouts.in_order(all, 10))
+  all = samples.cut_all(articles, 10)
+  forged = samples.write_archive(articles, samples.in_order(all, 10))
   with_archive(() => {
     write_file("all", forged)
     expect run_command("unpack all out").exit_code == 2 and read_file_bytes("planted") is none

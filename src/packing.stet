@@ -1,64 +1,127 @@
-// The steps from articles to an archive's bytes.
-import parallel
-import ./archive
-import ./grouping/fingerprints
-import ./grouping/gathering
+// The steps from a collection to an archive.
+import cores
+import ./archive { Finished }
+import ./collections { Collection }
+import ./frames { Sink }
+import ./grouping/fingerprints { Prints }
 import ./grouping/partners
 import ./grouping/refining { Trials }
 import ./layouts { Layout }
-import ./pieces { Article, Limit, Piece }
+import ./plans { Batch }
 import ./reports { Report, Stage }
+import ./surveys { Survey }
 
-// The articles have to be in the order of their names. `effort` is how many moves and swaps may be
-// tried for each block.
-pub fn pack(articles: [Article], limit: Limit, effort: u16) -> (List<u8>, Report) {
-  all = pieces.cut_all(articles, limit)
-  groupings = group(all, limit, effort)
-  report = Report {
-    article_count: articles.size,
-    unpacked_size: pieces.total_size(all),
-    limit,
-    alphabetical: measure(articles, groupings.alphabetical),
-    gathered: measure(articles, groupings.gathered),
-    written: measure(articles, groupings.best),
-    trials: groupings.trials,
-  }
-
-  (archive.write(articles, groupings.best), report)
+pub type Packer {
+  collection: read Collection,
+  effort: u16,
+  prints: List<Prints>,
+  plan: List<Batch>,
+  alphabetical: Stage,
+  // What gathering came to, if it lost and the plan is now the alphabetical one.
+  gathered: Stage? = none,
 }
 
-data Groupings { alphabetical: Layout, gathered: Layout, best: Layout, trials: Trials }
+// `effort` is how many moves and swaps may be tried for each block.
+pub fn Packer.new(collection: read Collection, effort: u16) -> Packer {
+  Survey { alphabetical, sheets } = take Survey.of(collection)
+  (prints, pairs) = find_partners(sheets, collection.spans.size)
+  Packer { collection, effort, prints, plan: plans.gathered(collection, pairs), alphabetical }
+}
 
-fn group(all: [Piece], limit: Limit, effort: u16) -> Groupings {
-  claim result.best.pieces == all and result.best.limit == limit
+fn find_partners(
+  take sheets: List<fingerprints.Sheet>,
+  piece_count: Size,
+) -> (List<Prints>, List<partners.Pair>) {
+  index = fingerprints.Index.of(sheets)
+  prints = index.prints(piece_count)
+  pairs = partners.closest_pairs(index, prints)
+  (prints, pairs)
+}
+
+// Gathering didn't beat alphabetical grouping. That's only known once its blocks have been written.
+pub data GatheringLost { gathered: Stage }
+
+pub fn Packer.start_from_alphabetical(edit self, lost: GatheringLost) {
+  @plan = plans.alphabetical(@collection)
+  @gathered = lost.gathered
+}
+
+// If this fails with GatheringLost, drop what it wrote, and call start_from_alphabetical before you
+// write again. It fails that way at most once.
+pub fn Packer.write(self, take sink: Sink) -> (Sink, Report) {
+  (writer, totals) = cores.fold(
+    @plan,
+    :in_order,
+    (archive.Writer.new(sink, @collection.spans.size), Totals {}),
+    batch => @pack_batch(batch),
+    (edit so_far, take packed) => {
+      for block in packed.0 { so_far.0.add(block) }
+      so_far.1.add(packed.1)
+    },
+  )
+
+  if @gathered is none and totals.before.file_size >= @alphabetical.file_size {
+    fail GatheringLost { gathered: totals.before }
+  }
+
+  (filled, file_size) = writer.finish(@collection)
+
+  // The lookup table is the same size under any grouping.
+  table_size = file_size - totals.after.file_size
+  report = Report {
+    article_count: @collection.articles.size,
+    unpacked_size: @collection.articles.sum(article => article.size),
+    limit: @collection.limit,
+    alphabetical: @alphabetical.with_table(table_size),
+    gathered: (@gathered else totals.before).with_table(table_size),
+    written: totals.after.with_table(table_size),
+    trials: totals.trials,
+  }
 
   // Nobody is worse off than if they'd grouped the articles alphabetically.
-  claim result.best.exact_cost() <= layouts.in_order(all, limit).exact_cost() - result.trials.kept
-
-  // A piece that fills a block can't have a partner.
-  loose = all.filter(piece => piece.bytes.size < limit)
-  sheets = parallel.map(loose.chunks(256).list(), close => fingerprints.sheets_of(close))
-  index = fingerprints.Index.of(sheets.flatten())
-  prints = index.prints(all.size)
-  pairs = partners.closest_pairs(index, prints)
-  groups = gathering.gather(all.map(piece => piece.bytes.size), pairs, limit, id => id)
-  var homes = List<Size>.filled(all.size, 0)
-  for home, members in groups {
-    for id in members { homes[id] = home }
-  }
-
-  alphabetical = layouts.in_order(all, limit)
-  gathered = Layout.of(all, homes, limit)
-  var best = if gathered.cost() < alphabetical.cost() { gathered } else { alphabetical }
-  trials = refining.refine(
-    edit best,
-    prints,
-    Int(effort) * best.block_count(),
-    limit.ceil_div(8 * Int(effort) + 1),
-  )
-  Groupings { alphabetical, gathered, best, trials }
+  if file_size > report.alphabetical.file_size { panic("the archive is larger than alphabetical") }
+  (filled, report)
 }
 
-fn measure(articles: [Article], layout: Layout) -> Stage {
-  Stage { block_count: layout.block_count(), file_size: archive.write(articles, layout).size }
+// Some blocks before and after their moves.
+data Totals { before: Stage = Stage {}, after: Stage = Stage {}, trials: Trials = Trials {} }
+
+fn Totals.add(edit self, other: Totals) {
+  @before.add(other.before)
+  @after.add(other.after)
+  @trials.tried += other.trials.tried
+  @trials.kept += other.trials.kept
+}
+
+fn Packer.pack_batch(self, batch: Batch) -> (List<Finished>, Totals) {
+  ids = batch.blocks.flatten()
+  bytes = @collection.read(ids)
+  pieces = @collection.pieces_in(ids, bytes)
+  var homes = List<Size>()
+  for home, members in batch.blocks { homes.grow_by(members.size, home) }
+
+  var layout = Layout.of(pieces, homes, @collection.limit)
+  before = measure(layout)
+  trials = refining.refine(edit layout, @prints, Int(@effort) * before.block_count, @least_gain())
+  (archive.finished_blocks(layout), Totals { before, after: measure(layout), trials })
+}
+
+// Trying a change costs as much as packing two blocks, so it has to promise a fair share of one.
+fn Packer.least_gain(self) -> Size { @collection.limit.ceil_div(8 * Int(@effort) + 1) }
+
+fn measure(layout: Layout) -> Stage {
+  Stage { block_count: layout.block_count(), file_size: layout.cost() }
+}
+
+// Returns the archive's bytes.
+pub fn pack(collection: Collection, effort: u16) -> (List<u8>, Report) {
+  var packer = Packer.new(collection, effort)
+  loop {
+    (sink, report) = packer.write(:memory([])) catch GatheringLost(lost) {
+      packer.start_from_alphabetical(lost)
+      continue
+    }
+
+    return (sink.into_bytes(), report)
+  }
 }

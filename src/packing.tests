@@ -1,10 +1,15 @@
 import ./coder/coder
-import ./frames
+import ./collections { Article }
+import ./pieces { Limit }
 import ./samples { articles_of, interleaved, passage }
 
 // Checks the rules on the file itself, and not on the layout that it came from.
 fn expect_rules_hold(articles: [Article], limit: Limit) -> Report {
-  (file, report) = pack(articles, limit, 4)
+  (file, report) = pack(Collection.of(articles, limit), 4)
+  all = samples.cut_all(articles, limit)
+  alphabetical = samples.in_order(all, limit)
+  expect report.alphabetical.file_size == samples.write_archive(articles, alphabetical).size
+  expect report.alphabetical.block_count == alphabetical.block_count()
   expect file.size == report.written.file_size
   expect file.size
     <= min(report.alphabetical.file_size, report.gathered.file_size) - report.trials.kept
@@ -59,4 +64,13 @@ test "moves improve on gathering when topics overlap" {
   texts = List.filled_by(40, at => passage(at % 5, 150) + passage(10 + at % 7, 100 + 3 * at))
   report = expect_rules_hold(articles_of(texts), 1500)
   expect report.written.file_size < report.gathered.file_size < report.alphabetical.file_size
+}
+
+test "the rules hold across several batches" {
+  set_time_limit(120s)
+  texts = List.filled_by(60, at => passage(at % 6, 4000) + passage(100 + at, 10 * at * (at % 4)))
+  articles = articles_of(texts)
+  expect plans.alphabetical(Collection.of(articles, 16_000)).size > 1
+  report = expect_rules_hold(articles, 16_000)
+  expect report.gathered.file_size < report.alphabetical.file_size
 }

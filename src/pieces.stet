@@ -4,49 +4,30 @@ import ./coder/coder
 // The most bytes that a block may unpack to.
 pub type Limit = Int where 1 <= it <= coder.max_size
 
-pub data Article { name: Text, contents: List<u8> }
-
 // Pieces are numbered from 0, in the order of their articles.
 pub data Piece { id: Size, bytes: [u8] }
 
-pub fn cut_all(articles: [Article], limit: Limit) -> List<Piece> {
-  claim every id, piece in result { piece.id == id and piece.bytes.size <= limit }
-
-  // Cutting loses no byte, and repeats none.
-  claim joined(result) == articles.flat_map(article => article.contents[..])
-
-  var pieces = List<Piece>()
-  for article in articles {
-    spec before = joined(pieces)
-    parts = cut(article.contents, limit)
-    for at, bytes in parts {
-      invariant joined(pieces) == before + parts[..at].flat_map(part => part)
-
-      pieces.push(Piece { id: pieces.size, bytes })
-    }
-  }
-
-  pieces
-}
-
-spec fn joined(pieces: [Piece]) -> [u8] { pieces.flat_map(piece => piece.bytes) }
+// Where a piece is in its article.
+pub data Span { article: u32, size: u32, start: Size }
 
 // Every piece but the last fills a block. An empty article has no pieces.
-fn cut(contents: [u8], limit: Limit) -> List<[u8]> {
-  claim result.flat_map(bytes => bytes) == contents
-  claim every bytes in result { 1 <= bytes.size <= limit }
+pub fn cut(article: u32, size: Size, limit: Limit) -> List<Span> {
+  // Cutting loses no byte, and repeats none.
+  claim result.sum(span => Int(span.size)) == size
+  claim every at, span in result { span.start == result[..at].sum(done => Int(done.size)) }
+  claim every span in result { span.article == article and 1 <= span.size <= limit }
 
   // Only an article that's larger than the limit can span blocks.
-  claim (result.size > 1) == (contents.size > limit)
+  claim (result.size > 1) == (size > limit)
 
-  var parts = List<[u8]>(), done = 0
-  while done < contents.size {
-    part = contents[done..].first_items(limit)
-    parts.push(part)
-    done += part.size
+  var spans = List<Span>(), start = 0
+  while start < size {
+    part = min(size - start, limit)
+    spans.push(Span { article, size: u32(part), start })
+    start += part
   }
 
-  parts
+  spans
 }
 
 // Returns how many pieces an article of this size is cut into.
@@ -55,11 +36,11 @@ pub fn count(size: Size, limit: Limit) -> Size { size.ceil_div(limit) }
 pub fn total_size(pieces: [Piece]) -> Int { pieces.sum(piece => piece.bytes.size) }
 
 test "an article is cut only if it's over the limit" {
-  expect cut("", 3) == []
-  expect cut("abc", 3) == ["abc".bytes]
-  expect cut("abcd", 3) == ["abc".bytes, "d".bytes]
+  expect cut(7, 0, 3) == []
+  expect cut(7, 3, 3) == [Span { article: 7, size: 3, start: 0 }]
+  expect cut(7, 4, 3) == cut(7, 3, 3) + [Span { article: 7, size: 1, start: 3 }]
 }
 
-test "count agrees with cut" (contents: List<u8>, limit: Limit) {
-  expect count(contents.size, limit) == cut(contents, limit).size
+test "count agrees with cut" (size: u16, limit: Limit) {
+  expect count(size, limit) == cut(0, size, limit).size
 }

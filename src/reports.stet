@@ -1,8 +1,17 @@
 // What pack prints.
 import ./grouping/refining { Trials }
 
-// A grouping, with the size of the whole archive that it makes.
-pub data Stage { block_count: Size, file_size: Size }
+// Some blocks, and how much of the archive they take. In a report that includes the lookup table.
+pub data Stage { block_count: Size = 0, file_size: Size = 0 }
+
+pub fn Stage.add(edit self, other: Stage) {
+  @block_count += other.block_count
+  @file_size += other.file_size
+}
+
+pub fn Stage.with_table(self, table_size: Size) -> Stage {
+  Stage { ..self, file_size: @file_size + table_size }
+}
 
 pub data Report {
   article_count: Size,

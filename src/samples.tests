@@ -1,8 +1,13 @@
-// Articles and pieces for the other tests.
+// Articles, and plain versions of the steps that pack takes a batch at a time, for the other tests.
 import random
+import ./archive { Reader }
+import ./collections { Article, Collection }
+import ./damage { Damage }
+import ./frames
 import ./grouping/fingerprints { Index, Prints }
 import ./layouts { Layout }
-import ./pieces { Article, Piece }
+import ./lookup { Entry }
+import ./pieces { Limit, Piece }
 
 // Makes an article of each text, with names that are in the same order.
 pub fn articles_of(texts: [Text]) -> List<Article> {
@@ -30,3 +35,64 @@ pub fn interleaved(topics: Size, each_topic: Size) -> List<Article> {
 pub fn index_of(all: [Piece]) -> Index { Index.of(fingerprints.sheets_of(all)) }
 
 pub fn prints_of(all: [Piece]) -> List<Prints> { index_of(all).prints(all.size) }
+
+pub fn cut_all(articles: [Article], limit: Limit) -> List<Piece> {
+  var all = List<Piece>()
+  for article in articles {
+    for bytes in article.contents.chunks(limit) { all.push(Piece { id: all.size, bytes }) }
+  }
+
+  all
+}
+
+// Fills each block with pieces in their given order, until the next one doesn't fit.
+pub fn in_order(all: [Piece], limit: Limit) -> Layout {
+  var homes = List<Size>(), home = 0, room: Int = limit
+  for piece in all {
+    if piece.bytes.size > room {
+      home += 1
+      room = limit
+    }
+
+    homes.push(home)
+    room -= piece.bytes.size
+  }
+
+  Layout.of(all, homes, limit)
+}
+
+pub fn write_frames(parts: [List<u8>]) -> List<u8> {
+  var writer = frames.Writer.new(:memory([]))
+  for part in parts { writer.add(part) }
+  writer.finish().into_bytes()
+}
+
+pub fn write_table(entries: [Entry], limit: Limit) -> List<List<u8>> {
+  lookup.write(entries.size, entries.sum(entry => entry.places.size), limit, at => entries[at])
+}
+
+pub fn write_archive(articles: [Article], layout: Layout) -> List<u8> {
+  var writer = archive.Writer.new(:memory([]), layout.pieces.size)
+  for block in archive.finished_blocks(layout) { writer.add(block) }
+  (sink, _) = writer.finish(Collection.of(articles, layout.limit))
+  sink.into_bytes()
+}
+
+// Returns whether reading the file gives exactly these articles, which are in the order of their
+// names.
+pub fn reads_back(file: [u8], articles: [Article]) -> Bool {
+  {
+    var reader = Reader.open(:memory(file))
+    entries = reader.entries_by_block()
+    for entry in entries {
+      at = articles.partition_point(article => article.name < entry.name)
+      var contents = List<u8>()
+      reader.read(entry, piece => contents.extend(piece))
+      if articles.get(at) != (Article { name: entry.name, contents }) { return false }
+    }
+
+    entries.size == articles.size
+  } catch Damage(_) {
+    false
+  }
+}

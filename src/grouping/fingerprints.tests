@@ -2,7 +2,7 @@ import /src/samples { articles_of, passage }
 
 fn prints_of(texts: [Text]) -> List<Prints> {
   articles = articles_of(texts)
-  samples.prints_of(pieces.cut_all(articles, 10_000))
+  samples.prints_of(samples.cut_all(articles, 10_000))
 }
 
 test "a shared passage is found wherever it is" {

@@ -1,8 +1,9 @@
-import /src/pieces { Article, Limit }
+import /src/collections { Article }
+import /src/pieces { Limit }
 import /src/samples { articles_of, index_of, interleaved, passage }
 
 fn gathered(articles: [Article], limit: Limit) -> List<List<u32>> {
-  all = pieces.cut_all(articles, limit)
+  all = samples.cut_all(articles, limit)
   index = index_of(all)
   pairs = partners.closest_pairs(index, index.prints(all.size))
   groups = gather(all.map(piece => piece.bytes.size), pairs, limit, id => id)
@@ -25,6 +26,6 @@ test "articles with nothing in common still share blocks" {
 test "gathering never overfills a block" (drawn: List<(Bool, u8)>, extra_room: u8) {
   articles = articles_of(drawn.map(((topic, size)) => passage(Int(topic), size)))
   limit = 50 + Int(extra_room)
-  all = pieces.cut_all(articles, limit)
+  all = samples.cut_all(articles, limit)
   for block in gathered(articles, limit) { expect 0 < block.sum(id => all[id].bytes.size) <= limit }
 }

@@ -1,11 +1,10 @@
-import /src/pieces
 import /src/samples { ids, interleaved, prints_of }
 
 test "swaps sort out blocks that are full of strangers" {
   articles = interleaved(3, 3)
-  all = pieces.cut_all(articles, 1200)
+  all = samples.cut_all(articles, 1200)
   prints = prints_of(all)
-  var layout = layouts.in_order(all, 1200)
+  var layout = samples.in_order(all, 1200)
   expect refine(edit layout, prints, 100).kept >= 3
   expect ids(layout).sorted() == [[0, 3, 6], [1, 4, 7], [2, 5, 8]]
   expect refine(edit layout, prints, 100) == Trials {}
@@ -14,14 +13,14 @@ test "swaps sort out blocks that are full of strangers" {
 test "the search stops at its budget" {
   budget = each(0, 1, 2)
   articles = interleaved(4, 4)
-  all = pieces.cut_all(articles, 1600)
-  var layout = layouts.in_order(all, 1600)
+  all = samples.cut_all(articles, 1600)
+  var layout = samples.in_order(all, 1600)
   expect refine(edit layout, prints_of(all), budget).tried == budget
 }
 
 test "fingerprints that mislead can't spoil a good layout" {
   articles = interleaved(2, 2)
-  all = pieces.cut_all(articles, 800)
+  all = samples.cut_all(articles, 800)
   var layout = Layout.of(all, [0, 1, 0, 1], 800)
   expect refine(edit layout, [[0], [0], [1], [1]], 100) == Trials { tried: 2, kept: 0 }
   expect ids(layout) == [[0, 2], [1, 3]]
