@@ -2,7 +2,7 @@
 // In the first version it was the directory, the pages and then the blocks.
 import ./blocks { Block }
 import ./coder/coder
-import ./collections { Collection }
+import ./catalogs { Catalog }
 import ./damage { Damage }
 import ./frames { Sink }
 import ./layouts { Layout }
@@ -54,11 +54,11 @@ pub fn Writer.add(edit self, block: Finished) {
 }
 
 // Adds the lookup table, and returns the sink and the archive's size.
-pub fn Writer.finish(take self, collection: Collection) -> (Sink, Size) {
+pub fn Writer.finish(take self, catalog: Catalog) -> (Sink, Size) {
   Writer { file, places } = take self
   var output = file
-  table = lookup.write(collection.articles.size, places.size, collection.limit, at => {
-    entry_for(collection, at, places)
+  table = lookup.write(catalog.articles.size, places.size, catalog.limit, at => {
+    entry_for(catalog, at, places)
   })
 
   for frame in table { output.add(frame) }
@@ -66,10 +66,10 @@ pub fn Writer.finish(take self, collection: Collection) -> (Sink, Size) {
   (output.finish(), file_size)
 }
 
-fn entry_for(collection: Collection, at: Size, places: [Place?]) -> Entry {
-  article = collection.articles[at]
-  first = collection.first_piece(at)
-  own = places[first..first + pieces.count(article.size, collection.limit)]
+fn entry_for(catalog: Catalog, at: Size, places: [Place?]) -> Entry {
+  article = catalog.articles[at]
+  first = catalog.first_piece(at)
+  own = places[first..first + pieces.count(article.size, catalog.limit)]
   found = own.map(place => place else panic("a piece would be left out"))
   Entry { name: article.name, size: article.size, places: found }
 }

@@ -1,13 +1,16 @@
 // What each command does with files and streams.
+import cores
 import error
 import file_trees
 import io
 import printf
 import system
 import ./archive
-import ./collections { Article, Collection }
+import ./collections { Article, Changed, Collection }
+import ./listing { Listing }
 import ./packing
 import ./pieces { Limit }
+import ./reports { Report }
 
 pub data NoSuchArticle { name: Text }
 pub data ArchiveInFolder {}
@@ -17,25 +20,30 @@ pub fn pack(folder: Path, to: Path, limit: Limit, effort: u16) {
   // It could replace an article, and the next run would take it for one.
   if io.is_within(to, folder) { fail ArchiveInFolder {} }
 
-  articles = read_articles(folder)
-  (file, report) = packing.pack(Collection.of(articles, limit), effort)
-  io.save(to, file)
+  top = io.Folder.open_to_read(folder)
+  Listing { articles, skipped } = take Listing.of(top)
+  for name in skipped { Log.line("skipped {name}, which isn't a regular file") }
+  report = packing.save(Collection.in_folder(top, articles, limit), effort, to) catch failure {
+    if failure is io.Error(e) and e.reason is not :invalid { fail e }
+    pack_in_memory(top, to, limit, effort)
+  }
+
   Console.print(report.text())
 }
 
-fn read_articles(path: Path) -> List<Article> {
-  folder = io.Folder.open_to_read(path)
-  var articles = List<Article>()
-  for entry in folder.walk(enter: _ => true) {
-    if entry.stat.kind is :file {
-      articles.push(Article { name: entry.name, contents: folder.read(entry.name) })
-    } else if entry.stat.kind is not :folder {
-      Log.line("skipped {entry.name}, which isn't a regular file")
-    }
+// Reads each article just once, and writes the archive in one go. That takes far more memory, but
+// it works while articles are changing, and for a device such as /dev/null.
+fn pack_in_memory(top: io.Folder, to: Path, limit: Limit, effort: u16) -> Report {
+  articles = cores.map(Listing.of(top).articles, listed => {
+    Article { name: listed.name, contents: top.read(listed.name) }
+  })
+
+  (file, report) = packing.pack(Collection.of(articles, limit), effort) catch Changed(_) {
+    panic("articles in memory can't change")
   }
 
-  articles.sort_by(article => article.name[..])
-  articles
+  io.save(to, file)
+  report
 }
 
 pub fn show(from: Path, name: Str) {

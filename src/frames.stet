@@ -44,6 +44,11 @@ fn Sink.rewrite_start(edit self, bytes: [u8]) {
   }
 }
 
+pub fn Sink.into_file(take self) -> file_changes.Writer {
+  :file(file) = take self else panic("only a sink that was made from a file is asked for it")
+  file
+}
+
 pub fn Sink.into_bytes(take self) -> List<u8> {
   :memory(held) = take self else panic("only a sink in memory is asked for its bytes")
   held

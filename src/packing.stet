@@ -1,7 +1,8 @@
 // The steps from a collection to an archive.
 import cores
+import file_changes
 import ./archive { Finished }
-import ./collections { Collection }
+import ./collections { Changed, Collection }
 import ./frames { Sink }
 import ./grouping/fingerprints { Prints }
 import ./grouping/partners
@@ -11,9 +12,38 @@ import ./plans { Batch }
 import ./reports { Report, Stage }
 import ./surveys { Survey }
 
-pub type Packer {
+// Saves the archive, a batch at a time. `effort` is how many moves and swaps may be tried for each
+// block.
+pub fn save(collection: Collection, effort: u16, to: Path) -> Report {
+  var planned = Packer.new(collection, effort)
+  planned.try_plans(packer => {
+    var saved: Report? = none
+    file_changes.save_by_writer(to, (edit file) => {
+      (sink, report) = packer.write(:file(file.take()))
+      file = sink.into_file()
+      saved = report
+    })
+
+    saved else panic("a save calls its function")
+  })
+}
+
+// Returns the archive's bytes.
+pub fn pack(collection: Collection, effort: u16) -> (List<u8>, Report) {
+  var planned = Packer.new(collection, effort), file = List<u8>()
+  last_report = planned.try_plans(packer => {
+    (sink, report) = packer.write(:memory([]))
+    file = sink.into_bytes()
+    report
+  })
+
+  (file, last_report)
+}
+
+type Packer {
   collection: read Collection,
   effort: u16,
+  checksums: List<u32>,
   prints: List<Prints>,
   plan: List<Batch>,
   alphabetical: Stage,
@@ -21,11 +51,11 @@ pub type Packer {
   gathered: Stage? = none,
 }
 
-// `effort` is how many moves and swaps may be tried for each block.
-pub fn Packer.new(collection: read Collection, effort: u16) -> Packer {
-  Survey { alphabetical, sheets } = take Survey.of(collection)
-  (prints, pairs) = find_partners(sheets, collection.spans.size)
-  Packer { collection, effort, prints, plan: plans.gathered(collection, pairs), alphabetical }
+fn Packer.new(collection: read Collection, effort: u16) -> Packer {
+  Survey { alphabetical, sheets, checksums } = take Survey.of(collection)
+  (prints, pairs) = find_partners(sheets, collection.catalog.spans.size)
+  plan = plans.gathered(collection.catalog, pairs)
+  Packer { collection, effort, checksums, prints, plan, alphabetical }
 }
 
 fn find_partners(
@@ -39,20 +69,25 @@ fn find_partners(
 }
 
 // Gathering didn't beat alphabetical grouping. That's only known once its blocks have been written.
-pub data GatheringLost { gathered: Stage }
+data GatheringLost { gathered: Stage }
 
-pub fn Packer.start_from_alphabetical(edit self, lost: GatheringLost) {
-  @plan = plans.alphabetical(@collection)
-  @gathered = lost.gathered
+// Calls `attempt`, and if gathering loses, calls it again with the alphabetical plan.
+inline fn Packer.try_plans<E>(
+  edit self,
+  attempt: fn(Packer) -> Report fails GatheringLost | E,
+) -> Report fails E {
+  attempt(self) catch GatheringLost(lost) {
+    @plan = plans.alphabetical(@collection.catalog)
+    @gathered = lost.gathered
+    attempt(self) catch GatheringLost(_) { panic("gathering isn't tried twice") }
+  }
 }
 
-// If this fails with GatheringLost, drop what it wrote, and call start_from_alphabetical before you
-// write again. It fails that way at most once.
-pub fn Packer.write(self, take sink: Sink) -> (Sink, Report) {
+fn Packer.write(self, take sink: Sink) -> (Sink, Report) {
   (writer, totals) = cores.fold(
     @plan,
     :in_order,
-    (archive.Writer.new(sink, @collection.spans.size), Totals {}),
+    (archive.Writer.new(sink, @collection.catalog.spans.size), Totals {}),
     batch => @pack_batch(batch),
     (edit so_far, take packed) => {
       for block in packed.0 { so_far.0.add(block) }
@@ -64,14 +99,14 @@ pub fn Packer.write(self, take sink: Sink) -> (Sink, Report) {
     fail GatheringLost { gathered: totals.before }
   }
 
-  (filled, file_size) = writer.finish(@collection)
+  (filled, file_size) = writer.finish(@collection.catalog)
 
   // The lookup table is the same size under any grouping.
   table_size = file_size - totals.after.file_size
   report = Report {
-    article_count: @collection.articles.size,
-    unpacked_size: @collection.articles.sum(article => article.size),
-    limit: @collection.limit,
+    article_count: @collection.catalog.articles.size,
+    unpacked_size: @collection.catalog.articles.sum(article => article.size),
+    limit: @collection.catalog.limit,
     alphabetical: @alphabetical.with_table(table_size),
     gathered: (@gathered else totals.before).with_table(table_size),
     written: totals.after.with_table(table_size),
@@ -96,32 +131,21 @@ fn Totals.add(edit self, other: Totals) {
 fn Packer.pack_batch(self, batch: Batch) -> (List<Finished>, Totals) {
   ids = batch.blocks.flatten()
   bytes = @collection.read(ids)
-  pieces = @collection.pieces_in(ids, bytes)
+  pieces = @collection.catalog.pieces_in(ids, bytes)
+  if pieces.any(piece => surveys.checksum(piece) != @checksums[piece.id]) { fail Changed {} }
+
   var homes = List<Size>()
   for home, members in batch.blocks { homes.grow_by(members.size, home) }
 
-  var layout = Layout.of(pieces, homes, @collection.limit)
+  var layout = Layout.of(pieces, homes, @collection.catalog.limit)
   before = measure(layout)
   trials = refining.refine(edit layout, @prints, Int(@effort) * before.block_count, @least_gain())
   (archive.finished_blocks(layout), Totals { before, after: measure(layout), trials })
 }
 
 // Trying a change costs as much as packing two blocks, so it has to promise a fair share of one.
-fn Packer.least_gain(self) -> Size { @collection.limit.ceil_div(8 * Int(@effort) + 1) }
+fn Packer.least_gain(self) -> Size { @collection.catalog.limit.ceil_div(8 * Int(@effort) + 1) }
 
 fn measure(layout: Layout) -> Stage {
   Stage { block_count: layout.block_count(), file_size: layout.cost() }
-}
-
-// Returns the archive's bytes.
-pub fn pack(collection: Collection, effort: u16) -> (List<u8>, Report) {
-  var packer = Packer.new(collection, effort)
-  loop {
-    (sink, report) = packer.write(:memory([])) catch GatheringLost(lost) {
-      packer.start_from_alphabetical(lost)
-      continue
-    }
-
-    return (sink.into_bytes(), report)
-  }
 }

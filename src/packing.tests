@@ -1,4 +1,7 @@
+import io
+import system { FakeDisk }
 import ./coder/coder
+import ./listing { Listing }
 import ./collections { Article }
 import ./pieces { Limit }
 import ./samples { articles_of, interleaved, passage }
@@ -70,7 +73,38 @@ test "the rules hold across several batches" {
   set_time_limit(120s)
   texts = List.filled_by(60, at => passage(at % 6, 4000) + passage(100 + at, 10 * at * (at % 4)))
   articles = articles_of(texts)
-  expect plans.alphabetical(Collection.of(articles, 16_000)).size > 1
+  expect plans.alphabetical(Collection.of(articles, 16_000).catalog).size > 1
   report = expect_rules_hold(articles, 16_000)
   expect report.gathered.file_size < report.alphabetical.file_size
+}
+
+fn disk_with(articles: [Article]) -> FakeDisk {
+  var disk = FakeDisk.new()
+  for article in articles { disk.files["in/{article.name}"] = article.contents }
+  disk
+}
+
+fn short_and_long() -> List<Article> {
+  articles_of([passage(0, 90), passage(1, 250), passage(0, 9)])
+}
+
+test "a folder packs to the same bytes as its articles in memory"
+    with Fs, Disk, FileInfo, FileControl = disk_with(short_and_long()) {
+  top = io.Folder.open_to_read("in")
+  articles = short_and_long()
+  limit = each(7, 100, 1000)
+  report = save(Collection.in_folder(top, Listing.of(top).articles, limit), 4, "all")
+  expect (io.read("all"), report) == pack(Collection.of(articles, limit), 4)
+}
+
+test "an article that changes between its two readings is noticed"
+    with Fs, Disk, FileInfo, FileControl = disk_with(short_and_long()) {
+  top = io.Folder.open_to_read("in")
+  collection = Collection.in_folder(top, Listing.of(top).articles, 100)
+  packer = Packer.new(collection, 4)
+  article = collection.catalog.articles[each(0, 1)]
+  path: Path = "in/{article.name}"
+  io.save(path, passage(2, article.size + each(-1, 0, 1)))
+  if each(false, true) { io.remove(path) }
+  expect packer.write(:memory([])) fails Changed(_)
 }

@@ -74,7 +74,7 @@ pub fn write_table(entries: [Entry], limit: Limit) -> List<List<u8>> {
 pub fn write_archive(articles: [Article], layout: Layout) -> List<u8> {
   var writer = archive.Writer.new(:memory([]), layout.pieces.size)
   for block in archive.finished_blocks(layout) { writer.add(block) }
-  (sink, _) = writer.finish(Collection.of(articles, layout.limit))
+  (sink, _) = writer.finish(Collection.of(articles, layout.limit).catalog)
   sink.into_bytes()
 }
 

@@ -23,3 +23,12 @@ awk -F '\t' '($1 > 65536) != ($2 ~ /,/) { wrong = 1 } END { exit wrong || NR != 
 # However its threads are scheduled, it writes the same archive.
 "$PROGRAM" pack in again > /dev/null
 cmp all again
+
+# An article that's replaced over and over meanwhile is stored as it was at one moment.
+(for version in $(seq 200); do seq "$version" > draft && mv draft in/article-1.txt; done) &
+until [ "$(head -n 1 in/article-1.txt)" = 1 ]; do :; done
+"$PROGRAM" pack in changing > /dev/null
+wait
+"$PROGRAM" check changing
+"$PROGRAM" show changing article-1.txt > shown
+seq "$(tail -n 1 shown)" | cmp - shown

@@ -28,3 +28,5 @@ diff -r in out
 "$PROGRAM" pack nothing none
 "$PROGRAM" unpack none still-nothing
 diff -r nothing still-nothing
+
+"$PROGRAM" pack in /dev/null | grep -q 'smaller than alphabetical'
