@@ -88,7 +88,7 @@ data UnpackedBlock { number: Size, bytes: List<u8> }
 pub fn Reader.open(take source: frames.Source) -> Reader {
   file = frames.Reader.open(source)
   directory = Directory.read(file.frame(if file.version is :first { 0 } else { file.count - 1 }))
-  table_frames = 1 + directory.first_names.size
+  table_frames = 1 + directory.page_count()
   block_count = Size.of(file.count - table_frames) else fail Damage.bad_table
   (first_page, first_block) = if file.version is :first {
     (1, table_frames)
@@ -99,24 +99,34 @@ pub fn Reader.open(take source: frames.Source) -> Reader {
   Reader { file, directory, first_page, first_block, block_count }
 }
 
-pub fn Reader.find(self, name: Str) -> Entry? {
-  for entry in take @page(try @directory.page_for(name)) {
-    if entry.name == name { return entry }
-  }
+pub fn Reader.find(self, wanted: Str) -> Entry? {
+  var found: Entry? = none
+  @each_entry(try @directory.page_for(wanted), (name, size, places) => {
+    if name == wanted and found is none { found = Entry { name, size, places } }
+  })
 
-  none
+  found
 }
 
-fn Reader.page(self, number: Size) -> List<Entry> {
-  entries = @directory.read_page(@file.version, @file.frame(@first_page + number))
-  if entries.first()?.name != @directory.first_names[number] { fail Damage.bad_table }
-  entries
+// Visits each entry on a page, as its name, size and places.
+pub inline fn Reader.each_entry(self, page: Size, visit: fn(Str, Size, [Place]) fails Damage) {
+  var is_first = true
+  @directory.each_entry(@file.version, @file.frame(@first_page + page), (name, size, places) => {
+    if is_first and name.bytes != @directory.first_name(page) { fail Damage.bad_table }
+    is_first = false
+    visit(name, size, places)
+  })
+
+  if is_first { fail Damage.bad_table }
 }
 
 // Returns every article's entry, in the order of their names.
 pub fn Reader.entries(self) -> List<Entry> {
   var entries = List<Entry>()
-  for number in 0..@directory.first_names.size { entries.append(@page(number)) }
+  for page in 0..@directory.page_count() {
+    @each_entry(page, (name, size, places) => entries.push(Entry { name, size, places }))
+  }
+
   if not lookup.is_in_order(entries) { fail Damage.bad_table }
   entries
 }
@@ -128,33 +138,44 @@ pub fn Reader.entries_by_block(self) -> List<Entry> {
   entries
 }
 
-// Passes an article to `add` a piece at a time, so that a long one needn't fit in memory.
-pub fn Reader.read<E>(edit self, entry: Entry, add: fn([u8]) fails E) {
-  var left = entry.size
-  for place in entry.places {
-    size = min(left, @directory.limit)
-    left -= size
-    if @last_shared is some(block) and block.number == place.block {
-      add(block.piece(place, size))
-      continue
-    }
-
-    block = @unpack(place.block)
-    add(block.piece(place, size))
-
-    // No other article can need a block that one piece fills.
-    if size < @directory.limit { @last_shared = block }
+// Passes an article to `add` a piece at a time, so that a long one needn't fit in memory. Each
+// block's checksum is checked, but it's unpacked only as far as the article goes.
+pub fn Reader.read<E>(self, entry: Entry, add: fn([u8]) fails E) {
+  for at, place in entry.places {
+    end = place.offset + @piece_size(entry.size, at)
+    add(piece_of(@unpack(place.block, end), place, end))
   }
 }
 
-fn Reader.unpack(self, number: Size) -> UnpackedBlock {
-  claim if succeeds { result.bytes.size <= @directory.limit }
+// The same, for reading many articles. It keeps the last shared block for the next one.
+pub fn Reader.read_next<E>(edit self, entry: Entry, add: fn([u8]) fails E) {
+  for at, place in entry.places {
+    size = @piece_size(entry.size, at)
+    if @last_shared is some(block) and block.number == place.block {
+      add(piece_of(block.bytes, place, place.offset + size))
+      continue
+    }
 
-  if number >= @block_count { fail Damage.bad_table }
-  packed = @file.frame(@first_block + number)
-  UnpackedBlock { number, bytes: coder.unpack_from(@file.version, packed, @directory.limit) }
+    bytes = @unpack(place.block)
+    add(piece_of(bytes, place, place.offset + size))
+
+    // No other article can need a block that one piece fills.
+    if size < @directory.limit { @last_shared = UnpackedBlock { number: place.block, bytes } }
+  }
 }
 
-fn UnpackedBlock.piece(self, place: Place, size: Size) -> [u8] {
-  @bytes.slice(place.offset, place.offset + size) else fail Damage.bad_table
+pub fn Reader.piece_size(self, article_size: Size, piece: Size) -> Size {
+  min(article_size - piece * @directory.limit, @directory.limit)
+}
+
+// Unpacks a block, or at least its first `wanted` bytes.
+pub fn Reader.unpack(self, number: Size, wanted: Size = coder.max_size) -> List<u8> {
+  claim if succeeds { result.size <= @directory.limit }
+
+  if number >= @block_count { fail Damage.bad_table }
+  coder.unpack_from(@file.version, @file.frame(@first_block + number), @directory.limit, wanted)
+}
+
+fn piece_of(block: [u8], place: Place, end: Size) -> [u8] {
+  block.slice(place.offset, end) else fail Damage.bad_table
 }

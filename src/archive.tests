@@ -1,3 +1,4 @@
+import ./checking
 import ./collections { Article }
 import ./pieces { Limit }
 import ./samples { articles_of, reads_back, write_archive }
@@ -10,10 +11,30 @@ fn archive_of(articles: [Article], limit: Limit) -> List<u8> {
 }
 
 fn contents_of(file: [u8], name: Str) -> List<u8>? {
-  var reader = Reader.open(:memory(file)), contents = List<u8>()
+  reader = Reader.open(:memory(file))
+  var contents = List<u8>()
   entry = try reader.find(name)
   reader.read(entry, piece => contents.extend(piece))
   contents
+}
+
+// Returns how many articles there are, or none if there's damage.
+fn checked(file: [u8]) -> Size? {
+  { some(checking.check(Reader.open(:memory(file)))) } catch Damage(_) { none }
+}
+
+fn plainly_checked(file: [u8]) -> Size? {
+  {
+    var reader = Reader.open(:memory(file))
+    entries = reader.entries_by_block()
+    for entry in entries {
+      reader.read_next(entry, _ => {})
+    }
+
+    some(entries.size)
+  } catch Damage(_) {
+    none
+  }
 }
 
 test "every article can be looked up" (texts: List<Text>, limit: SmallLimit) {
@@ -31,7 +52,7 @@ test "articles on both sides of a page's edge can be looked up" {
     expect contents_of(file, articles[at].name) == articles[at].contents
   }
 
-  expect reads_back(file, articles)
+  expect reads_back(file, articles) and checked(file) == 513
 }
 
 test "empty blocks aren't written" {
@@ -78,7 +99,7 @@ test "a flipped bit never shows wrong text" {
   for at in 0..file.size {
     var damaged = copy file
     damaged[at] ^= u8(1) << (at % 8)
-    expect not reads_back(damaged, articles)
+    expect not reads_back(damaged, articles) and checked(damaged) is none
     for article in articles {
       shown = contents_of(damaged, article.name) catch Damage(_) { continue }
       expect shown == article.contents
@@ -96,5 +117,22 @@ test "damage behind a correct checksum can't crash the reader" (edits: List<(u8,
     part[Int(at) % part.size] = byte
   }
 
-  _ = reads_back(samples.write_frames(parts), articles)
+  damaged = samples.write_frames(parts)
+  _ = reads_back(damaged, articles)
+  for article in articles {
+    _ = contents_of(damaged, article.name) catch Damage(_) { none }
+  }
+
+  expect checked(damaged) == plainly_checked(damaged)
+}
+
+test "check notices pages that are out of order" {
+  (later, earlier) = (
+    archive_of([Article { name: "b", contents: [] }], 4),
+    archive_of([Article { name: each("a", "b"), contents: [] }], 4),
+  )
+  (one, other) = (frames.Reader.open(:memory(later)), frames.Reader.open(:memory(earlier)))
+  file = samples.write_frames([one.frame(0), other.frame(0), one.frame(1) + other.frame(1)[2..]])
+  expect Reader.open(:memory(file)).directory.page_count() == 2
+  expect checked(file) is none and plainly_checked(file) is none
 }

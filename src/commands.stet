@@ -6,6 +6,7 @@ import io
 import printf
 import system
 import ./archive
+import ./checking
 import ./collections { Article, Changed, Collection }
 import ./listing { Listing }
 import ./packing
@@ -47,7 +48,7 @@ fn pack_in_memory(top: io.Folder, to: Path, limit: Limit, effort: u16) -> Report
 }
 
 pub fn show(from: Path, name: Str) {
-  var reader = open(from)
+  reader = open(from)
   entry = reader.find(name) else fail NoSuchArticle { name }
   io.with_stdout(add => reader.read(entry, add))
 }
@@ -74,20 +75,17 @@ pub fn unpack(from: Path, folder: Path) {
   var reader = open(from)
   entries = reader.entries_by_block()
   file_trees.save_tree_with(folder, tree_options, (edit tree) => {
-    for entry in entries { tree.add_file(entry.name, add => reader.read(entry, add)) }
+    for entry in entries {
+      tree.add_file(entry.name, add => reader.read_next(entry, add))
+    }
   }) catch error.Error(e) {
     fail CantUnpack { folder: "{folder}", reason: "{e}" }
   }
 }
 
 pub fn check(from: Path) {
-  var reader = open(from)
-  entries = reader.entries_by_block()
-  for entry in entries {
-    reader.read(entry, _ => {})
-  }
-
-  Console.print("no damage in {entries.size.with_noun("article", "articles")}")
+  count = checking.check(open(from))
+  Console.print("no damage in {count.with_noun("article", "articles")}")
 }
 
 fn open(path: Path) -> archive.Reader { archive.Reader.open(:file(io.open(path))) }

@@ -30,7 +30,25 @@ pub data Place { block: Size, offset: Size }
 // An article, with a place for each of its pieces.
 pub data Entry { name: Text, size: Size, places: List<Place> }
 
-pub data Directory { limit: Limit, piece_count: Size, first_names: List<Text> }
+// The pages' first names are kept together, since showing one article would otherwise spend much
+// of its time allocating them.
+pub type Directory {
+  pub readonly limit: Limit,
+  piece_count: Size,
+  first_names: List<u8> = [],
+  name_ends: List<Size> = [],
+}
+
+pub fn Directory.page_count(self) -> Size { @name_ends.size }
+
+fn Directory.add_page(edit self, first_name: Str) {
+  @first_names.extend(first_name)
+  @name_ends.push(@first_names.size)
+}
+
+pub fn Directory.first_name(self, page: Size) -> [u8] {
+  @first_names[(@name_ends.get(page - 1) else 0)..@name_ends[page]]
+}
 
 fn Directory.block_bits(self) -> Size { max(u64(@piece_count).bit_width(), 1) }
 
@@ -45,8 +63,9 @@ pub fn write(
   entry_at: pure fn(Size) -> Entry,
 ) -> List<List<u8>> {
   page_count = count.ceil_div(articles_per_page)
-  first_names = List.filled_by(page_count, page => entry_at(page * articles_per_page).name)
-  written = Directory { limit, piece_count, first_names }.write()
+  var planned = Directory { limit, piece_count }
+  for page in 0..page_count { planned.add_page(entry_at(page * articles_per_page).name) }
+  written = planned.write()
   directory = Directory.read(written) catch _ { panic("a new directory can't be read") }
   var pages = parallel.filled_by(page_count, page => {
     first = page * articles_per_page
@@ -74,7 +93,7 @@ fn Directory.write(self) -> List<u8> {
   var output = List<u8>()
   leb128.put(edit output, u64(@limit))
   leb128.put(edit output, u64(@piece_count))
-  for name in @first_names { cursor.put_length_prefixed(edit output, name) }
+  for page in 0..@page_count() { cursor.put_length_prefixed(edit output, @first_name(page)) }
   output
 }
 
@@ -97,12 +116,13 @@ fn Directory.write_page(self, entries: [Entry]) -> List<u8> {
 pub fn Directory.read(bytes: [u8]) -> Directory fails Damage {
   claim never panics
 
-  var input = cursor.new(bytes), first_names = List<Text>()
+  var input = cursor.new(bytes)
   {
     limit = Limit.of(input.varint_size()) else fail Damage.bad_table
-    piece_count = input.varint_size()
-    while not input.is_at_end() { first_names.push(read_name(edit input)) }
-    Directory { limit, piece_count, first_names }
+    var directory = Directory { limit, piece_count: input.varint_size() }
+    directory.first_names.reserve_exact(bytes.size)
+    while not input.is_at_end() { directory.add_page(as_name(input.length_prefixed())) }
+    directory
   } catch cursor.Error(_) {
     fail Damage.bad_table
   }
@@ -110,35 +130,49 @@ pub fn Directory.read(bytes: [u8]) -> Directory fails Damage {
 
 // Returns the only page that could have this name.
 pub fn Directory.page_for(self, name: Str) -> Size? {
-  Size.of(@first_names.partition_point(first => first <= name) - 1)
+  var low = 0, high = @page_count()
+  while low < high {
+    middle = (low + high) / 2
+    if @first_name(middle) <= name.bytes { low = middle + 1 } else { high = middle }
+  }
+
+  Size.of(low - 1)
 }
 
-pub fn Directory.read_page(self, version: Version, bytes: [u8]) -> List<Entry> fails Damage {
+fn Directory.read_page(self, version: Version, bytes: [u8]) -> List<Entry> fails Damage {
   tested claim never panics
 
-  var input = cursor.new(bytes), entries = List<Entry>()
+  var entries = List<Entry>()
+  @each_entry(version, bytes, (name, size, places) => entries.push(Entry { name, size, places }))
+  entries
+}
+
+// Visits each entry on a page, as its name, size and places.
+pub inline fn Directory.each_entry(
+  self,
+  version: Version,
+  bytes: [u8],
+  visit: fn(Str, Size, [Place]) fails Damage,
+) fails Damage {
+  var input = cursor.new(bytes), places = List<Place>()
   {
     unpacked = coder.unpack_from(version, input.length_prefixed(), coder.max_size)
     var names = cursor.new(unpacked), bits = low_bits.reader(input.rest)
     while not names.is_at_end() {
-      name = read_name(edit names)
+      name = as_name(names.length_prefixed())
       size = names.varint_size()
-      var places = List<Place>()
+      places.clear()
       for _ in 0..pieces.count(size, @limit) {
         block = bits.unsigned(@block_bits())
         if block >= @piece_count { fail Damage.bad_table }
         places.push(Place { block, offset: bits.unsigned(@offset_bits()) })
       }
 
-      entries.push(Entry { name, size, places })
+      visit(name, size, places)
     }
-
-    entries
   } catch cursor.Error(_) {
     fail Damage.bad_table
   }
 }
 
-fn read_name(edit input: cursor.Cursor) -> Text {
-  input.length_prefixed().utf8() else fail Damage.bad_table
-}
+fn as_name(bytes: [u8]) -> Str { bytes.utf8() else fail Damage.bad_table }

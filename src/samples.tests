@@ -87,7 +87,7 @@ pub fn reads_back(file: [u8], articles: [Article]) -> Bool {
     for entry in entries {
       at = articles.partition_point(article => article.name < entry.name)
       var contents = List<u8>()
-      reader.read(entry, piece => contents.extend(piece))
+      reader.read_next(entry, piece => contents.extend(piece))
       if articles.get(at) != (Article { name: entry.name, contents }) { return false }
     }
 

@@ -1,0 +1,54 @@
+// Looks for any damage that would keep an article from being read, on all cores.
+import cores
+import ./archive { Reader }
+import ./damage { Damage }
+
+// About how many bytes of blocks a core unpacks before it asks for more work.
+const batch_size = 1 << 20
+
+// Returns how many articles there are.
+pub fn check(reader: Reader) -> Size {
+  (article_count, needed) = cores.fold(
+    List.filled_by(reader.directory.page_count(), page => page),
+    :in_order,
+    (0, List<Size>.filled(reader.block_count, 0)),
+    page => check_page(reader, page),
+    (edit whole, take part) => {
+      whole.0 += part.0
+      for need in part.1 { whole.1[need.block] = max(whole.1[need.block], need.size) }
+    },
+  )
+
+  needs = List.filled_by(needed.size, block => Need { block, size: needed[block] })
+  _ = cores.map(needs.chunks(batch_size.ceil_div(reader.directory.limit)).list(), batch => {
+    for need in batch {
+      if need.size > 0 and reader.unpack(need.block).size < need.size { fail Damage.bad_table }
+    }
+  })
+
+  article_count
+}
+
+// A block has to unpack to at least this size, for a piece to be in it.
+data Need { block: Size, size: Size }
+
+// Returns how many articles a page has, and what their pieces need.
+fn check_page(reader: Reader, page: Size) -> (Size, List<Need>) {
+  var count = 0, needs = List<Need>(), last_name = ""
+  reader.each_entry(page, (name, size, places) => {
+    if count > 0 and name <= last_name { fail Damage.bad_table }
+    count += 1
+    last_name = name
+    for at, place in places {
+      if place.block >= reader.block_count { fail Damage.bad_table }
+      needs.push(Need { block: place.block, size: place.offset + reader.piece_size(size, at) })
+    }
+  })
+
+  is_last = page + 1 == reader.directory.page_count()
+  if not is_last and reader.directory.first_name(page + 1) <= last_name.bytes {
+    fail Damage.bad_table
+  }
+
+  (count, needs)
+}
