@@ -51,10 +51,25 @@ fn run(command: Command) {
   }
 }
 
+fn run_arguments() -> u8 {
+  // The general parser would take a twentieth of the time that it takes to show an article.
+  if Env.args() is [word, archive, name]
+      and word == "show"
+      and is_operand(archive)
+      and is_operand(name) {
+    commands.show("{archive}", name)
+    return 0
+  }
+
+  run(cli.read<Command>("together") catch e { return cli.report(e) })
+  0
+}
+
+fn is_operand(argument: Str) -> Bool { not argument.is_empty() and not argument.starts_with("-") }
+
 fn main() -> u8 {
-  command = cli.read<Command>("together") catch e { return cli.report(e) }
-  run(command) catch failure {
-    return match failure {
+  run_arguments() catch failure {
+    match failure {
       commands.NoSuchArticle(missing) => report(1, "no article is named \"{missing.name}\"")
       commands.ArchiveInFolder(_) =>
         report(2, "the archive can't be inside the folder that it packs")
@@ -63,8 +78,6 @@ fn main() -> u8 {
       Damage(damage) => report(3, "can't read the archive: {damage.message}")
     }
   }
-
-  0
 }
 
 fn report(exit_code: u8, message: Str) -> u8 {

@@ -146,3 +146,13 @@ test "an archive of the first version still opens" with scenarios {
     expect run_command("check first").exit_code == 3
   })
 }
+
+test "show does the same with and without the general parser" with scenarios {
+  with_archive(() => {
+    for operands in ["all mars", "all help", "nowhere mars", "in mars"] {
+      expect run_command("show {operands}") == run_command("show -- {operands}")
+    }
+
+    expect run_command("show all --help") == run_command("show --help")
+  })
+}

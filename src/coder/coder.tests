@@ -97,8 +97,10 @@ fn expect_round_trip(block: [u8]) {
   expect plain_unpack(packed) == block
   expect packed_size(block) == packed.size
 
-  start = unpack(packed, block.size, wanted: block.size / 2)
-  expect start.size >= block.size / 2 and block.starts_with(start)
+  for wanted in [0, block.size / 3, block.size / 2, max(block.size - 1, 0)] {
+    start = unpack(packed, block.size, wanted)
+    expect start.size >= wanted and block.starts_with(start)
+  }
 }
 
 type Part = fresh(List<u8>) | again(distance: u16, length: u8)

@@ -28,17 +28,18 @@ pub fn decode(coded: [u8], size: Size, wanted: Size) -> List<u8> fails Damage {
   if end < streams.size { fail Damage.bad_coding }
 
   // The literals wait after the room for the block, so that one list holds both ends of a copy.
-  var buffer = List.filled(size + slack + header.literal_count + slack, u8(0))
-  edit literals = buffer[size + slack..size + slack + header.literal_count]
+  room = min(wanted, size)
+  var buffer = List.filled(room + slack + header.literal_count + slack, u8(0))
+  edit literals = buffer[room + slack..room + slack + header.literal_count]
   read_literals(streams, header.literals, edit positions, edit literals)
-  done = read_repeats(streams, header, size, wanted, edit positions, edit buffer)
-  if done == size {
+  read_repeats(streams, header, size, room, edit positions, edit buffer)
+  if room == size {
     for stream, position in positions {
       if position.ceil_div(8) != ends[stream] { fail Damage.bad_coding }
     }
   }
 
-  buffer.truncate(done)
+  buffer.truncate(room)
   buffer
 }
 
@@ -100,16 +101,17 @@ inline fn read_number(streams: [u8], edit position: Position, entries: BucketTab
   entry.first + Int((word & ((u64(1) << Int(entry.all_bits)) - 1)) >> Int(entry.bits))
 }
 
-// Builds the block at the start of `buffer`, and returns how much of it is done.
+// Builds the block's first `room` bytes at the start of `buffer`.
 simd fn read_repeats(
   streams: [u8],
   header: Header,
   size: Size,
-  wanted: Size,
+  room: Size,
   edit positions: [Position; stream_count],
   edit buffer: [u8],
-) -> Size {
-  require buffer.size == size + slack + header.literal_count + slack, header.literal_count <= size
+) {
+  require buffer.size == room + slack + header.literal_count + slack
+  require header.literal_count <= size, room <= size
 
   var tokens = [TokenEntry {}; 1 << format.token_bits]
   header.tokens.fill_table(edit tokens, (token, bits) => {
@@ -124,9 +126,8 @@ simd fn read_repeats(
 
   var token_at: Position = positions[format.token_stream]
   var distance_at: Position = positions[format.distance_stream]
-  var at = 0, literal_at = size + slack, to_repeat = size - header.literal_count, distance = 1
+  var at = 0, literal_at = room + slack, to_repeat = size - header.literal_count, distance = 1
   while to_repeat > 0 {
-    if at >= wanted { return at }
     token = tokens[peek_at(streams, token_at) % (1 << format.token_bits)]
     token_at += token.bits
     new_distance = read_number(streams, edit distance_at, distances)
@@ -143,6 +144,13 @@ simd fn read_repeats(
       fail Damage.bad_coding
     }
 
+    if at + run + length > room {
+      if at + run >= room { break }
+      copy_forward(edit buffer, literal_at, at, run)
+      repeat(edit buffer, at + run, distance, room - at - run)
+      return
+    }
+
     if token.is_long or distance < length {
       copy_forward(edit buffer, literal_at, at, run)
       repeat(edit buffer, at + run, distance, length)
@@ -156,10 +164,9 @@ simd fn read_repeats(
     at += run + length
   }
 
-  buffer.copy_items(literal_at, at, size - at)
+  buffer.copy_items(literal_at, at, room - at)
   positions[format.token_stream] = token_at
   positions[format.distance_stream] = distance_at
-  size
 }
 
 inline fn copy_forward(edit buffer: [u8], from: Size, to: Size, count: Size) {

@@ -3,6 +3,7 @@
 // A code is described by the length of each symbol's bit string, in four bits. A 0 is for a symbol
 // that's never used, and is followed by four bits that count the 0s after it. Every code is
 // complete, so any bits start with some symbol, and its description ends with its last symbol.
+import hint
 import masks
 import cursor/low_bits
 import sorted/numbers
@@ -105,18 +106,30 @@ pub fn Code.strings(self) -> [u16; symbol_count] {
   strings
 }
 
-// Visits each symbol that's used, with its length and its bits, from the shortest to the longest.
-inline fn Code.each_string(self, visit: fn(u8, Length, u16)) {
-  var next = u16(0)  // The next free string, highest bit first. It wraps to 0 after the last.
-  for length in 1..=longest {
-    for first in 0..symbol_count by 64 {
-      var found = masks.bitmask_x64(lane => @lengths[first + lane] == u8(length))
-      while found != 0 {
-        visit(u8(first + masks.first_set_bit(found)), u8(length), next.reverse_bits())
-        next = next +% (u16(1) << (16 - length))
-        found = masks.clear_first_set_bit(found)
-      }
+// Returns the symbols that are used, from the shortest to the longest, and how many there are.
+simd fn Code.symbols(self) -> ([u8; symbol_count], Size) {
+  hint.no_inline()
+  var symbols = [u8(0); symbol_count], count = 0
+  for step in 4..4 * (longest + 1) {
+    (length, first) = (u8(step / 4), 64 * (step % 4))
+    var found = masks.bitmask_x64(lane => @lengths[first + lane] == length)
+    while found != 0 {
+      symbols[count] = u8(first + masks.first_set_bit(found))
+      count += 1
+      found = masks.clear_first_set_bit(found)
     }
+  }
+
+  (symbols, count)
+}
+
+// Visits each of them with its length and its bits.
+inline fn Code.each_string(self, visit: fn(u8, Length, u16)) {
+  (symbols, count) = @symbols()
+  var next = u32(0)  // The next free string, highest bit first, padded with zeros to 16 bits.
+  for symbol in symbols[..count] {
+    visit(symbol, @lengths[symbol], u16(next).reverse_bits())
+    next += u32(1) << (16 - Int(@lengths[symbol]))
   }
 }
 
