@@ -4,7 +4,7 @@ import file_changes
 import ./archive { Finished }
 import ./collections { Changed, Collection }
 import ./frames { Sink }
-import ./grouping/fingerprints { Prints }
+import ./grouping/fingerprints { Index, PrintTable, Prints }
 import ./grouping/partners
 import ./grouping/refining { Trials }
 import ./layouts { Layout }
@@ -44,7 +44,7 @@ type Packer {
   collection: read Collection,
   effort: u16,
   checksums: List<u32>,
-  prints: List<Prints>,
+  prints: PrintTable,
   plan: List<Batch>,
   alphabetical: Stage,
   // What gathering came to, if it lost and the plan is now the alphabetical one.
@@ -53,19 +53,11 @@ type Packer {
 
 fn Packer.new(collection: read Collection, effort: u16) -> Packer {
   Survey { alphabetical, sheets, checksums } = take Survey.of(collection)
-  (prints, pairs) = find_partners(sheets, collection.catalog.spans.size)
+  index = Index.of(sheets)
+  prints = PrintTable.of(index, collection.catalog.spans.size)
+  pairs = partners.closest_pairs(index, prints.by_piece())
   plan = plans.gathered(collection.catalog, pairs)
   Packer { collection, effort, checksums, prints, plan, alphabetical }
-}
-
-fn find_partners(
-  take sheets: List<fingerprints.Sheet>,
-  piece_count: Size,
-) -> (List<Prints>, List<partners.Pair>) {
-  index = fingerprints.Index.of(sheets)
-  prints = index.prints(piece_count)
-  pairs = partners.closest_pairs(index, prints)
-  (prints, pairs)
 }
 
 // Gathering didn't beat alphabetical grouping. That's only known once its blocks have been written.
@@ -84,11 +76,12 @@ inline fn Packer.try_plans<E>(
 }
 
 fn Packer.write(self, take sink: Sink) -> (Sink, Report) {
+  prints = @prints.by_piece()
   (writer, totals) = cores.fold(
     @plan,
     :in_order,
     (archive.Writer.new(sink, @collection.catalog.spans.size), Totals {}),
-    batch => @pack_batch(batch),
+    batch => @pack_batch(batch, prints),
     (edit so_far, take packed) => {
       for block in packed.0 { so_far.0.add(block) }
       so_far.1.add(packed.1)
@@ -128,7 +121,7 @@ fn Totals.add(edit self, other: Totals) {
   @trials.kept += other.trials.kept
 }
 
-fn Packer.pack_batch(self, batch: Batch) -> (List<Finished>, Totals) {
+fn Packer.pack_batch(self, batch: Batch, prints: [Prints]) -> (List<Finished>, Totals) {
   ids = batch.blocks.flatten()
   bytes = @collection.read(ids)
   pieces = @collection.catalog.pieces_in(ids, bytes)
@@ -139,7 +132,7 @@ fn Packer.pack_batch(self, batch: Batch) -> (List<Finished>, Totals) {
 
   var layout = Layout.of(pieces, homes, @collection.catalog.limit)
   before = measure(layout)
-  trials = refining.refine(edit layout, @prints, Int(@effort) * before.block_count, @least_gain())
+  trials = refining.refine(edit layout, prints, Int(@effort) * before.block_count, @least_gain())
   (archive.finished_blocks(layout), Totals { before, after: measure(layout), trials })
 }
 

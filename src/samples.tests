@@ -4,7 +4,7 @@ import ./archive { Reader }
 import ./collections { Article, Collection }
 import ./damage { Damage }
 import ./frames
-import ./grouping/fingerprints { Index, Prints }
+import ./grouping/fingerprints { Index, PrintTable, Prints }
 import ./layouts { Layout }
 import ./lookup { Entry }
 import ./pieces { Limit, Piece }
@@ -34,7 +34,9 @@ pub fn interleaved(topics: Size, each_topic: Size) -> List<Article> {
 
 pub fn index_of(all: [Piece]) -> Index { Index.of(fingerprints.sheets_of(all)) }
 
-pub fn prints_of(all: [Piece]) -> List<Prints> { index_of(all).prints(all.size) }
+pub fn prints_of(all: [Piece]) -> PrintTable { PrintTable.of(index_of(all), all.size) }
+
+pub fn borrowed(sets: [List<u32>]) -> List<Prints> { sets.map(set => set[..]) }
 
 pub fn cut_all(articles: [Article], limit: Limit) -> List<Piece> {
   var all = List<Piece>()

@@ -86,16 +86,19 @@ simd fn search(
         continue
       }
 
-      best = max(
-        max(score(padded, nearest, at, 0), score(padded, earlier[nearest], at, 0)),
-        score(padded, earlier[at + 1], at, 1),
+      second = earlier[nearest]
+      here = max(
+        max(score(padded, nearest, at), score(padded, second, at)),
+        score(padded, earlier[second], at),
       )
 
-      chosen = at + 1 - ((best >> 31) & 1)
-      source = best & ((1 << 31) - 1)
-      var length = best >> 32
+      // Waiting a byte pays only if a longer repeat starts there.
+      best = max(here + (1 << 30), score(padded, earlier[at + 1], at + 1))
+      chosen = at + 1 - ((best >> 30) & 1)
+      source = best & ((1 << 30) - 1)
+      var length = best >> 31
       if length == compared or chosen + length > size {
-        length = common_length(padded, source, chosen)
+        length = common_length(padded, source, chosen, length)
       }
 
       // One that's too short is overwritten by the next.
@@ -118,10 +121,10 @@ inline fn next_marked(marks: [u8], from: Size) -> Size {
   from + ((marks.load_le64(from / 8) >> (from % 8)) | (1 << 56)).trailing_zeros()
 }
 
-// Rates the repeat of `source` that starts `delay` bytes after `at`. The score is its length, then
-// a bit for not being delayed, and then its source. So `max` chooses one with no branch.
-inline fn score(padded: [u8], source: u32, at: Size, delay: Size) -> Int {
-  (same_bytes(padded, source, at + delay) << 32) + ((1 - delay) << 31) + Int(source)
+// Rates a repeat of `source`. The score is its length, then a spare bit, and then its source. So
+// `max` chooses the longest and then the nearest, with no branch.
+inline fn score(padded: [u8], source: u32, at: Size) -> Int {
+  (same_bytes(padded, source, at) << 31) + Int(source)
 }
 
 // Counts the bytes that are the same from two positions on, up to `compared`.
@@ -131,10 +134,10 @@ inline fn same_bytes(padded: [u8], source: Size, at: Size) -> Size {
   masks.bitmask_x32(lane => padded[source + lane] != padded[at + lane]).trailing_zeros()
 }
 
-// Counts them as far as the block's end.
-inline fn common_length(padded: [u8], source: Size, at: Size) -> Size {
+// Counts them as far as the block's end, given that the first `known` are the same.
+inline fn common_length(padded: [u8], source: Size, at: Size, known: Size) -> Size {
   most = max(padded.size - links.margin - at, 0)
-  var length = 0
+  var length = known
   while length < most {
     same = same_bytes(padded, source + length, at + length)
     if same < compared { return min(length + same, most) }

@@ -1,9 +1,12 @@
+import /src/samples { borrowed }
+
 const filler = "xxx"
 
 fn piece_of(id: Size, size: Size) -> Piece { Piece { id, bytes: filler.bytes[..size] } }
 
 test "a move if there's room, or else a swap, but nothing that was refused" {
-  prints: List<Prints> = [[0, 1], [2], [0, 1], []]
+  sets: List<List<u32>> = [[0, 1], [2], [0, 1], []]
+  prints = borrowed(sets)
   first = [piece_of(0, 1), piece_of(1, 1)]
   second = [piece_of(2, 1), piece_of(3, 1)]
   expect best_change(first, second, prints, 3, []) == :move(0)
@@ -35,8 +38,8 @@ fn plain_count(
 data Drawn { is_first: Bool, size: Int where 1 <= it <= 3, mask: u8 }
 
 test "no move or swap is better than the one that's chosen" (drawn: [Drawn; 6], has_slack: Bool) {
-  prints =
-    drawn.map(each => [u32(0), 1, 2, 3, 4, 5, 6, 7].filter(bit => (each.mask >> bit) & 1 == 1))
+  sets = drawn.map(each => [u32(0), 1, 2, 3, 4, 5, 6, 7].filter(bit => (each.mask >> bit) & 1 == 1))
+  prints = borrowed(sets)
   all = List.filled_by(drawn.size, id => piece_of(id, drawn[id].size))
   first = all.filter(piece => drawn[piece.id].is_first)
   second = all.filter(piece => not drawn[piece.id].is_first)

@@ -7,12 +7,12 @@ import /src/pieces { Piece }
 
 const substring_size = 24
 
-// A short piece is sampled more densely than a long one, so that each has about this many samples.
-const samples_per_piece = 48
+// A short piece is sampled more densely than a long one, so that it has at least this many samples.
+const samples_per_piece = 24
 
 // Returns how many of every 256 substrings are sampled. A lower rate's are among a higher one's.
 fn sampling_rate(piece_size: Size) -> u8 {
-  u8((256 * samples_per_piece).ceil_div(max(piece_size, 1)).clamp(2, 32))
+  u8((256 * samples_per_piece).ceil_div(max(piece_size, 1)).clamp(4, 32))
 }
 
 // Returns how many bytes each fingerprint of such a piece stands for.
@@ -83,7 +83,7 @@ inline fn hash_at(bytes: [u8], at: Size) -> u32 {
 }
 
 // A set of fingerprints, in rising order. They're numbered from 0, so that they can index a list.
-pub type Prints = List<u32>
+pub type Prints = [u32]
 
 // Which pieces have each fingerprint, leaving out those that only one piece has.
 pub data Index {
@@ -143,15 +143,39 @@ pub inline fn Index.holders_of(self, print: Size) -> [u32] {
   @holders[@starts[print]..@starts[print + 1]]
 }
 
-// Returns each piece's fingerprints, by its id.
-pub fn Index.prints(self, piece_count: Size) -> List<Prints> {
-  var counts = List.filled(piece_count, u32(0))
-  for holder in @holders { counts[holder] += 1 }
-  var prints = List<Prints>.filled(piece_count, [])
-  for id, count in counts { prints[id].reserve_exact(count) }
-  for print in 0..@starts.size - 1 {
-    for holder in @holders_of(print) { prints[holder].push(u32(print)) }
-  }
+// Which fingerprints each piece has. Those of piece n are all[starts[n]..starts[n + 1]].
+pub type PrintTable { starts: List<Int>, all: List<u32> }
 
-  prints
+pub fn PrintTable.of(index: Index, piece_count: Size) -> PrintTable {
+  var starts = List.filled(piece_count + 1, 0)
+  for holder in index.holders { starts[Int(holder) + 1] += 1 }
+  for id in 0..piece_count { starts[id + 1] += starts[id] }
+
+  // Each quarter of the pieces is filled in by itself, from the whole index.
+  edges = List.filled_by(5, quarter => piece_count * quarter / 4)
+  var all = List.filled(index.holders.size, u32(0))
+  parallel.parts(edit all, edges.map(id => starts[id]), (quarter, edit part) => {
+    first = edges[quarter]
+    next = starts[first..edges[quarter + 1]].map(start => start - starts[first])
+    fill_part(index, first, next, edit part)
+  })
+
+  PrintTable { starts, all }
+}
+
+// `next` says where each piece's next fingerprint goes, for the pieces from `first` on.
+fn fill_part(index: Index, first: Size, take next: List<Int>, edit part: [u32]) {
+  for print in 0..index.starts.size - 1 {
+    for holder in index.holders_of(print) {
+      if edit next.get(Int(holder) - first) is some(at) {
+        part[at] = u32(print)
+        at += 1
+      }
+    }
+  }
+}
+
+// Returns each piece's fingerprints, by its id.
+pub fn PrintTable.by_piece(self) -> List<Prints> {
+  List.filled_by(@starts.size - 1, id => @all[@starts[id]..@starts[id + 1]])
 }

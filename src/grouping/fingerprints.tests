@@ -1,20 +1,21 @@
 import /src/samples { articles_of, passage }
 
-fn prints_of(texts: [Text]) -> List<Prints> {
+fn prints_of(texts: [Text]) -> List<List<u32>> {
   articles = articles_of(texts)
-  samples.prints_of(samples.cut_all(articles, 10_000))
+  prints = samples.prints_of(samples.cut_all(articles, 20_000))
+  prints.by_piece().map(own => own.list())
 }
 
 test "a shared passage is found wherever it is" {
-  shared = passage(1, 800)
+  shared = passage(1, 6400)
   prints =
     prints_of([shared + passage(2, 99), passage(3, 37) + shared + shared, passage(4, 800), "hi"])
-  expect 560 <= prints[0].size * bytes_per_print(1637) <= 1040 and prints[0] == prints[1]
+  expect 70 <= prints[0].size <= 130 and prints[0] == prints[1]
   expect prints[0] == List.filled_by(prints[0].size, number => u32(number))
   expect prints[2] == [] and prints[3] == []
 }
 
-fn plain_prints(texts: [Text]) -> List<Prints> {
+fn plain_prints(texts: [Text]) -> List<List<u32>> {
   hashes = texts.map(text => {
     var sampled = Set<u32>()
     for at in 0..=text.size - substring_size {

@@ -4,8 +4,8 @@ import /src/samples { articles_of, index_of, interleaved, passage }
 
 fn gathered(articles: [Article], limit: Limit) -> List<List<u32>> {
   all = samples.cut_all(articles, limit)
-  index = index_of(all)
-  pairs = partners.closest_pairs(index, index.prints(all.size))
+  prints = samples.prints_of(all)
+  pairs = partners.closest_pairs(index_of(all), prints.by_piece())
   groups = gather(all.map(piece => piece.bytes.size), pairs, limit, id => id)
   groups.map(group => group.sorted()).sorted()
 }

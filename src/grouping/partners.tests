@@ -1,4 +1,6 @@
-fn pairs_for(sets: [Prints]) -> List<Pair> {
+import /src/samples { borrowed }
+
+fn index_for(sets: [List<u32>]) -> Index {
   var index = Index { starts: [0], holders: [] }
   for print in 0..8 {
     for id, set in sets {
@@ -8,8 +10,10 @@ fn pairs_for(sets: [Prints]) -> List<Pair> {
     index.starts.push(index.holders.size)
   }
 
-  closest_pairs(index, sets)
+  index
 }
+
+fn pairs_for(sets: [List<u32>]) -> List<Pair> { closest_pairs(index_for(sets), borrowed(sets)) }
 
 fn partners_of(piece: Size, pairs: [Pair]) -> List<Int> {
   pairs.filter(pair => pair.piece == piece).map(pair => Int(pair.partner))
@@ -26,10 +30,10 @@ test "the closest pairs come first" {
 }
 
 test "among many pieces that are all alike, each has partners of its own" {
-  pairs = pairs_for(List<Prints>.filled(500, [0]))
+  pairs = pairs_for(List<List<u32>>.filled(500, [0]))
   for piece in 0..500 {
     found = partners_of(piece, pairs)
-    expect found.size == min(min(piece, reach) + min(499 - piece, reach), max_partners)
+    expect found.size == max_partners
     expect found.all(partner => (partner - piece).abs() <= reach)
   }
 }
@@ -38,19 +42,21 @@ type FewPrints = u32 where it < 8
 
 test "affinities match a comparison of every pair" (drawn: List<Set<FewPrints>>) {
   sets = drawn.first_items(max_partners).map(set => set.map(print => u32(print)).sorted())
-  var expected = List<Pair>()
+  found = find(index_for(sets), borrowed(sets))
   for piece, own in sets {
-    for partner, other in sets {
-      affinity = own.filter(print => other.has(print)).sum(print => {
-        apart = sets[min(piece, partner)..max(piece, partner)].count(set => set.has(print))
-        u32(1 <= apart <= reach) * weight_for(sets.count(set => set.has(print)))
-      })
-
-      if affinity > 0 {
-        expected.push(Pair { piece: u32(piece), partner: u32(partner), affinity: u32(affinity) })
-      }
+    var expected = List<Partner>()
+    for id, other in sets {
+      shared = own.filter(print => other.has(print))
+      if id == piece or shared.is_empty() { continue }
+      affinity = shared.sum(print => weight_for(sets.count(set => set.has(print))))
+      expected.push(Partner { id: u32(id), affinity: u32(affinity) })
     }
-  }
 
-  expect pairs_for(sets).sorted_by(pair => (pair.piece, pair.partner)) == expected
+    real = found.chunk(piece, max_partners).filter(partner => partner.affinity > 0)
+    expect real.sorted_by(partner => partner.id) == expected
+  }
+}
+
+test "a greater affinity never has a lower grade" (one: u32, other: u32) {
+  expect grade_of(min(one, other)) <= grade_of(max(one, other))
 }
