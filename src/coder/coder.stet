@@ -9,7 +9,7 @@ import ./v1/coder as first_coder
 
 pub const max_size = repeats.max_size
 
-// A block this small can't shrink, since the header and the streams alone are larger.
+// A block this small isn't worth coding, since a header and the streams take as much.
 const too_small = 12
 
 pub fn pack(block: [u8]) -> List<u8> {

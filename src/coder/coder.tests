@@ -17,13 +17,25 @@ fn PlainReader.bits(edit self, count: Int) -> Int {
   value
 }
 
+fn PlainReader.unary(edit self) -> Int {
+  var zeros = 0
+  while @bits(1) == 0 { zeros += 1 }
+  zeros
+}
+
 // Returns the symbol for each length and bit string.
 fn PlainReader.code(edit self) -> Map<(Int, Int), Int> {
   var lengths = List<Int>(), meanings = Map<(Int, Int), Int>(), next = 0
   while lengths.sum(length => if length == 0 { 0 } else { 4096 >> length }) < 4096 {
-    length = @bits(4)
-    lengths.push(length)
-    if length == 0 { lengths.grow_by(@bits(4), 0) }
+    half = @unary()
+    is_odd = @bits(1) == 1
+    if half == 0 and is_odd {
+      width = @unary()
+      lengths.grow_by((1 << width) + @bits(width), 0)
+    } else {
+      last = lengths.last_where(length => length > 0) else 6
+      lengths.push(if is_odd { last - half } else { last + half })
+    }
   }
 
   for length in 1..=12 {
@@ -159,5 +171,5 @@ const real_text: [u8] = embed "v1/packer.tests"
 
 test "real text packs nearly as small as the first version's slow search made it" {
   expect_round_trip(real_text)
-  expect 100 * pack(real_text).size <= 106 * packer.pack(real_text).size
+  expect 100 * pack(real_text).size <= 105 * packer.pack(real_text).size
 }

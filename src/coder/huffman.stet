@@ -1,8 +1,15 @@
 // Canonical Huffman codes for up to 256 symbols, written lowest bit first.
 //
-// A code is described by the length of each symbol's bit string, in four bits. A 0 is for a symbol
-// that's never used, and is followed by four bits that count the 0s after it. Every code is
-// complete, so any bits start with some symbol, and its description ends with its last symbol.
+// A code is described by the length of each symbol's bit string, as steps. A step is half of its
+// number in unary, as 0s and then a 1, and then the number's lowest bit.
+//
+//   0              the same length as the last symbol that's used, or 6 for the first
+//   1              some symbols that aren't used: their count's width less 1 in unary, and then
+//                  the bits below its highest
+//   2, 3, 4, 5 …   that length plus 1, less 1, plus 2, less 2 and so on
+//
+// Every code is complete, so any bits start with some symbol, and its description ends with its
+// last symbol.
 import hint
 import masks
 import cursor/low_bits
@@ -11,6 +18,8 @@ import /src/damage { Damage }
 
 pub const symbol_count = 256
 const longest = 11
+const first_length = 6
+const skip_step = 1
 
 pub type Length = u8 where it <= longest
 pub type MaxLength = Int where 8 <= it <= longest
@@ -153,33 +162,52 @@ pub inline fn Code.fill_table<T: Plain>(self, edit table: [T], meaning: fn(u8, L
 }
 
 pub fn Code.write(self, edit output: low_bits.Writer) {
-  var zeros = 0
+  var unused = u32(0), last = first_length
   for length in @lengths {
     if length == 0 {
-      zeros += 1
+      unused += 1
       continue
     }
 
-    while zeros > 0 {
-      output.put((min(zeros, 16) - 1) << 4, 8)
-      zeros -= min(zeros, 16)
+    if unused > 0 {
+      write_step(skip_step, edit output)
+      width = unused.bit_width() - 1
+      output.unary(u32(width))
+      output.put(Int(unused) - (1 << width), width)
     }
 
-    output.put(length, 4)
+    change = Int(length) - last
+    write_step(2 * change.abs() + Int(change < 0), edit output)
+    (unused, last) = (0, Int(length))
   }
+}
+
+inline fn write_step(step: Size, edit output: low_bits.Writer) {
+  output.put((1 + 2 * (step % 2)) << (step / 2), step / 2 + 2)
 }
 
 // Reads a code whose symbols are all below `symbols`.
 pub fn Code.read(edit input: low_bits.Reader, symbols: Size, max_length: MaxLength) -> Code {
   require symbols <= symbol_count
 
-  var lengths: [Length; symbol_count] = [0; symbol_count], symbol = 0, room = 1 << max_length
+  var lengths: [Length; symbol_count] = [0; symbol_count]
+  var symbol = 0, length = first_length, room = 1 << max_length
   while room > 0 {
-    length = input.unsigned(4)
-    if symbol >= symbols or length > max_length { fail Damage.bad_coding }
+    half = input.unary()
+    is_odd = input.unsigned(1)
+    if symbol >= symbols or half > longest { fail Damage.bad_coding }
+    if 2 * half + is_odd == skip_step {
+      width = input.unary()
+      if width >= 8 { fail Damage.bad_coding }
+      symbol += (1 << width) + input.unsigned(width)
+      continue
+    }
+
+    length += half * (1 - 2 * is_odd)
+    if not 1 <= length <= max_length { fail Damage.bad_coding }
     lengths[symbol] = u8(length)
     symbol += 1
-    if length == 0 { symbol += input.unsigned(4) } else { room -= 1 << (max_length - length) }
+    room -= 1 << (max_length - length)
   }
 
   if room < 0 { fail Damage.bad_coding }

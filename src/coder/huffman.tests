@@ -43,8 +43,15 @@ test "the deepest and the widest trees fit the longest length" {
   expect_round_trip(List.filled_by(symbol_count, i => u32(1) << (i % 31)), max_length)
 }
 
-test "impossible codes are refused" {
-  expect read_code([0x21, 0x01], 256, 8) fails Damage(:bad_coding)  // It has too many strings.
-  expect read_code([0x21, 0x02], 2, 8) fails Damage(:bad_coding)    // It has too many symbols.
-  expect read_code([0x91], 256, 8) fails Damage(:bad_coding)        // A string is too long.
+fn described(lengths: [Length]) -> List<u8> {
+  var code = Code { lengths: [0; symbol_count] }, output = low_bits.Writer.new()
+  for symbol, length in lengths { code.lengths[symbol] = length }
+  code.write(edit output)
+  output.finish()
+}
+
+test "a code with too many strings, too many symbols or too long a string is refused" {
+  expect read_code(described([1, 2, 1]), 256, 8) fails Damage(:bad_coding)
+  expect read_code(described([1, 2, 2]), 2, 8) fails Damage(:bad_coding)
+  expect read_code(described([1, 9]), 256, 8) fails Damage(:bad_coding)
 }
