@@ -89,7 +89,7 @@ fn checksum(number: Size, contents: [u8]) -> u32 {
   crc.crc32(crc.crc32(0, u64(number).le_bytes()), contents)
 }
 
-// An archive on a disk, or one that hasn't been saved yet.
+// An archive on a disk, or one that a test has in memory.
 pub type Source = file(io.File) | memory([u8])
 
 fn Source.size(self) -> Int {

@@ -16,13 +16,18 @@ size=$(wc -c < all)
 [ "$size" -lt "$(reported 'by fingerprints')" ]
 [ $((3 * size)) -lt $((2 * $(reported alphabetical))) ]
 
+# It's no larger than the first, slower version of the program made it.
+[ "$size" -le 7937480 ]
+
 # Exactly the articles that are over the limit span blocks.
 "$PROGRAM" list all > listing
 awk -F '\t' '($1 > 65536) != ($2 ~ /,/) { wrong = 1 } END { exit wrong || NR != 10000 }' listing
 
 # However its threads are scheduled, it writes the same archive.
-"$PROGRAM" pack in again > /dev/null
-cmp all again
+for cores in 1 3; do
+  STET_CORES=$cores "$PROGRAM" pack in again > /dev/null
+  cmp all again
+done
 
 # An article that's replaced over and over meanwhile is stored as it was at one moment.
 (for version in $(seq 200); do seq "$version" > draft && mv draft in/article-1.txt; done) &

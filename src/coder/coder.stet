@@ -14,8 +14,8 @@ const too_small = 12
 
 pub fn pack(block: [u8]) -> List<u8> {
   require block.size <= max_size
-  tested claim 1 <= result.size <= block.size + 1
-  tested claim result.size == packed_size(block)
+  claim 1 <= result.size <= block.size + 1
+  claim result.size == packed_size(block)
   tested claim unpack(result, block.size) == block
 
   encoding_for(block)?.write() else concat([[0], block])
@@ -39,7 +39,7 @@ fn encoding_for(block: [u8]) -> Encoding? {
 // is refused before anything is done.
 pub fn unpack(packed: [u8], limit: Size, wanted: Size = max_size) -> List<u8> fails Damage {
   tested claim never panics
-  tested claim if succeeds { result.size <= limit }
+  claim if succeeds { result.size <= limit }
 
   var input = cursor.new(packed)
   size = input.varint_size() catch _ { fail Damage.bad_coding }
@@ -55,7 +55,7 @@ pub fn unpack(packed: [u8], limit: Size, wanted: Size = max_size) -> List<u8> fa
 // The same, for a block from an archive of either version.
 pub fn unpack_from(version: Version, packed: [u8], limit: Size, wanted: Size = max_size) -> List<u8>
     fails Damage {
-  tested claim if succeeds { result.size <= limit }
+  claim if succeeds { result.size <= limit }
 
   match version {
     :first => first_coder.unpack(packed, limit)
