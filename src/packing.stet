@@ -137,7 +137,7 @@ fn Packer.pack_batch(self, batch: Batch, prints: [Prints]) -> (List<Finished>, T
 }
 
 // Trying a change costs as much as packing two blocks, so it has to promise a fair share of one.
-fn Packer.least_gain(self) -> Size { @collection.catalog.limit.ceil_div(8 * Int(@effort) + 1) }
+fn Packer.least_gain(self) -> Size { @collection.catalog.limit.ceil_div(12 * Int(@effort) + 1) }
 
 fn measure(layout: Layout) -> Stage {
   Stage { block_count: layout.block_count(), file_size: layout.cost() }
