@@ -1,6 +1,7 @@
 # Notes
 
 ## Open questions
+- **How much size may be traded for speed?** Neither SPEC.md nor the ticket says. Here the grouping and the packed bytes aren't answers that have to stay the same. Archives are within about 3% of the first version's, either way, and README.md has the sizes.
 - **What is an article?** SPEC.md doesn't say. Here it's a regular file anywhere below one folder, with any bytes in it, and its name is its path below that folder.
 - **Does "the real packed total" include the lookup table?** Here it does: it's the size of the archive file.
 - **Which alphabet?** Names are ordered by their UTF-8 bytes, so `Zebra` comes before `ant`.
@@ -20,9 +21,12 @@
 - Two files with the same contents are two articles, and each is stored.
 - An article over the limit fills as many whole blocks as it can, and only the rest of it is grouped with others. An empty article is in no block.
 - If gathering by fingerprints doesn't beat alphabetical grouping, the moves start from the alphabetical one.
+- A move or a swap stays within a batch of about 16 blocks. It's tried only if fingerprints say that it would share a further 1/(12 × effort + 1) of the size limit.
+- An article that changes while `pack` runs is stored as it was at one moment.
 - The same articles and options give the same archive, on any number of cores.
 - `pack` replaces a file that's already at the archive's path, but refuses a path inside the folder that it packs.
 - `unpack` refuses a folder that exists, and leaves nothing if it fails.
 - A damaged block spoils only its own articles. `show` prints a long article block by block, so it may print the start of one before it reports damage.
+- `show` checks a block's whole checksum, but unpacks it only as far as the article goes. So only `check` and `unpack` notice a block that's been forged past that point, with a checksum to match.
 - The size limit is for blocks. A page of the lookup table has up to 256 names, whatever the limit.
 - `list` replaces control characters in names.
