@@ -10,7 +10,6 @@
 //
 // Every code is complete, so any bits start with some symbol, and its description ends with its
 // last symbol.
-import hint
 import masks
 import cursor/low_bits
 import sorted/numbers
@@ -117,7 +116,6 @@ pub fn Code.strings(self) -> [u16; symbol_count] {
 
 // Returns the symbols that are used, from the shortest to the longest, and how many there are.
 simd fn Code.symbols(self) -> ([u8; symbol_count], Size) {
-  hint.no_inline()
   var symbols = [u8(0); symbol_count], count = 0
   for step in 4..4 * (longest + 1) {
     (length, first) = (u8(step / 4), 64 * (step % 4))
