@@ -1,6 +1,7 @@
 // What each command does with files and streams.
 import cores
 import error
+import file_changes { Writer }
 import file_trees
 import io
 import printf
@@ -12,12 +13,22 @@ import ./listing { Listing }
 import ./packing
 import ./pieces { Limit }
 import ./reports { Report }
+import ./verifying
 
 pub data NoSuchArticle { name: Text }
 pub data ArchiveInFolder {}
 pub data CantUnpack { folder: Text, reason: Text }
 
 pub fn pack(folder: Path, to: Path, limit: Limit, effort: u16) {
+  // An archive is saved only once its articles have been read back from it. Packer.save claims the
+  // same of one that's written a batch at a time.
+  claim never uses files except [files.read, packing.save, io.save, Writer.add, Writer.rewrite]
+  claim before io.save(_, saved, _) {
+    last verifying.reads_back(source, _, _) returned true
+      and source is :memory(verified)
+      and verified == saved
+  }
+
   // It could replace an article, and the next run would take it for one.
   if io.is_within(to, folder) { fail ArchiveInFolder {} }
 
@@ -26,6 +37,7 @@ pub fn pack(folder: Path, to: Path, limit: Limit, effort: u16) {
   for name in skipped { Log.line("skipped {name}, which isn't a regular file") }
   report = packing.save(Collection.in_folder(top, articles, limit), effort, to) catch failure {
     if failure is io.Error(e) and e.reason is not :invalid { fail e }
+    if failure is packing.Unfaithful(e) { fail e }
     pack_in_memory(top, to, limit, effort)
   }
 

@@ -13,6 +13,7 @@ import crc
 import file_changes
 import io
 import ./damage { Damage }
+import ./drafts { Draft }
 
 pub table Version | magic: Str {
   first           | "TOGETHR1"
@@ -89,12 +90,13 @@ fn checksum(number: Size, contents: [u8]) -> u32 {
   crc.crc32(crc.crc32(0, u64(number).le_bytes()), contents)
 }
 
-// An archive on a disk, or one that a test has in memory.
-pub type Source = file(io.File) | memory([u8])
+// An archive on a disk, or one that hasn't been saved yet.
+pub type Source = file(io.File) | draft(Draft) | memory([u8])
 
 fn Source.size(self) -> Int {
   match self {
     :file(file) => file.size()
+    :draft(draft) => draft.size()
     :memory(bytes) => bytes.size
   }
 }
@@ -102,6 +104,7 @@ fn Source.size(self) -> Int {
 fn Source.read(self, start: Int, end: Int) -> List<u8> {
   match self {
     :file(file) => file.read_exact(start, end - start) else fail Damage.cut_short
+    :draft(draft) => draft.read_exact(start, end - start) else fail Damage.cut_short
     :memory(bytes) => bytes.slice(start, end) else fail Damage.cut_short
   }
 }

@@ -23,7 +23,7 @@ import ./damage { Damage }
 import ./frames { Version }
 import ./pieces { Limit }
 
-const articles_per_page = 256
+pub const articles_per_page = 256
 
 pub data Place { block: Size, offset: Size }
 

@@ -5,6 +5,7 @@ import settings
 import system
 import ./commands
 import ./damage { Damage }
+import ./packing
 import ./pieces { Limit }
 
 // Packs similar articles together in small blocks, so that any one of them opens quickly.
@@ -73,6 +74,7 @@ fn main() -> u8 {
       commands.NoSuchArticle(missing) => report(1, "no article is named \"{missing.name}\"")
       commands.ArchiveInFolder(_) =>
         report(2, "the archive can't be inside the folder that it packs")
+      packing.Unfaithful(_) => report(2, "the new archive doesn't read back, so it wasn't saved")
       io.Error(e) => report(2, "{e}")
       commands.CantUnpack(e) => report(2, "can't unpack into \"{e.folder}\": {e.reason}")
       Damage(damage) => report(3, "can't read the archive: {damage.message}")

@@ -1,31 +1,31 @@
 // The steps from a collection to an archive.
 import cores
 import file_changes
+import system { Disk }
 import ./archive { Finished }
 import ./collections { Changed, Collection }
-import ./frames { Sink }
+import ./drafts
+import ./frames { Sink, Source }
 import ./grouping/fingerprints { Index, PrintTable, Prints }
 import ./grouping/partners
 import ./grouping/refining { Trials }
 import ./layouts { Layout }
+import ./pieces
 import ./plans { Batch }
 import ./reports { Report, Stage }
 import ./surveys { Survey }
+import ./verifying
+
+// The new archive doesn't give its articles back, so it hasn't been saved.
+pub data Unfaithful {}
 
 // Saves the archive, a batch at a time. `effort` is how many moves and swaps may be tried for each
 // block.
 pub fn save(collection: Collection, effort: u16, to: Path) -> Report {
-  var planned = Packer.new(collection, effort)
-  planned.try_plans(packer => {
-    var saved: Report? = none
-    file_changes.save_by_writer(to, (edit file) => {
-      (sink, report) = packer.write(:file(file.take()))
-      file = sink.into_file()
-      saved = report
-    })
+  claim never uses files except [files.read, Packer.save]
 
-    saved else panic("a save calls its function")
-  })
+  var planned = Packer.new(collection, effort)
+  planned.try_plans(packer => packer.save(to))
 }
 
 // Returns the archive's bytes.
@@ -37,6 +37,7 @@ pub fn pack(collection: Collection, effort: u16) -> (List<u8>, Report) {
     report
   })
 
+  planned.verify(:memory(file))
   (file, last_report)
 }
 
@@ -73,6 +74,38 @@ inline fn Packer.try_plans<E>(
     @gathered = lost.gathered
     attempt(self) catch GatheringLost(_) { panic("gathering isn't tried twice") }
   }
+}
+
+fn Packer.save(self, to: Path) -> Report {
+  // A draft takes the archive's name only once its articles have been read back from it.
+  claim before Disk.publish(_, _, _) {
+    last verifying.reads_back(source, catalog, checksums) returned true
+      and (catalog, checksums) == (@collection.catalog, @checksums[..])
+      and source is :draft(_)
+  }
+
+  // Nothing is written to it after that.
+  claim before file_changes.Writer.add(_, _) { verifying.reads_back never called }
+  claim before file_changes.Writer.rewrite(_, _, _) { verifying.reads_back never called }
+
+  var saved: Report? = none
+
+  // allow(unused-provider): the provider only has to see std make the draft.
+  drafts.save(
+    to,
+    (edit file) => {
+      (sink, report) = @write(:file(file.take()))
+      file = sink.into_file()
+      saved = report
+    },
+    draft => @verify(:draft(draft)),
+  )
+
+  saved else panic("a save calls its function")
+}
+
+fn Packer.verify(self, take source: Source) {
+  if not verifying.reads_back(source, @collection.catalog, @checksums) { fail Unfaithful {} }
 }
 
 fn Packer.write(self, take sink: Sink) -> (Sink, Report) {
@@ -124,13 +157,13 @@ fn Totals.add(edit self, other: Totals) {
 fn Packer.pack_batch(self, batch: Batch, prints: [Prints]) -> (List<Finished>, Totals) {
   ids = batch.blocks.flatten()
   bytes = @collection.read(ids)
-  pieces = @collection.catalog.pieces_in(ids, bytes)
-  if pieces.any(piece => surveys.checksum(piece) != @checksums[piece.id]) { fail Changed {} }
+  all = @collection.catalog.pieces_in(ids, bytes)
+  if all.any(piece => pieces.checksum(piece.bytes) != @checksums[piece.id]) { fail Changed {} }
 
   var homes = List<Size>()
   for home, members in batch.blocks { homes.grow_by(members.size, home) }
 
-  var layout = Layout.of(pieces, homes, @collection.catalog.limit)
+  var layout = Layout.of(all, homes, @collection.catalog.limit)
   before = measure(layout)
   trials = refining.refine(edit layout, prints, Int(@effort) * before.block_count, @least_gain())
   (archive.finished_blocks(layout), Totals { before, after: measure(layout), trials })

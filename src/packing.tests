@@ -108,3 +108,12 @@ test "an article that changes between its two readings is noticed"
   if each(false, true) { io.remove(path) }
   expect packer.write(:memory([])) fails Changed(_)
 }
+
+test "an archive that doesn't read back from the disk isn't saved"
+    with Fs, Disk, FileInfo, FileControl = disk_with(short_and_long()) {
+  io.save("all", "the old archive")
+  articles = short_and_long()
+  Disk.write_at.answer_next(:done)  // This write is lost.
+  expect save(Collection.of(articles, 100), 4, "all") fails Unfaithful(_)
+  expect io.read_text("all") == "the old archive" and io.list_names(".") == ["all", "in"]
+}

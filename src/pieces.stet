@@ -1,4 +1,5 @@
 // Cuts articles into the pieces that blocks are made of. Most articles are one piece.
+import crc
 import ./coder/coder
 
 // The most bytes that a block may unpack to.
@@ -32,6 +33,8 @@ pub fn cut(article: u32, size: Size, limit: Limit) -> List<Span> {
 
 // Returns how many pieces an article of this size is cut into.
 pub fn count(size: Size, limit: Limit) -> Size { size.ceil_div(limit) }
+
+pub fn checksum(bytes: [u8]) -> u32 { crc.crc32(0, bytes) }
 
 pub fn total_size(pieces: [Piece]) -> Int { pieces.sum(piece => piece.bytes.size) }
 

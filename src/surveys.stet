@@ -1,22 +1,19 @@
 // The first reading of a collection, which learns all that's needed to plan its blocks.
 import cores
-import crc
 import parallel
 import ./coder/coder
 import ./collections { Collection }
 import ./frames
 import ./grouping/fingerprints { Sheet }
-import ./pieces { Piece }
+import ./pieces
 import ./plans { Batch }
 import ./reports { Stage }
 
 pub data Survey {
   alphabetical: Stage = Stage {},
   sheets: List<Sheet> = [],
-  checksums: List<u32> = [],  // Each piece's, by its id, to tell if the second reading differs.
+  checksums: List<u32> = [],  // Each piece's, by its id, for later readings to match.
 }
-
-pub fn checksum(piece: Piece) -> u32 { crc.crc32(0, piece.bytes) }
 
 pub fn Survey.of(collection: Collection) -> Survey {
   cores.fold(
@@ -50,6 +47,6 @@ fn survey_batch(collection: Collection, batch: Batch) -> Survey {
   Survey {
     alphabetical: Stage { block_count: blocks.size, file_size: cost },
     sheets: fingerprints.sheets_of(loose),
-    checksums: all.map(checksum),
+    checksums: all.map(piece => pieces.checksum(piece.bytes)),
   }
 }
