@@ -68,8 +68,8 @@ pub fn Writer.finish(take self, catalog: Catalog) -> (Sink, Size) {
 
 fn entry_for(catalog: Catalog, at: Size, places: [Place?]) -> Entry {
   article = catalog.articles[at]
-  first = catalog.first_piece(at)
-  own = places[first..first + pieces.count(article.size, catalog.limit)]
+  first = catalog.firsts[at]
+  own = places[first..first + catalog.piece_count(at)]
   found = own.map(place => place else panic("a piece would be left out"))
   Entry { name: article.name, size: article.size, places: found }
 }

@@ -1,23 +1,58 @@
 // What's known of a collection without reading it: its articles, and the pieces that they make.
 import ./listing { Listed }
-import ./pieces { Limit, Piece, Span }
+import ./pieces { Limit, Piece, Span, is_cut }
 
 pub type Catalog {
   pub readonly articles: List<Listed>,
   pub readonly limit: Limit,
   pub readonly spans: List<Span>,  // Each piece's, by its id.
+  // The id at which each article's pieces start, and then the one at which the last article's end.
+  pub readonly firsts: List<Size>,
 }
+  // The pieces are those of each article in turn, and there are no others.
+  claim @firsts.size == @articles.size + 1 and @firsts[0] == 0 and @firsts.last() == @spans.size
+  claim every at in 0..@articles.size {
+    at + 1 < @firsts.size
+      and @firsts[at] <= @firsts[at + 1] <= @spans.size
+      and is_cut(@spans[@firsts[at]..@firsts[at + 1]], at, @articles[at].size, @limit)
+  }
+  // Each piece lies within its article, and fits in a block.
+  claim every span in @spans {
+    span.article < @articles.size
+      and span.start + span.size <= @articles[span.article].size
+      and 1 <= span.size <= @limit
+  }
 
 // The articles have to be in the order of their names.
 pub fn Catalog.of(take articles: List<Listed>, limit: Limit) -> Catalog {
-  var spans = List<Span>()
-  for at, article in articles { spans.append(pieces.cut(u32(at), article.size, limit)) }
-  Catalog { articles, limit, spans }
+  claim result.articles == old articles and result.limit == limit
+
+  var spans = List<Span>(), firsts: List<Size> = [0]
+  for at, article in articles {
+    invariant firsts.size == at + 1 and firsts[0] == 0 and firsts[at] == spans.size
+    invariant every done in 0..at {
+      firsts[done] <= firsts[done + 1] <= spans.size
+        and is_cut(spans[firsts[done]..firsts[done + 1]], done, articles[done].size, limit)
+    }
+
+    spans.append(pieces.cut(u32(at), article.size, limit))
+    firsts.push(spans.size)
+  }
+
+  Catalog { articles, limit, spans, firsts }
 }
 
-// Returns the id of an article's first piece, or of the next one's if it has none.
-pub fn Catalog.first_piece(self, article: Size) -> Size {
-  @spans.partition_point(span => span.article < article)
+// Returns how many pieces an article has.
+pub fn Catalog.piece_count(self, article: Size) -> Size {
+  require article < @articles.size
+
+  // The reader works this out from the article's size.
+  claim result == pieces.count(@articles[article].size, @limit)
+
+  // Only an article that's larger than the limit has more than one, and so can span blocks.
+  claim (result > 1) == (@articles[article].size > @limit)
+
+  @firsts[article + 1] - @firsts[article]
 }
 
 pub fn Catalog.size_of(self, ids: [u32]) -> Size { ids.sum(id => Int(@spans[id].size)) }

@@ -13,6 +13,8 @@ pub data Span { article: u32, size: u32, start: Size }
 
 // Every piece but the last fills a block. An empty article has no pieces.
 pub fn cut(article: u32, size: Size, limit: Limit) -> List<Span> {
+  claim is_cut(result, article, size, limit)
+
   // Cutting loses no byte, and repeats none.
   claim result.sum(span => Int(span.size)) == size
   claim every at, span in result { span.start == result[..at].sum(done => Int(done.size)) }
@@ -29,6 +31,15 @@ pub fn cut(article: u32, size: Size, limit: Limit) -> List<Span> {
   }
 
   spans
+}
+
+// Whether these are an article's pieces, where a reader expects each of them to start and end.
+pub spec fn is_cut(spans: [Span], article: Int, size: Int, limit: Limit) -> Bool {
+  spans.size == size.ceil_div(limit) and every at, span in spans {
+    span.article == article
+      and span.start == at * limit
+      and span.size == min(size - at * limit, limit)
+  }
 }
 
 // Returns how many pieces an article of this size is cut into.

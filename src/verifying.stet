@@ -52,7 +52,7 @@ fn compare_page(reader: Reader, page: Size, catalog: Catalog) -> List<(Size, Sto
     if article == end or reader.directory.page_for(name) != page { fail Damage.bad_table }
     listed = catalog.articles[article]
     if name != listed.name or size != listed.size { fail Damage.bad_table }
-    first = catalog.first_piece(article)
+    first = catalog.firsts[article]
     for at, place in places {
       if place.block >= reader.block_count { fail Damage.bad_table }
       piece_size = u32(reader.piece_size(size, at))
