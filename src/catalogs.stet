@@ -55,14 +55,63 @@ pub fn Catalog.piece_count(self, article: Size) -> Size {
   @firsts[article + 1] - @firsts[article]
 }
 
+// Whether these could be the contents of the articles.
+pub spec fn Catalog.describes(self, texts: [List<u8>]) -> Bool {
+  texts.size == @articles.size and every at, text in texts { text.size == @articles[at].size }
+}
+
+// A piece's bytes, if the articles have these contents.
+pub spec fn Catalog.bytes_of(self, id: Int, texts: [List<u8>]) -> [u8] {
+  span = @spans.get(id) else return []
+  text = texts.get(span.article) else return []
+  span.bytes_in(text)
+}
+
+// Cutting loses no byte, and repeats none: an article's pieces, joined, are its contents.
+pub proof fn pieces_rejoin(catalog: Catalog, texts: [List<u8>], article: Size) {
+  require catalog.describes(texts), article < texts.size
+
+  spec ids = range_list(catalog.firsts[article], catalog.firsts[article + 1])
+  claim ids.flat_map(id => catalog.bytes_of(id, texts)) == texts[article]
+
+  spans = catalog.spans[catalog.firsts[article]..catalog.firsts[article + 1]]
+  pieces.cut_rejoins(spans, article, texts[article], catalog.limit)
+  prove every done in 0..=spans.size {
+    ids[..done].flat_map(id => catalog.bytes_of(id, texts))
+      == spans[..done].flat_map(span => span.bytes_in(texts[article]))
+  }
+}
+
+// The bytes of these pieces, one after another.
+pub spec fn Catalog.joined(self, ids: [u32], texts: [List<u8>]) -> [u8] {
+  ids.flat_map(id => @bytes_of(id, texts))
+}
+
 pub fn Catalog.size_of(self, ids: [u32]) -> Size { ids.sum(id => Int(@spans[id].size)) }
 
 // Divides up the bytes of these pieces, which come one after another.
 pub fn Catalog.pieces_in(self, ids: [u32], bytes: [u8]) -> List<Piece> {
   from bytes
+  claim result.size == ids.size
+  claim every at, piece in result {
+    piece.id == ids[at] and piece.id < @spans.size and piece.bytes.size == @spans[piece.id].size
+  }
+
+  claim every texts: List<List<u8>> {
+    if @describes(texts) and bytes == @joined(ids, texts) {
+      every piece in result { piece.bytes == @bytes_of(piece.id, texts) }
+    }
+  }
 
   var found = List<Piece>(), start = 0
-  for id in ids {
+  for at, id in ids {
+    invariant every texts: List<List<u8>> {
+      if @describes(texts) and bytes == @joined(ids, texts) {
+        bytes[start..] == @joined(ids[at..], texts)
+          and every piece in found { piece.bytes == @bytes_of(piece.id, texts) }
+      }
+    }
+
     end = start + @spans[id].size
     found.push(Piece { id, bytes: bytes[start..end] })
     start = end

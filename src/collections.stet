@@ -15,6 +15,9 @@ type Source = folder(read io.Folder) | memory([Article])
 pub type Collection { source: Source, pub readonly catalog: Catalog }
 
 pub fn Collection.of(held: [Article], limit: Limit) -> Collection {
+  claim result.holds(held.map(article => article.contents)) and result.catalog.limit == limit
+  claim result.catalog.articles.map(listed => listed.name) == held.map(article => article.name)
+
   articles = held.map(article => Listed { name: article.name, size: article.contents.size })
   Collection { source: :memory(held), catalog: Catalog.of(articles, limit) }
 }
@@ -27,34 +30,85 @@ pub fn Collection.in_folder(
   Collection { source: :folder(folder), catalog: Catalog.of(articles, limit) }
 }
 
+// Whether the articles have these contents. For a folder, that's by every reading so far.
+pub spec fn Collection.holds(self, texts: [List<u8>]) -> Bool {
+  @catalog.describes(texts) and match @source {
+    :folder(_) => every at, text in texts { file_holds(@catalog.articles[at].name, text) }
+    :memory(held) => texts == held.map(article => article.contents)
+  }
+}
+
+spec fn file_holds(name: Str, contents: [u8]) -> Bool {
+  (every io.Folder.read(_, path, _) returned whole { path != name or whole == contents })
+    and every io.Folder.open(_, path) returned file {
+      path != name or io.holds(file.name, contents)
+    }
+}
+
 // Returns the bytes of these pieces, one after another.
 pub fn Collection.read(self, ids: [u32]) -> List<u8> {
-  var bytes = List<u8>()
+  claim never uses files except [files.read]
+  claim every texts: List<List<u8>> {
+    if succeeds and @holds(texts) { result == @catalog.joined(ids, texts) }
+  }
+
+  var bytes = List<u8>(), done = 0
   bytes.reserve_exact(@catalog.size_of(ids))
-  for spans in ids.map(id => @catalog.spans[id]).chunks_by(span => span.article) {
-    article = spans[0].article
-    match @source {
-      :folder(folder) => read_spans(
-        folder,
-        @catalog.articles[article],
-        spans,
-        edit bytes,
-      ) catch io.Error(e) {
-        if e.reason is :missing { fail Changed {} }
-        fail e
-      }
-      :memory(held) => for span in spans {
-        bytes.extend(held[article].contents[span.start..span.start + span.size])
-      }
+  while done < ids.size {
+    invariant 0 <= done <= ids.size
+    invariant every texts: List<List<u8>> {
+      if @holds(texts) { bytes == @catalog.joined(ids[..done], texts) }
     }
+
+    article = @catalog.spans[ids[done]].article
+    rest = ids[done..]
+    count = rest.find_where(id => @catalog.spans[id].article != article) else rest.size
+    @read_from(article, rest[..count], edit bytes)
+    done += count
   }
 
   bytes
 }
 
+// Adds the bytes of some pieces of one article.
+fn Collection.read_from(self, article: Size, ids: [u32], edit bytes: List<u8>) {
+  proved require every id in ids { @catalog.spans.get(id)?.article == article }
+  claim every texts: List<List<u8>> {
+    if succeeds and @holds(texts) { bytes == old bytes + @catalog.joined(ids, texts) }
+  }
+
+  spans = ids.map(id => @catalog.spans[id])
+  prove every texts: List<List<u8>> {
+    if article < texts.size {
+      @catalog.joined(ids, texts) == spans.flat_map(span => span.bytes_in(texts[article]))
+    }
+  }
+
+  match @source {
+    :folder(folder) => read_spans(
+      folder,
+      @catalog.articles[article],
+      spans,
+      edit bytes,
+    ) catch io.Error(e) {
+      if e.reason is :missing { fail Changed {} }
+      fail e
+    }
+    :memory(held) => for span in spans {
+      bytes.extend(held[article].contents[span.start..span.start + span.size])
+    }
+  }
+}
+
 fn read_spans(folder: io.Folder, article: Listed, spans: [Span], edit bytes: List<u8>) {
+  claim every contents: List<u8> {
+    if succeeds and file_holds(article.name, contents) {
+      bytes == old bytes + spans.flat_map(span => span.bytes_in(contents))
+    }
+  }
+
   // Opening a file takes a lock that all the cores share, but reading one whole doesn't.
-  if spans[0].size == article.size {
+  if spans is [whole] and whole.start == 0 and whole.size == article.size {
     contents = folder.read(article.name)
     if contents.size != article.size { fail Changed {} }
     bytes.extend(contents)
@@ -63,7 +117,13 @@ fn read_spans(folder: io.Folder, article: Listed, spans: [Span], edit bytes: Lis
 
   file = folder.open(article.name)
   if file.size() != article.size { fail Changed {} }
-  for span in spans {
+  for at, span in spans {
+    invariant every contents: List<u8> {
+      if file_holds(article.name, contents) {
+        bytes == old bytes + spans[..at].flat_map(done => done.bytes_in(contents))
+      }
+    }
+
     bytes.extend(file.read_exact(span.start, span.size) else fail Changed {})
   }
 }

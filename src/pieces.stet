@@ -42,6 +42,23 @@ pub spec fn is_cut(spans: [Span], article: Int, size: Int, limit: Limit) -> Bool
   }
 }
 
+// The bytes of an article that a span covers.
+pub spec fn Span.bytes_in(self, contents: [u8]) -> [u8] {
+  end = @start + @size
+  if end <= contents.size { contents[@start..end] } else { [] }
+}
+
+// An article's pieces, joined, are its bytes.
+pub proof fn cut_rejoins(spans: [Span], article: Int, contents: [u8], limit: Limit) {
+  require is_cut(spans, article, contents.size, limit)
+  claim spans.flat_map(span => span.bytes_in(contents)) == contents
+
+  prove every done in 0..=spans.size {
+    spans[..done].flat_map(span => span.bytes_in(contents))
+      == contents[..min(done * limit, contents.size)]
+  }
+}
+
 // Returns how many pieces an article of this size is cut into.
 pub fn count(size: Size, limit: Limit) -> Size { size.ceil_div(limit) }
 

@@ -1,0 +1,22 @@
+import system { FakeDisk }
+import ./listing { Listing }
+import ./samples { articles_of }
+
+fn few_articles() -> List<Article> { articles_of(["abcdefghij", "", "klmn", "o"]) }
+
+fn disk() -> FakeDisk {
+  var made = FakeDisk.new()
+  for article in few_articles() { made.files["in/{article.name}"] = article.contents }
+  made
+}
+
+type Id = u32 where it < 5
+
+test "any pieces can be read, in any order" (chosen: List<Id>)
+    with Fs, Disk, FileInfo, FileControl = disk() {
+  ids = chosen.map(id => u32(id))
+  expected = ids.flat_map(id => ["abcd", "efgh", "ij", "klmn", "o"][id].bytes)
+  top = io.Folder.open_to_read("in")
+  expect Collection.in_folder(top, Listing.of(top).articles, 4).read(ids) == expected
+  expect Collection.of(few_articles(), 4).read(ids) == expected
+}
