@@ -87,7 +87,16 @@ pub spec fn Catalog.joined(self, ids: [u32], texts: [List<u8>]) -> [u8] {
   ids.flat_map(id => @bytes_of(id, texts))
 }
 
-pub fn Catalog.size_of(self, ids: [u32]) -> Size { ids.sum(id => Int(@spans[id].size)) }
+pub fn Catalog.size_of(self, ids: [u32]) -> Size {
+  claim result == @exact_size_of(ids)
+
+  ids.sum(id => Int(@spans[id].size))
+}
+
+// The same, for proofs, where the sum can't overflow.
+pub spec fn Catalog.exact_size_of(self, ids: [u32]) -> Int {
+  ids.sum(id => Int(@spans.get(id)?.size else 0))
+}
 
 // Divides up the bytes of these pieces, which come one after another.
 pub fn Catalog.pieces_in(self, ids: [u32], bytes: [u8]) -> List<Piece> {
