@@ -58,8 +58,8 @@ test "articles on both sides of a page's edge can be looked up" {
 test "empty blocks aren't written" {
   articles = articles_of(["a", "b", "c"])
   all = samples.cut_all(articles, 2)
-  file = write_archive(articles, Layout.of(all, [3, 1, 3], 2))
-  expect file == write_archive(articles, Layout.of(all, [1, 0, 1], 2))
+  file = write_archive(articles, samples.layout_of(all, [3, 1, 3], 2))
+  expect file == write_archive(articles, samples.layout_of(all, [1, 0, 1], 2))
     and reads_back(file, articles)
 }
 

@@ -62,6 +62,8 @@ pub spec fn Catalog.describes(self, texts: [List<u8>]) -> Bool {
 
 // A piece's bytes, if the articles have these contents.
 pub spec fn Catalog.bytes_of(self, id: Int, texts: [List<u8>]) -> [u8] {
+  claim if @describes(texts) { result.size == (@spans.get(id)?.size else 0) }
+
   span = @spans.get(id) else return []
   text = texts.get(span.article) else return []
   span.bytes_in(text)
@@ -87,6 +89,13 @@ pub spec fn Catalog.joined(self, ids: [u32], texts: [List<u8>]) -> [u8] {
   ids.flat_map(id => @bytes_of(id, texts))
 }
 
+proof fn Catalog.joined_size(self, ids: [u32], texts: [List<u8>]) {
+  require @describes(texts)
+  claim @joined(ids, texts).size == @exact_size_of(ids)
+
+  if ids.size > 0 { @joined_size(ids[..ids.size - 1], texts) }
+}
+
 pub fn Catalog.size_of(self, ids: [u32]) -> Size {
   claim result == @exact_size_of(ids)
 
@@ -98,26 +107,66 @@ pub spec fn Catalog.exact_size_of(self, ids: [u32]) -> Int {
   ids.sum(id => Int(@spans.get(id)?.size else 0))
 }
 
-// Divides up the bytes of these pieces, which come one after another.
-pub fn Catalog.pieces_in(self, ids: [u32], bytes: [u8]) -> List<Piece> {
-  from bytes
-  claim result.size == ids.size
-  claim every at, piece in result {
+// Whether the pieces have these ids, and the sizes that go with them.
+pub spec fn Catalog.are_pieces(self, members: [Piece], ids: [u32]) -> Bool {
+  members.size == ids.size and every at, piece in members {
     piece.id == ids[at] and piece.id < @spans.size and piece.bytes.size == @spans[piece.id].size
   }
+}
 
+// Whether each piece has the bytes that its id stands for.
+pub spec fn Catalog.are_exact(self, members: [Piece], texts: [List<u8>]) -> Bool {
+  every piece in members { piece.bytes == @bytes_of(piece.id, texts) }
+}
+
+// Divides up the bytes of some blocks' pieces, which come one after another.
+pub fn Catalog.pieces_in(self, blocks: [List<u32>], bytes: [u8]) -> List<List<Piece>> {
+  from bytes
+  claim result.size == blocks.size
+    and every at, members in result { @are_pieces(members, blocks[at]) }
   claim every texts: List<List<u8>> {
-    if @describes(texts) and bytes == @joined(ids, texts) {
-      every piece in result { piece.bytes == @bytes_of(piece.id, texts) }
+    if @describes(texts) and bytes == @joined(blocks.flat_map(ids => ids), texts) {
+      every members in result { @are_exact(members, texts) }
     }
+  }
+
+  var groups = List<List<Piece>>(), start = 0
+  for at, ids in blocks {
+    invariant groups.size == at
+      and every done, members in groups { @are_pieces(members, blocks[done]) }
+    invariant every texts: List<List<u8>> {
+      if @describes(texts) and bytes == @joined(blocks.flat_map(own => own), texts) {
+        bytes[start..] == @joined(blocks[at..].flat_map(own => own), texts)
+          and every members in groups { @are_exact(members, texts) }
+      }
+    }
+
+    prove every texts: List<List<u8>> {
+      if @describes(texts) { @joined(ids, texts).size == @exact_size_of(ids) }
+    } by {
+      if @describes(texts) { @joined_size(ids, texts) }
+    }
+
+    end = start + @size_of(ids)
+    groups.push(@pieces_of_block(ids, bytes[start..end]))
+    start = end
+  }
+
+  groups
+}
+
+fn Catalog.pieces_of_block(self, ids: [u32], bytes: [u8]) -> List<Piece> {
+  from bytes
+  claim @are_pieces(result, ids)
+  claim every texts: List<List<u8>> {
+    if @describes(texts) and bytes == @joined(ids, texts) { @are_exact(result, texts) }
   }
 
   var found = List<Piece>(), start = 0
   for at, id in ids {
     invariant every texts: List<List<u8>> {
       if @describes(texts) and bytes == @joined(ids, texts) {
-        bytes[start..] == @joined(ids[at..], texts)
-          and every piece in found { piece.bytes == @bytes_of(piece.id, texts) }
+        bytes[start..] == @joined(ids[at..], texts) and @are_exact(found, texts)
       }
     }
 

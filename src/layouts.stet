@@ -2,10 +2,10 @@
 import parallel
 import ./blocks { Block, copies }
 import ./changes { Change, is_improvement }
-import ./pieces { Limit, Piece, total_size }
+import ./pieces { Limit, Piece }
 
 pub type Layout {
-  pub readonly pieces: [Piece],
+  pub readonly pieces: ProofOnly<List<Piece>>,
   pub readonly limit: Limit,
   pub readonly blocks: List<Block>,
 }
@@ -16,22 +16,14 @@ pub type Layout {
   // No block unpacks to more than the limit.
   claim every block in @blocks { block.fits(@limit) }
 
-// Packs each piece into the block whose number `homes` has for it.
-pub fn Layout.of(pieces: [Piece], homes: [Size], limit: Limit) -> Layout {
-  require homes.size == pieces.size
-  claim result.pieces == pieces and result.limit == limit
+// Packs each group of pieces into a block.
+pub fn Layout.of(groups: [List<Piece>], limit: Limit) -> Layout {
+  proved require every group in groups { group.sum(piece => piece.bytes.size) <= limit }
+  claim result.blocks.map(block => block.members) == groups and result.limit == limit
+  claim result.pieces == groups.flat_map(group => group)
 
-  var groups = List<List<Piece>>.filled(if homes.max() is some(last) { last + 1 } else { 0 }, [])
-  for at, member in pieces {
-    invariant every piece: Piece {
-      groups.sum(group => copies(group, piece)) == copies(pieces[..at], piece)
-    }
-
-    groups[homes[at]].push(member)
-  }
-
-  if groups.any(group => total_size(group) > limit) { panic("a block was overfilled") }
-  Layout { pieces, limit, blocks: parallel.map(groups, group => Block.of(group)) }
+  blocks = parallel.map(groups, group => Block.of(group))
+  Layout { pieces: proof_only(groups.flat_map(group => group)), limit, blocks }
 }
 
 // Returns how many bytes the blocks add to the archive.

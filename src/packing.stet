@@ -10,7 +10,7 @@ import ./grouping/fingerprints { Index, PrintTable, Prints }
 import ./grouping/partners
 import ./grouping/refining { Trials }
 import ./layouts { Layout }
-import ./pieces
+import ./pieces { Piece }
 import ./plans { Batch }
 import ./reports { Report, Stage }
 import ./surveys { Survey }
@@ -51,6 +51,7 @@ type Packer {
   // What gathering came to, if it lost and the plan is now the alphabetical one.
   gathered: Stage? = none,
 }
+  claim plans.is_plan_for(@plan, @collection.catalog)
 
 fn Packer.new(collection: read Collection, effort: u16) -> Packer {
   Survey { alphabetical, sheets, checksums } = take Survey.of(collection)
@@ -155,18 +156,24 @@ fn Totals.add(edit self, other: Totals) {
 }
 
 fn Packer.pack_batch(self, batch: Batch, prints: [Prints]) -> (List<Finished>, Totals) {
-  ids = batch.blocks.flatten()
-  bytes = @collection.read(ids)
-  all = @collection.catalog.pieces_in(ids, bytes)
-  if all.any(piece => pieces.checksum(piece.bytes) != @checksums[piece.id]) { fail Changed {} }
+  proved require batch.fits(@collection.catalog)
 
-  var homes = List<Size>()
-  for home, members in batch.blocks { homes.grow_by(members.size, home) }
+  bytes = @collection.read(batch.blocks.flatten())
+  groups = @collection.catalog.pieces_in(batch.blocks, bytes)
+  if groups.any(members => members.any(piece => @has_changed(piece))) { fail Changed {} }
 
-  var layout = Layout.of(all, homes, @collection.catalog.limit)
+  prove every at, members in groups {
+    members.sum(piece => piece.bytes.size) == @collection.catalog.exact_size_of(batch.blocks[at])
+  }
+
+  var layout = Layout.of(groups, @collection.catalog.limit)
   before = measure(layout)
   trials = refining.refine(edit layout, prints, Int(@effort) * before.block_count, @least_gain())
   (archive.finished_blocks(layout), Totals { before, after: measure(layout), trials })
+}
+
+fn Packer.has_changed(self, piece: Piece) -> Bool {
+  pieces.checksum(piece.bytes) != @checksums[piece.id]
 }
 
 // Trying a change costs as much as packing two blocks, so it has to promise a fair share of one.

@@ -60,7 +60,14 @@ pub fn in_order(all: [Piece], limit: Limit) -> Layout {
     room -= piece.bytes.size
   }
 
-  Layout.of(all, homes, limit)
+  layout_of(all, homes, limit)
+}
+
+// Packs each piece into the block whose number `homes` has for it.
+pub fn layout_of(all: [Piece], homes: [Size], limit: Limit) -> Layout {
+  var groups = List<List<Piece>>.filled(if homes.max() is some(last) { last + 1 } else { 0 }, [])
+  for at, piece in all { groups[homes[at]].push(piece) }
+  Layout.of(groups, limit)
 }
 
 pub fn write_frames(parts: [List<u8>]) -> List<u8> {
@@ -74,7 +81,7 @@ pub fn write_table(entries: [Entry], limit: Limit) -> List<List<u8>> {
 }
 
 pub fn write_archive(articles: [Article], layout: Layout) -> List<u8> {
-  var writer = archive.Writer.new(:memory([]), layout.pieces.size)
+  var writer = archive.Writer.new(:memory([]), layout.blocks.sum(block => block.members.size))
   for block in archive.finished_blocks(layout) { writer.add(block) }
   (sink, _) = writer.finish(Collection.of(articles, layout.limit).catalog)
   sink.into_bytes()

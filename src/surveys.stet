@@ -40,7 +40,7 @@ fn survey_batch(collection: Collection, batch: Batch) -> Survey {
   }
 
   cost = parallel.map(blocks, block => coder.packed_size(block) + frames.overhead).sum()
-  all = collection.catalog.pieces_in(ids, bytes)
+  all = collection.catalog.pieces_in(batch.blocks, bytes).flatten()
 
   // A piece that fills a block can't have a partner.
   loose = all.filter(piece => piece.bytes.size < collection.catalog.limit)

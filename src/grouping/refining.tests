@@ -22,7 +22,7 @@ test "the search stops at its budget" {
 test "fingerprints that mislead can't spoil a good layout" {
   articles = interleaved(2, 2)
   all = samples.cut_all(articles, 800)
-  var layout = Layout.of(all, [0, 1, 0, 1], 800)
+  var layout = samples.layout_of(all, [0, 1, 0, 1], 800)
   expect refine(edit layout, samples.borrowed([[0], [0], [1], [1]]), 100)
     == Trials { tried: 2, kept: 0 }
   expect ids(layout) == [[0, 2], [1, 3]]
