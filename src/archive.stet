@@ -53,8 +53,8 @@ pub fn Writer.add(edit self, block: Finished) {
   @file.add(block.packed)
 }
 
-// Adds the lookup table, and returns the sink and the archive's size.
-pub fn Writer.finish(take self, catalog: Catalog) -> (Sink, Size) {
+// Adds the lookup table, and returns the sink.
+pub fn Writer.finish(take self, catalog: Catalog) -> Sink {
   Writer { file, places } = take self
   var output = file
   table = lookup.write(catalog.articles.size, places.size, catalog.limit, at => {
@@ -62,8 +62,7 @@ pub fn Writer.finish(take self, catalog: Catalog) -> (Sink, Size) {
   })
 
   for frame in table { output.add(frame) }
-  file_size = output.file_size()
-  (output.finish(), file_size)
+  output.finish()
 }
 
 fn entry_for(catalog: Catalog, at: Size, places: [Place?]) -> Entry {

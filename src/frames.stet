@@ -25,13 +25,24 @@ const offset_size = 8
 const head_size = magic_size + 2 * offset_size
 const checksum_size = 4
 
-// What each frame adds to the file besides its contents.
+// The size of a file with no frames, and what each frame adds besides its contents.
+pub const empty_size = head_size + offset_size
 pub const overhead = offset_size + checksum_size
 
 // Where a new archive goes.
 pub type Sink = file(file_changes.Writer) | memory(List<u8>)
 
+// Returns how many bytes have been added.
+pub fn Sink.size(self) -> Size {
+  match self {
+    :file(file) => file.position()
+    :memory(held) => held.size
+  }
+}
+
 fn Sink.add(edit self, bytes: [u8]) {
+  claim if succeeds { @size() == old @size() + bytes.size }
+
   match edit self {
     :file(file) => file.add(bytes)
     :memory(held) => held.extend(bytes)
@@ -39,6 +50,8 @@ fn Sink.add(edit self, bytes: [u8]) {
 }
 
 fn Sink.rewrite_start(edit self, bytes: [u8]) {
+  claim if succeeds { @size() == old @size() }
+
   match edit self {
     :file(file) => file.rewrite(0, bytes)
     :memory(held) => held[..bytes.size].copy_from(bytes)
@@ -55,33 +68,37 @@ pub fn Sink.into_bytes(take self) -> List<u8> {
   held
 }
 
-pub type Writer {
-  sink: Sink,
-  offsets: List<u8> = [],
-  end: Size = head_size,
-  pub readonly count: Size = 0,
-}
+pub type Writer { sink: Sink, offsets: List<u8> = [], pub readonly count: Size = 0 }
+
+// The size that the file would have if it were finished now.
+pub spec fn Writer.file_size(self) -> Int { @sink.size() + @offsets.size + offset_size }
 
 pub fn Writer.new(take sink: Sink) -> Writer {
+  require sink.size() == 0
+  claim if succeeds { result.count == 0 and result.file_size() == empty_size }
+
   sink.add([u8(0); head_size])
   Writer { sink }
 }
 
 pub fn Writer.add(edit self, contents: [u8]) {
+  claim if succeeds {
+    @count == old @count + 1 and @file_size() == old @file_size() + contents.size + overhead
+  }
+
+  @offsets.put_le64(u64(@sink.size()))
   @sink.add(contents)
   @sink.add(checksum(@count, contents).le_bytes())
-  @offsets.put_le64(u64(@end))
-  @end += contents.size + checksum_size
   @count += 1
 }
 
-// Returns the size that the file would have if it were finished now.
-pub fn Writer.file_size(self) -> Size { @end + @offsets.size + offset_size }
-
 pub fn Writer.finish(take self) -> Sink {
+  claim if succeeds { result.size() == old @file_size() }
+
+  end = u64(@sink.size())
   @sink.add(@offsets)
-  @sink.add(u64(@end).le_bytes())
-  @sink.rewrite_start(concat([Version.second.magic, u64(@end).le_bytes(), u64(@count).le_bytes()]))
+  @sink.add(end.le_bytes())
+  @sink.rewrite_start(concat([Version.second.magic, end.le_bytes(), u64(@count).le_bytes()]))
   @sink
 }
 

@@ -126,7 +126,8 @@ fn Packer.write(self, take sink: Sink) -> (Sink, Report) {
     fail GatheringLost { gathered: totals.before }
   }
 
-  (filled, file_size) = writer.finish(@collection.catalog)
+  filled = writer.finish(@collection.catalog)
+  file_size = filled.size()
 
   // The lookup table is the same size under any grouping.
   table_size = file_size - totals.after.file_size

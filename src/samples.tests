@@ -83,8 +83,7 @@ pub fn write_table(entries: [Entry], limit: Limit) -> List<List<u8>> {
 pub fn write_archive(articles: [Article], layout: Layout) -> List<u8> {
   var writer = archive.Writer.new(:memory([]), layout.blocks.sum(block => block.members.size))
   for block in archive.finished_blocks(layout) { writer.add(block) }
-  (sink, _) = writer.finish(Collection.of(articles, layout.limit).catalog)
-  sink.into_bytes()
+  writer.finish(Collection.of(articles, layout.limit).catalog).into_bytes()
 }
 
 // Returns whether reading the file gives exactly these articles, which are in the order of their
