@@ -2,11 +2,10 @@
 // In the first version it was the directory, the pages and then the blocks.
 import ./blocks { Block }
 import ./coder/coder
-import ./catalogs { Catalog }
 import ./damage { Damage }
 import ./frames { Sink }
 import ./layouts { Layout }
-import ./lookup { Directory, Entry, Place }
+import ./lookup { Directory, Entry, Place, Table }
 import ./pieces
 
 // A block that's ready to be written, with the id and the offset of each piece in it.
@@ -54,23 +53,12 @@ pub fn Writer.add(edit self, block: Finished) {
 }
 
 // Adds the lookup table, and returns the sink.
-pub fn Writer.finish(take self, catalog: Catalog) -> Sink {
+pub fn Writer.finish(take self, table: Table) -> Sink {
   Writer { file, places } = take self
   var output = file
-  table = lookup.write(catalog.articles.size, places.size, catalog.limit, at => {
-    entry_for(catalog, at, places)
-  })
-
-  for frame in table { output.add(frame) }
+  found = places.map(place => place else panic("a piece would be left out"))
+  for frame in table.write(found) { output.add(frame) }
   output.finish()
-}
-
-fn entry_for(catalog: Catalog, at: Size, places: [Place?]) -> Entry {
-  article = catalog.articles[at]
-  first = catalog.firsts[at]
-  own = places[first..first + catalog.piece_count(at)]
-  found = own.map(place => place else panic("a piece would be left out"))
-  Entry { name: article.name, size: article.size, places: found }
 }
 
 pub type Reader {

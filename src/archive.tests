@@ -79,7 +79,8 @@ test "reading back notices an article that's changed, renamed, missing or extra"
 // The checksums are right, so only the reader's own checks can refuse these.
 fn forged(place: Place, block: Str) -> List<u8> {
   entry = Entry { name: "a", size: 3, places: [place] }
-  samples.write_frames([coder.pack(block)] + lookup.write(1, 2, 4, _ => entry))
+  other = Entry { name: "b", size: 1, places: [Place { block: 0, offset: 0 }] }
+  samples.write_frames([coder.pack(block)] + samples.write_table([entry, other], 4))
 }
 
 test "a forged table or block is refused" {

@@ -18,9 +18,11 @@ import cursor
 import leb128
 import parallel
 import cursor/low_bits
+import ./catalogs { Catalog }
 import ./coder/coder
 import ./damage { Damage }
 import ./frames { Version }
+import ./listing { Listed }
 import ./pieces { Limit }
 
 pub const articles_per_page = 256
@@ -54,29 +56,81 @@ fn Directory.block_bits(self) -> Size { max(u64(@piece_count).bit_width(), 1) }
 
 fn Directory.offset_bits(self) -> Size { u64(@limit - 1).bit_width() }
 
-// Returns the pages, and then the directory, once every entry has been read back from them.
-// Entries are asked for a page at a time, so that they needn't all be in memory.
-pub fn write(
-  count: Size,
-  piece_count: Size,
-  limit: Limit,
-  entry_at: pure fn(Size) -> Entry,
-) -> List<List<u8>> {
-  page_count = count.ceil_div(articles_per_page)
-  var planned = Directory { limit, piece_count }
-  for page in 0..page_count { planned.add_page(entry_at(page * articles_per_page).name) }
-  written = planned.write()
-  directory = Directory.read(written) catch _ { panic("a new directory can't be read") }
-  var pages = parallel.filled_by(page_count, page => {
+fn Directory.place_bits(self) -> Size { @block_bits() + @offset_bits() }
+
+// All of a new table that doesn't depend on the grouping, which is all but the places.
+pub type Table {
+  pub readonly catalog: read Catalog,
+  directory: Directory,
+  written_directory: List<u8>,
+  pages: List<Page>,
+}
+
+// A page's articles, their packed names and sizes, and the ids of their pieces.
+data Page { first: Size, end: Size, names: List<u8>, first_id: Size, end_id: Size }
+
+pub fn Table.of(catalog: read Catalog) -> Table {
+  claim result.catalog == catalog
+
+  page_count = catalog.articles.size.ceil_div(articles_per_page)
+  var planned = Directory { limit: catalog.limit, piece_count: catalog.spans.size }
+  for page in 0..page_count {
+    planned.add_page(catalog.articles[page * articles_per_page].name)
+  }
+
+  written_directory = planned.write()
+  directory = Directory.read(written_directory) catch _ { panic("a new directory can't be read") }
+  pages = parallel.filled_by(page_count, page => {
     first = page * articles_per_page
-    entries = List.filled_by(min(count - first, articles_per_page), at => entry_at(first + at))
-    bytes = directory.write_page(entries)
-    if not directory.reads_back(page, bytes, entries) { panic("a new page doesn't read back") }
-    bytes
+    end = min(first + articles_per_page, catalog.articles.size)
+    names = write_names(catalog.articles[first..end])
+    Page { first, end, names, first_id: catalog.firsts[first], end_id: catalog.firsts[end] }
   })
 
-  pages.push(written)
-  pages
+  Table { catalog, directory, written_directory, pages }
+}
+
+// How many bytes the table adds to the archive.
+pub spec fn Table.exact_cost(self) -> Int {
+  pages = @pages.sum(page => page.size(@directory.place_bits()) + frames.overhead)
+  pages + @written_directory.size + frames.overhead
+}
+
+spec fn Page.size(self, place_bits: Int) -> Int {
+  @names.size + ((@end_id - @first_id) * place_bits).ceil_div(8)
+}
+
+// Returns the pages, and then the directory, once every entry has been read back from them.
+// `places` has each piece's, by its id.
+pub fn Table.write(self, places: [Place]) -> List<List<u8>> {
+  // Its size is the same wherever the pieces are.
+  claim result.sum(frame => frame.size + frames.overhead) == @exact_cost()
+
+  var written = parallel.filled_by(@pages.size, number => @write_page(number, places))
+  prove every number, bytes in written {
+    bytes.size == @pages[number].size(@directory.place_bits())
+  }
+
+  written.push(@written_directory)
+  written
+}
+
+fn Table.write_page(self, number: Size, places: [Place]) -> List<u8> {
+  require number < @pages.size
+  claim result.size == @pages[number].size(@directory.place_bits())
+
+  page = @pages[number]
+  bytes = page.names + @directory.write_places(places[page.first_id..page.end_id])
+  entries =
+    List.filled_by(page.end - page.first, at => entry_for(@catalog, page.first + at, places))
+  if not @directory.reads_back(number, bytes, entries) { panic("a new page doesn't read back") }
+  bytes
+}
+
+fn entry_for(catalog: Catalog, article: Size, places: [Place]) -> Entry {
+  Listed { name, size } = catalog.articles[article]
+  first = catalog.firsts[article]
+  Entry { name, size, places: places[first..first + catalog.piece_count(article)] }
 }
 
 fn Directory.reads_back(self, page: Size, bytes: [u8], entries: [Entry]) -> Bool {
@@ -97,20 +151,29 @@ fn Directory.write(self) -> List<u8> {
   output
 }
 
-fn Directory.write_page(self, entries: [Entry]) -> List<u8> {
-  var names = List<u8>(), places = low_bits.Writer.new()
-  for entry in entries {
-    cursor.put_length_prefixed(edit names, entry.name)
-    leb128.put(edit names, u64(entry.size))
-    for place in entry.places {
-      places.put(place.block, @block_bits())
-      places.put(place.offset, @offset_bits())
-    }
+fn write_names(articles: [Listed]) -> List<u8> {
+  var names = List<u8>(), output = List<u8>()
+  for article in articles {
+    cursor.put_length_prefixed(edit names, article.name)
+    leb128.put(edit names, u64(article.size))
   }
 
-  var output = List<u8>()
   cursor.put_length_prefixed(edit output, coder.pack(names))
-  output + places.finish()
+  output
+}
+
+fn Directory.write_places(self, places: [Place]) -> List<u8> {
+  claim result.size == (places.size * @place_bits()).ceil_div(8)
+
+  var output = low_bits.Writer.new()
+  for at, place in places {
+    invariant output.position() == at * @place_bits()
+
+    output.put(place.block, @block_bits())
+    output.put(place.offset, @offset_bits())
+  }
+
+  output.finish()
 }
 
 pub fn Directory.read(bytes: [u8]) -> Directory fails Damage {

@@ -44,7 +44,7 @@ test "a page that's cut short, and a limit of 0, are refused" {
 
 test "a block's number has to be below the count of pieces" {
   directory = Directory { limit: 4, piece_count: 1 }
-  page =
-    directory.write_page([Entry { name: "a", size: 3, places: [Place { block: 1, offset: 0 }] }])
+  names = write_names([Listed { name: "a", size: 3 }])
+  page = names + directory.write_places([Place { block: 1, offset: 0 }])
   expect directory.read_page(:second, page) fails :bad_table
 }

@@ -10,6 +10,7 @@ import ./grouping/fingerprints { Index, PrintTable, Prints }
 import ./grouping/partners
 import ./grouping/refining { Trials }
 import ./layouts { Layout }
+import ./lookup { Table }
 import ./pieces { Piece }
 import ./plans { Batch }
 import ./reports { Report, Stage }
@@ -126,7 +127,7 @@ fn Packer.write(self, take sink: Sink) -> (Sink, Report) {
     fail GatheringLost { gathered: totals.before }
   }
 
-  filled = writer.finish(@collection.catalog)
+  filled = writer.finish(Table.of(@collection.catalog))
   file_size = filled.size()
 
   // The lookup table is the same size under any grouping.

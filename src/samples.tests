@@ -1,12 +1,14 @@
 // Articles, and plain versions of the steps that pack takes a batch at a time, for the other tests.
 import random
 import ./archive { Reader }
+import ./catalogs { Catalog }
 import ./collections { Article, Collection }
 import ./damage { Damage }
 import ./frames
 import ./grouping/fingerprints { Index, PrintTable, Prints }
 import ./layouts { Layout }
-import ./lookup { Entry }
+import ./listing { Listed }
+import ./lookup { Entry, Table }
 import ./pieces { Limit, Piece }
 
 // Makes an article of each text, with names that are in the same order.
@@ -77,13 +79,15 @@ pub fn write_frames(parts: [List<u8>]) -> List<u8> {
 }
 
 pub fn write_table(entries: [Entry], limit: Limit) -> List<List<u8>> {
-  lookup.write(entries.size, entries.sum(entry => entry.places.size), limit, at => entries[at])
+  catalog = Catalog.of(entries.map(entry => Listed { name: entry.name, size: entry.size }), limit)
+  Table.of(catalog).write(entries.flat_map(entry => entry.places[..]))
 }
 
 pub fn write_archive(articles: [Article], layout: Layout) -> List<u8> {
   var writer = archive.Writer.new(:memory([]), layout.blocks.sum(block => block.members.size))
   for block in archive.finished_blocks(layout) { writer.add(block) }
-  writer.finish(Collection.of(articles, layout.limit).catalog).into_bytes()
+  collection = Collection.of(articles, layout.limit)
+  writer.finish(Table.of(collection.catalog)).into_bytes()
 }
 
 // Returns whether reading the file gives exactly these articles, which are in the order of their
