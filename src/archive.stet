@@ -4,23 +4,58 @@ import ./blocks { Block }
 import ./coder/coder
 import ./damage { Damage }
 import ./frames { Sink }
+import ./grouping/groupings { once_if }
 import ./layouts { Layout }
 import ./lookup { Directory, Entry, Place, Table }
-import ./pieces
+import ./pieces { Piece }
 
 // A block that's ready to be written, with the id and the offset of each piece in it.
-pub type Finished { packed: List<u8>, offsets: List<(Size, Size)> }
+pub type Finished {
+  pub readonly packed: List<u8>,
+  pub readonly offsets: List<(Size, Size)>,
+  pub readonly unpacked: ProofOnly<List<u8>>,
+}
+
+pub spec fn Finished.cost(self) -> Int { @packed.size + frames.overhead }
+
+pub spec fn Finished.copies(self, id: Int) -> Int { @offsets.count(entry => entry.0 == id) }
+
+// Whether each of the block's pieces is at its offset.
+pub spec fn Finished.locates(self, members: [Piece]) -> Bool {
+  @offsets.size == members.size and every at, piece in members {
+    @offsets[at].0 == piece.id and appears_at(@unpacked, piece.bytes, @offsets[at].1)
+  }
+}
 
 pub fn finished_blocks(layout: Layout) -> List<Finished> {
   // The cost that the search lowers is what the blocks really take up in the file.
-  claim result.sum(block => block.packed.size + frames.overhead) == layout.cost()
+  claim result.sum(block => block.cost()) == layout.exact_cost()
+  claim every id: Size {
+    result.sum(block => block.copies(id)) == layout.pieces.count(piece => piece.id == id)
+  }
 
-  layout.blocks.filter(block => not block.members.is_empty()).map(block => Finished.of(block))
+  var finished = List<Finished>()
+  for at, block in layout.blocks {
+    invariant finished.sum(done => done.cost()) == layout.blocks[..at].sum(done => done.cost())
+    invariant every id: Size {
+      finished.sum(done => done.copies(id))
+        == layout.blocks[..at].sum(done => done.members.count(piece => piece.id == id))
+    }
+
+    if not block.members.is_empty() { finished.push(Finished.of(block)) }
+  }
+
+  proof layout.has_its_pieces()
+  finished
 }
 
 // Nothing else makes one, so a block is written only once its pieces have been read back from it.
 fn Finished.of(block: Block) -> Finished {
-  claim result.packed == block.packed
+  claim result.packed == block.packed and result.locates(block.members)
+  claim coder.unpack(result.packed, pieces.total_size(block.members)) == result.unpacked
+  claim every id: Size {
+    result.copies(id) == block.members.count(piece => piece.id == id)
+  }
 
   unpacked = coder.unpack(block.packed, pieces.total_size(block.members)) catch Damage(_) {
     panic("a new block can't be unpacked")
@@ -33,31 +68,82 @@ fn Finished.of(block: Block) -> Finished {
     offset += piece.bytes.size
   }
 
-  Finished { packed: block.packed, offsets }
+  Finished { packed: block.packed, offsets, unpacked: proof_only(unpacked) }
 }
 
 // `places` has each piece's place, by its id, once its block has been added.
-pub type Writer { file: frames.Writer, places: List<Place?> }
+pub type Writer {
+  file: frames.Writer,
+  pub readonly places: List<Place>,
+  pub readonly blocks: ProofOnly<List<Finished>> = proof_only([]),
+  // False once a write has failed, and so left part of a block in the file.
+  pub readonly is_intact: ProofOnly<Bool> = proof_only(true),
+}
+  claim if @is_intact {
+    @file.count == @blocks.size
+      and @file.file_size() == frames.empty_size + @blocks.sum(block => block.cost())
+  }
+  // The place of a piece that has been added names a block that has it, and its offset there.
+  claim if @is_intact {
+    every id, place in @places {
+      @copies(id) == 0
+        or (place.block < @blocks.size and @blocks[place.block].offsets.has((id, place.offset)))
+    }
+  }
+
+// How many times a piece has been added.
+pub spec fn Writer.copies(self, id: Int) -> Int { @blocks.sum(block => block.copies(id)) }
 
 pub fn Writer.new(take sink: Sink, piece_count: Size) -> Writer {
-  Writer { file: frames.Writer.new(sink), places: List<Place?>.filled(piece_count, none) }
+  claim if succeeds {
+    result.is_intact and result.blocks == [] and result.places.size == piece_count
+  }
+
+  places = List.filled(piece_count, Place { block: 0, offset: 0 })
+  Writer { file: frames.Writer.new(sink), places }
 }
 
 pub fn Writer.add(edit self, block: Finished) {
-  for (id, offset) in block.offsets {
-    if @places[id] is not none { panic("a piece would be stored twice") }
-    @places[id] = Place { block: @file.count, offset }
+  claim @places.size == old @places.size
+  claim if fails { not @is_intact }
+  claim if succeeds {
+    @is_intact == old @is_intact and identical(@blocks, old @blocks + [block])
   }
 
+  spec was_intact = @is_intact
+  @is_intact = proof_only(false)
+  number = @file.count
   @file.add(block.packed)
+  for at, (id, offset) in block.offsets {
+    invariant @places.size == old @places.size
+    invariant every other, place in @places {
+      if block.offsets[..at].count(entry => entry.0 == other) == 0 {
+        place == (old @places)[other]
+      } else {
+        place.block == number and block.offsets.has((other, place.offset))
+      }
+    }
+
+    @places[id] = Place { block: number, offset }
+  }
+
+  @blocks = proof_only(@blocks + [block])
+  @is_intact = proof_only(was_intact)
 }
 
 // Adds the lookup table, and returns the sink.
 pub fn Writer.finish(take self, table: Table) -> Sink {
-  Writer { file, places } = take self
+  // Every piece of the collection is stored once, and nothing else is.
+  proved require every id: u32 { @copies(id) == once_if(id < table.catalog.spans.size) }
+  proved require @is_intact and @places.size == table.catalog.spans.size
+  claim if succeeds {
+    result.size()
+      == frames.empty_size + (old @blocks).sum(block => block.cost()) + table.exact_cost()
+  }
+
+  Writer { file, places, .. } = take self
   var output = file
-  found = places.map(place => place else panic("a piece would be left out"))
-  for frame in table.write(found) { output.add(frame) }
+  for frame in table.write(places) { output.add(frame) }
   output.finish()
 }
 

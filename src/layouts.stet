@@ -36,6 +36,35 @@ pub fn Layout.cost(self) -> Int {
 // The same as cost, for proofs, where the sum can't overflow.
 pub spec fn Layout.exact_cost(self) -> Int { @blocks.sum(block => block.cost()) }
 
+// The blocks have as many pieces with each id as the layout began with.
+pub proof fn Layout.has_its_pieces(self) {
+  claim every id: Size {
+    @blocks.sum(block => block.members.count(piece => piece.id == id))
+      == @pieces.count(piece => piece.id == id)
+  }
+
+  groups = @blocks.map(block => block.members)
+  stored = groups.flat_map(group => group)
+  prove every piece: Piece { copies(stored, piece) == copies(@pieces, piece) } by {
+    count_by_groups(groups, member => member == piece)
+  }
+
+  prove is_permutation(stored, @pieces)
+  prove every id: Size {
+    @blocks.sum(block => block.members.count(piece => piece.id == id))
+      == @pieces.count(piece => piece.id == id)
+  } by {
+    count_by_groups(groups, piece => piece.id == id)
+  }
+}
+
+pub proof fn count_by_groups(groups: [List<Piece>], is_counted: fn(Piece) -> Bool) {
+  claim groups.flat_map(group => group).count(is_counted)
+    == groups.sum(group => group.count(is_counted))
+
+  if groups.size > 0 { count_by_groups(groups[..groups.size - 1], is_counted) }
+}
+
 // Returns how many blocks will be written.
 pub fn Layout.block_count(self) -> Size { @blocks.count(block => not block.members.is_empty()) }
 

@@ -1,6 +1,5 @@
 // The steps from a collection to an archive.
 import cores
-import file_changes
 import system { Disk }
 import ./archive { Finished }
 import ./collections { Changed, Collection }
@@ -87,8 +86,8 @@ fn Packer.save(self, to: Path) -> Report {
   }
 
   // Nothing is written to it after that.
-  claim before file_changes.Writer.add(_, _) { verifying.reads_back never called }
-  claim before file_changes.Writer.rewrite(_, _, _) { verifying.reads_back never called }
+  claim before Packer.write(_, _) { verifying.reads_back never called }
+  claim never uses files except [files.read, drafts.save, Packer.write]
 
   var saved: Report? = none
 
@@ -111,27 +110,29 @@ fn Packer.verify(self, take source: Source) {
 }
 
 fn Packer.write(self, take sink: Sink) -> (Sink, Report) {
+  claim if succeeds {
+    result.0.size() == result.1.written.file_size and result.1.keeps_its_word()
+  }
+
   prints = @prints.by_piece()
-  (writer, totals) = cores.fold(
+  Progress { writer, totals, batches } = take cores.fold(
     @plan,
     :in_order,
-    (archive.Writer.new(sink, @collection.catalog.spans.size), Totals {}),
+    Progress { writer: archive.Writer.new(sink, @collection.catalog.spans.size) },
     batch => @pack_batch(batch, prints),
-    (edit so_far, take packed) => {
-      for block in packed.0 { so_far.0.add(block) }
-      so_far.1.add(packed.1)
-    },
+    (edit so_far, take packed) => so_far.add(packed),
   )
 
+  prove batches == @plan
   if @gathered is none and totals.before.file_size >= @alphabetical.file_size {
     fail GatheringLost { gathered: totals.before }
   }
 
-  filled = writer.finish(Table.of(@collection.catalog))
-  file_size = filled.size()
+  // These are the blocks that the survey measured, unless an article changed and kept its checksum.
+  if @gathered is not none and totals.before != @alphabetical { fail Changed {} }
 
-  // The lookup table is the same size under any grouping.
-  table_size = file_size - totals.after.file_size
+  filled = writer.finish(Table.of(@collection.catalog))
+  table_size = filled.size() - totals.after.file_size
   report = Report {
     article_count: @collection.catalog.articles.size,
     unpacked_size: @collection.catalog.articles.sum(article => article.size),
@@ -142,13 +143,42 @@ fn Packer.write(self, take sink: Sink) -> (Sink, Report) {
     trials: totals.trials,
   }
 
-  // Nobody is worse off than if they'd grouped the articles alphabetically.
-  if file_size > report.alphabetical.file_size { panic("the archive is larger than alphabetical") }
   (filled, report)
 }
 
+// The batches that have been written so far.
+type Progress {
+  writer: archive.Writer,
+  totals: Totals = Totals {},
+  batches: ProofOnly<List<Batch>> = proof_only([]),
+}
+  claim if @writer.is_intact {
+    (every id: u32 {
+      @writer.copies(id) == @batches.sum(batch => batch.copies(id))
+    }) and @writer.blocks.sum(block => block.cost()) == @totals.after.file_size
+  }
+
+fn Progress.add(edit self, packed: Packed) {
+  claim @writer.places.size == old @writer.places.size
+  claim if succeeds {
+    @writer.is_intact == old @writer.is_intact and @batches == old @batches + [packed.batch]
+  }
+
+  for at, block in packed.blocks {
+    invariant @writer.places.size == old @writer.places.size
+      and @writer.is_intact == old @writer.is_intact
+    invariant identical(@writer.blocks, old @writer.blocks + packed.blocks[..at])
+
+    @writer.add(block)
+  }
+
+  @totals.add(packed.totals)
+  @batches = proof_only(@batches + [packed.batch])
+}
+
 // Some blocks before and after their moves.
-data Totals { before: Stage = Stage {}, after: Stage = Stage {}, trials: Trials = Trials {} }
+type Totals { before: Stage = Stage {}, after: Stage = Stage {}, trials: Trials = Trials {} }
+  claim @after.file_size <= @before.file_size - @trials.kept
 
 fn Totals.add(edit self, other: Totals) {
   @before.add(other.before)
@@ -157,8 +187,14 @@ fn Totals.add(edit self, other: Totals) {
   @trials.kept += other.trials.kept
 }
 
-fn Packer.pack_batch(self, batch: Batch, prints: [Prints]) -> (List<Finished>, Totals) {
+// A batch that's ready to be written.
+type Packed { batch: ProofOnly<Batch>, blocks: List<Finished>, totals: Totals }
+  claim every id: u32 { @blocks.sum(block => block.copies(id)) == @batch.copies(id) }
+  claim @blocks.sum(block => block.cost()) == @totals.after.file_size
+
+fn Packer.pack_batch(self, batch: Batch, prints: [Prints]) -> Packed {
   proved require batch.fits(@collection.catalog)
+  claim if succeeds { result.batch == batch }
 
   bytes = @collection.read(batch.blocks.flatten())
   groups = @collection.catalog.pieces_in(batch.blocks, bytes)
@@ -169,9 +205,21 @@ fn Packer.pack_batch(self, batch: Batch, prints: [Prints]) -> (List<Finished>, T
   }
 
   var layout = Layout.of(groups, @collection.catalog.limit)
+  prove every id: u32 {
+    layout.pieces.count(piece => piece.id == id) == batch.copies(id)
+  } by {
+    layouts.count_by_groups(groups, piece => piece.id == id)
+    prove every at, members in groups {
+      members.count(piece => piece.id == id) == batch.blocks[at].count_of(id)
+    }
+
+    prove groups.sum(members => members.count(piece => piece.id == id)) == batch.copies(id)
+  }
+
   before = measure(layout)
   trials = refining.refine(edit layout, prints, Int(@effort) * before.block_count, @least_gain())
-  (archive.finished_blocks(layout), Totals { before, after: measure(layout), trials })
+  totals = Totals { before, after: measure(layout), trials }
+  Packed { batch: proof_only(batch), blocks: archive.finished_blocks(layout), totals }
 }
 
 fn Packer.has_changed(self, piece: Piece) -> Bool {

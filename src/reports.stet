@@ -23,6 +23,12 @@ pub data Report {
   trials: Trials,
 }
 
+// Nobody is worse off than if they'd grouped the articles alphabetically, and each move or swap
+// that was kept saved at least a byte more.
+pub spec fn Report.keeps_its_word(self) -> Bool {
+  @written.file_size <= @alphabetical.file_size - @trials.kept
+}
+
 pub fn Report.text(self) -> Text {
   saved = @alphabetical.file_size - @written.file_size
   percent = 100.0 * F64(saved) / F64(@alphabetical.file_size)
