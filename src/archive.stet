@@ -21,13 +21,24 @@ pub spec fn Finished.cost(self) -> Int { @packed.size + frames.overhead }
 pub spec fn Finished.copies(self, id: Int) -> Int { @offsets.count(entry => entry.0 == id) }
 
 // Whether each of the block's pieces is at its offset.
-pub spec fn Finished.locates(self, members: [Piece]) -> Bool {
+spec fn Finished.locates(self, members: [Piece]) -> Bool {
   @offsets.size == members.size and every at, piece in members {
     @offsets[at].0 == piece.id and appears_at(@unpacked, piece.bytes, @offsets[at].1)
   }
 }
 
+// Whether each offset leads to the bytes of the piece that has its id, among `all`.
+pub spec fn Finished.points_into(self, all: [Piece]) -> Bool {
+  every (id, offset) in @offsets {
+    any piece in all {
+      piece.id == id and appears_at(@unpacked, piece.bytes, offset)
+    }
+  }
+}
+
 pub fn finished_blocks(layout: Layout) -> List<Finished> {
+  claim every block in result { block.points_into(layout.pieces) }
+
   // The cost that the search lowers is what the blocks really take up in the file.
   claim result.sum(block => block.cost()) == layout.exact_cost()
   claim every id: Size {
@@ -40,6 +51,13 @@ pub fn finished_blocks(layout: Layout) -> List<Finished> {
     invariant every id: Size {
       finished.sum(done => done.copies(id))
         == layout.blocks[..at].sum(done => done.members.count(piece => piece.id == id))
+    }
+
+    invariant every done in finished { done.points_into(layout.pieces) }
+
+    prove every piece in block.members { layout.pieces.has(piece) } by {
+      prove blocks.copies(block.members, piece) >= 1
+      prove blocks.copies(layout.pieces, piece) >= 1
     }
 
     if not block.members.is_empty() { finished.push(Finished.of(block)) }

@@ -196,6 +196,17 @@ fn Packer.pack_batch(self, batch: Batch, prints: [Prints]) -> Packed {
   proved require batch.fits(@collection.catalog)
   claim if succeeds { result.batch == batch }
 
+  // Each piece's offset leads to the bytes that it has in its article.
+  claim every texts: List<List<u8>> {
+    if succeeds and @collection.holds(texts) {
+      every block in result.blocks {
+        every (id, offset) in block.offsets {
+          appears_at(block.unpacked, @collection.catalog.bytes_of(id, texts), offset)
+        }
+      }
+    }
+  }
+
   bytes = @collection.read(batch.blocks.flatten())
   groups = @collection.catalog.pieces_in(batch.blocks, bytes)
   if groups.any(members => members.any(piece => @has_changed(piece))) { fail Changed {} }
@@ -214,6 +225,10 @@ fn Packer.pack_batch(self, batch: Batch, prints: [Prints]) -> Packed {
     }
 
     prove groups.sum(members => members.count(piece => piece.id == id)) == batch.copies(id)
+  }
+
+  prove every texts: List<List<u8>> {
+    if @collection.holds(texts) { @collection.catalog.are_exact(layout.pieces, texts) }
   }
 
   before = measure(layout)
