@@ -149,14 +149,18 @@ pub fn Writer.add(edit self, block: Finished) {
   @is_intact = proof_only(was_intact)
 }
 
+// The size of an archive whose blocks take up this much.
+pub spec fn size_of(blocks_cost: Int, table: Table) -> Int {
+  frames.empty_size + blocks_cost + table.exact_cost()
+}
+
 // Adds the lookup table, and returns the sink.
 pub fn Writer.finish(take self, table: Table) -> Sink {
   // Every piece of the collection is stored once, and nothing else is.
   proved require every id: u32 { @copies(id) == once_if(id < table.catalog.spans.size) }
   proved require @is_intact and @places.size == table.catalog.spans.size
   claim if succeeds {
-    result.size()
-      == frames.empty_size + (old @blocks).sum(block => block.cost()) + table.exact_cost()
+    result.size() == size_of((old @blocks).sum(block => block.cost()), table)
   }
 
   Writer { file, places, .. } = take self

@@ -119,25 +119,23 @@ pub spec fn Catalog.are_exact(self, members: [Piece], texts: [List<u8>]) -> Bool
   every piece in members { piece.bytes == @bytes_of(piece.id, texts) }
 }
 
-// Divides up the bytes of some blocks' pieces, which come one after another.
-pub fn Catalog.pieces_in(self, blocks: [List<u32>], bytes: [u8]) -> List<List<Piece>> {
+// Divides up the bytes of some blocks, which come one after another.
+pub fn Catalog.blocks_in(self, blocks: [List<u32>], bytes: [u8]) -> List<[u8]> {
   from bytes
   claim result.size == blocks.size
-    and every at, members in result { @are_pieces(members, blocks[at]) }
   claim every texts: List<List<u8>> {
     if @describes(texts) and bytes == @joined(blocks.flat_map(ids => ids), texts) {
-      every members in result { @are_exact(members, texts) }
+      every at, block in result { block == @joined(blocks[at], texts) }
     }
   }
 
-  var groups = List<List<Piece>>(), start = 0
+  var found = List<[u8]>(), start = 0
   for at, ids in blocks {
-    invariant groups.size == at
-      and every done, members in groups { @are_pieces(members, blocks[done]) }
+    invariant found.size == at
     invariant every texts: List<List<u8>> {
       if @describes(texts) and bytes == @joined(blocks.flat_map(own => own), texts) {
         bytes[start..] == @joined(blocks[at..].flat_map(own => own), texts)
-          and every members in groups { @are_exact(members, texts) }
+          and every done, block in found { block == @joined(blocks[done], texts) }
       }
     }
 
@@ -148,11 +146,26 @@ pub fn Catalog.pieces_in(self, blocks: [List<u32>], bytes: [u8]) -> List<List<Pi
     }
 
     end = start + @size_of(ids)
-    groups.push(@pieces_of_block(ids, bytes[start..end]))
+    found.push(bytes[start..end])
     start = end
   }
 
-  groups
+  found
+}
+
+// The same, but divides each block further into its pieces.
+pub fn Catalog.pieces_in(self, blocks: [List<u32>], bytes: [u8]) -> List<List<Piece>> {
+  from bytes
+  claim result.size == blocks.size
+    and every at, members in result { @are_pieces(members, blocks[at]) }
+  claim every texts: List<List<u8>> {
+    if @describes(texts) and bytes == @joined(blocks.flat_map(ids => ids), texts) {
+      every members in result { @are_exact(members, texts) }
+    }
+  }
+
+  divided = @blocks_in(blocks, bytes)
+  List.filled_by(blocks.size, at => @pieces_of_block(blocks[at], divided[at]))
 }
 
 fn Catalog.pieces_of_block(self, ids: [u32], bytes: [u8]) -> List<Piece> {

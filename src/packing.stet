@@ -23,6 +23,18 @@ pub data Unfaithful {}
 // block.
 pub fn save(collection: Collection, effort: u16, to: Path) -> Report {
   claim never uses files except [files.read, Packer.save]
+  claim if succeeds { result.keeps_its_word() }
+
+  // It's compared with the size that an alphabetical archive would really have.
+  spec catalog = collection.catalog
+  claim every texts: List<List<u8>> {
+    if succeeds and collection.holds(texts) {
+      result.alphabetical.file_size == archive.size_of(
+        plans.cost_of(plans.alphabetical(catalog), catalog, texts),
+        Table.of(catalog),
+      )
+    }
+  }
 
   var planned = Packer.new(collection, effort)
   planned.try_plans(packer => packer.save(to))
@@ -30,6 +42,20 @@ pub fn save(collection: Collection, effort: u16, to: Path) -> Report {
 
 // Returns the archive's bytes.
 pub fn pack(collection: Collection, effort: u16) -> (List<u8>, Report) {
+  claim if succeeds {
+    result.0.size == result.1.written.file_size and result.1.keeps_its_word()
+  }
+
+  spec catalog = collection.catalog
+  claim every texts: List<List<u8>> {
+    if succeeds and collection.holds(texts) {
+      result.1.alphabetical.file_size == archive.size_of(
+        plans.cost_of(plans.alphabetical(catalog), catalog, texts),
+        Table.of(catalog),
+      )
+    }
+  }
+
   var planned = Packer.new(collection, effort), file = List<u8>()
   last_report = planned.try_plans(packer => {
     (sink, report) = packer.write(:memory([]))
@@ -78,6 +104,12 @@ inline fn Packer.try_plans<E>(
 }
 
 fn Packer.save(self, to: Path) -> Report {
+  claim if succeeds {
+    result.keeps_its_word()
+      and result.alphabetical.file_size
+        == archive.size_of(@alphabetical.file_size, Table.of(@collection.catalog))
+  }
+
   // A draft takes the archive's name only once its articles have been read back from it.
   claim before Disk.publish(_, _, _) {
     last verifying.reads_back(source, catalog, checksums) returned true
@@ -110,6 +142,11 @@ fn Packer.verify(self, take source: Source) {
 }
 
 fn Packer.write(self, take sink: Sink) -> (Sink, Report) {
+  claim if succeeds {
+    result.1.alphabetical.file_size
+      == archive.size_of(@alphabetical.file_size, Table.of(@collection.catalog))
+  }
+
   claim if succeeds {
     result.0.size() == result.1.written.file_size and result.1.keeps_its_word()
   }

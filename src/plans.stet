@@ -1,6 +1,8 @@
 // A plan says which pieces start in each block, and divides the blocks into batches. A batch is
 // read, packed and improved by itself, so that only a few of them are ever in memory.
 import ./catalogs { Catalog }
+import ./coder/coder
+import ./frames
 import ./grouping/gathering
 import ./grouping/groupings { is_grouping, once_if, size_of }
 import ./grouping/partners { Pair }
@@ -20,6 +22,22 @@ pub spec fn Batch.copies(self, id: u32) -> Int { @blocks.sum(ids => ids.count_of
 pub spec fn Batch.fits(self, catalog: Catalog) -> Bool {
   every ids in @blocks { catalog.exact_size_of(ids) <= catalog.limit }
 }
+
+// How many bytes the plan's blocks would add to an archive, if the articles have these contents.
+pub spec fn cost_of(plan: [Batch], catalog: Catalog, texts: [List<u8>]) -> Int {
+  plan.sum(batch => batch.cost(catalog, texts))
+}
+
+pub spec fn Batch.cost(self, catalog: Catalog, texts: [List<u8>]) -> Int {
+  @blocks.sum(ids => block_cost(catalog.joined(ids, texts)))
+}
+
+pub spec fn block_cost(bytes: [u8]) -> Int {
+  if bytes.size <= coder.max_size { (known_size(bytes) else 0) + frames.overhead } else { 0 }
+}
+
+// It's optional so that a proof needn't show that the coder returns.
+pub fn known_size(block: [u8]) -> Size? { coder.packed_size(block) }
 
 // Moves stay within a batch, so it needs room for many blocks.
 fn batch_size(catalog: Catalog) -> Size { max(16 * catalog.limit, 1 << 18) }

@@ -16,30 +16,54 @@ pub data Survey {
 }
 
 pub fn Survey.of(collection: Collection) -> Survey {
-  cores.fold(
-    plans.alphabetical(collection.catalog),
-    :in_order,
-    Survey {},
-    batch => survey_batch(collection, batch),
-    (edit whole, take part) => {
-      whole.alphabetical.add(part.alphabetical)
-      whole.sheets.append(part.sheets)
-      whole.checksums.append(part.checksums)
-    },
-  )
+  // What's measured is what the alphabetical blocks would really take up.
+  claim every texts: List<List<u8>> {
+    if succeeds and collection.holds(texts) {
+      result.alphabetical.file_size
+        == plans.cost_of(plans.alphabetical(collection.catalog), collection.catalog, texts)
+    }
+  }
+
+  plan = plans.alphabetical(collection.catalog)
+  parts = cores.map(plan, batch => survey_batch(collection, batch))
+  prove every texts: List<List<u8>> {
+    if collection.holds(texts) {
+      every at, part in parts {
+        part.alphabetical.file_size == plan[at].cost(collection.catalog, texts)
+      }
+    }
+  }
+
+  Survey.joined(parts)
+}
+
+fn Survey.joined(take parts: List<Survey>) -> Survey {
+  claim result.alphabetical.file_size == (old parts).sum(part => part.alphabetical.file_size)
+
+  var whole = Survey {}
+  for part in take parts {
+    whole.alphabetical.add(part.alphabetical)
+    whole.sheets.append(part.sheets)
+    whole.checksums.append(part.checksums)
+  }
+
+  whole
 }
 
 fn survey_batch(collection: Collection, batch: Batch) -> Survey {
-  ids = batch.blocks.flatten()
-  bytes = collection.read(ids)
-  var blocks = List<[u8]>(), start = 0
-  for members in batch.blocks {
-    end = start + collection.catalog.size_of(members)
-    blocks.push(bytes[start..end])
-    start = end
+  claim every texts: List<List<u8>> {
+    if succeeds and collection.holds(texts) {
+      result.alphabetical.file_size == batch.cost(collection.catalog, texts)
+    }
   }
 
-  cost = parallel.map(blocks, block => coder.packed_size(block) + frames.overhead).sum()
+  ids = batch.blocks.flatten()
+  bytes = collection.read(ids)
+  blocks = collection.catalog.blocks_in(batch.blocks, bytes)
+  sizes = parallel.map(blocks, block => coder.packed_size(block))
+  prove every at, block in blocks { plans.block_cost(block) == sizes[at] + frames.overhead }
+  cost = sizes.sum(size => size + frames.overhead)
+  prove cost == blocks.sum(block => plans.block_cost(block))
   all = collection.catalog.pieces_in(batch.blocks, bytes).flatten()
 
   // A piece that fills a block can't have a partner.
