@@ -203,7 +203,7 @@ pub fn Directory.page_for(self, name: Str) -> Size? {
 }
 
 fn Directory.read_page(self, version: Version, bytes: [u8]) -> List<Entry> fails Damage {
-  tested claim never panics
+  claim never panics
 
   var entries = List<Entry>()
   @each_entry(version, bytes, (name, size, places) => entries.push(Entry { name, size, places }))

@@ -38,7 +38,7 @@ fn encoding_for(block: [u8]) -> Encoding? {
 // Unpacks a block, or at least its first `wanted` bytes. One that says it's larger than the limit
 // is refused before anything is done.
 pub fn unpack(packed: [u8], limit: Size, wanted: Size = max_size) -> List<u8> fails Damage {
-  tested claim never panics
+  claim never panics
   claim if succeeds { result.size <= limit }
 
   var input = cursor.new(packed)

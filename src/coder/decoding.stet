@@ -51,13 +51,25 @@ simd fn read_literals(
   edit positions: [Position; stream_count],
   edit literals: [u8],
 ) {
+  proved require code.is_complete(format.literal_bits) and literals.size <= repeats.max_size
+  proved require every position in positions { position <= 1 << 59 }
+  claim never panics
+  claim every position in positions { position <= 1 << 60 }
+
   var entries = [LiteralEntry {}; 1 << format.literal_bits]
-  code.fill_table(edit entries, (byte, bits) => LiteralEntry { bits, byte })
+  code.fill_table(format.literal_bits, edit entries, (byte, bits) => LiteralEntry { bits, byte })
 
   // One look at a stream has the bits of five literals.
   var at = 0
   while at + 5 * literal_streams <= literals.size {
+    invariant 0 <= at <= literals.size
+      and every position in positions { position <= (1 << 59) + 11 * at }
+
     for stream in 0..literal_streams {
+      invariant every other, position in positions {
+        position <= (1 << 59) + 11 * (if other < stream { at + 5 } else { at })
+      }
+
       var word = peek_at(streams, positions[stream]), used = 0
       for turn in 0..5 {
         entry = entries[word % (1 << format.literal_bits)]
@@ -73,6 +85,8 @@ simd fn read_literals(
   }
 
   for left in at..literals.size {
+    invariant every position in positions { position <= (1 << 59) + 11 * left }
+
     edit position = positions[left % literal_streams]
     entry = entries[peek_at(streams, position) % (1 << format.literal_bits)]
     literals[left] = entry.byte
@@ -80,14 +94,22 @@ simd fn read_literals(
   }
 }
 
-data TokenEntry { bits: Length = 0, run: u8 = 0, length: u8 = 0, is_long: Bool = false }
+data TokenEntry {
+  bits: Length = 0,
+  run: u8 where it <= long_count = 0,
+  length: u8 where min_length <= it <= min_length + long_count = min_length,
+  is_long: Bool = false,
+}
 
 // `bits` is the length of a bucket's symbol, and `all_bits` includes its extra bits.
 data BucketEntry { first: u32 = 0, bits: Length = 0, all_bits: u8 where it < 56 = 0 }
 type BucketTable = [BucketEntry; 1 << format.bucket_bits]
 
 simd fn fill_buckets(code: Code, edit entries: BucketTable) {
-  code.fill_table(edit entries, (bucket, bits) => BucketEntry {
+  proved require format.is_for_buckets(code)
+  claim never panics
+
+  code.fill_table(format.bucket_bits, edit entries, (bucket, bits) => BucketEntry {
     first: u32(format.first_in(bucket)),
     bits,
     all_bits: u8(bits + format.extra_bits(bucket)),
@@ -112,9 +134,12 @@ simd fn read_repeats(
 ) {
   require buffer.size == room + slack + header.literal_count + slack
   require header.literal_count <= size, room <= size
+  proved require header.is_sound() and size <= repeats.max_size
+  proved require every position in positions { position <= 1 << 60 }
+  claim never panics
 
   var tokens = [TokenEntry {}; 1 << format.token_bits]
-  header.tokens.fill_table(edit tokens, (token, bits) => {
+  header.tokens.fill_table(format.token_bits, edit tokens, (token, bits) => {
     is_long = token % 16 == long_count or token / 16 == long_count
     TokenEntry { bits, run: token % 16, length: token / 16 + min_length, is_long }
   })
@@ -128,6 +153,11 @@ simd fn read_repeats(
   var distance_at: Position = positions[format.distance_stream]
   var at = 0, literal_at = room + slack, to_repeat = size - header.literal_count, distance = 1
   while to_repeat > 0 {
+    invariant token_at <= (1 << 60) + 128 * at and distance_at <= (1 << 60) + 128 * at
+    invariant room + slack <= literal_at <= buffer.size - slack and 0 <= at <= room
+    invariant 0 <= to_repeat and 1 <= distance <= 1 << 57
+    invariant at + to_repeat + (buffer.size - slack - literal_at) == size
+
     token = tokens[peek_at(streams, token_at) % (1 << format.token_bits)]
     token_at += token.bits
     new_distance = read_number(streams, edit distance_at, distances)

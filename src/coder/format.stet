@@ -60,6 +60,18 @@ pub data Header {
   distances: Code,
 }
 
+pub spec fn Header.is_sound(self) -> Bool {
+  @literals.is_complete(literal_bits)
+    and @tokens.is_complete(token_bits)
+    and is_for_buckets(@long_counts)
+    and is_for_buckets(@distances)
+}
+
+pub spec fn is_for_buckets(code: Code) -> Bool {
+  code.is_complete(bucket_bits)
+    and every symbol in bucket_count..huffman.symbol_count { code.lengths[symbol] == 0 }
+}
+
 pub fn Header.write(self, size: Size) -> List<u8> {
   var numbers = List<u8>()
   numbers.reserve(256)
@@ -76,6 +88,9 @@ pub fn Header.write(self, size: Size) -> List<u8> {
 
 // Returns the header that `bytes` starts with, and the bytes after it.
 pub fn Header.read(bytes: [u8]) -> (Header, [u8]) fails Damage {
+  claim never panics
+  claim if succeeds { result.0.is_sound() }
+
   var input = cursor.new(bytes), stream_sizes: [Size; stream_count] = [0; stream_count]
   {
     literal_count = input.varint_size()

@@ -10,6 +10,8 @@
 //
 // Every code is complete, so any bits start with some symbol, and its description ends with its
 // last symbol.
+part proofs/huffman
+
 import masks
 import cursor/low_bits
 import sorted/numbers
@@ -27,6 +29,17 @@ pub type MaxLength = Int where 8 <= it <= longest
 pub type Counts = [u32; symbol_count]
 
 pub type Code { pub readonly lengths: [Length; symbol_count] }
+
+// How many of the strings of 16 bits start with a given string of this length.
+spec fn share(length: Int) -> Int {
+  if 1 <= length <= 16 { 1 << (16 - length) } else { 0 }
+}
+
+// Whether any bits start with just one symbol, which is no longer than `max_length`.
+pub spec fn Code.is_complete(self, max_length: Int) -> Bool {
+  @lengths.sum(length => share(length)) == 1 << 16
+    and every length in @lengths { length <= max_length }
+}
 
 // Returns a short code, in which no bit string is longer than `max_length`.
 pub fn Code.of(counts: Counts, max_length: MaxLength) -> Code {
@@ -109,51 +122,97 @@ pub fn Code.bits_for(self, counts: Counts) -> Size {
 
 // Returns each symbol's bits.
 pub fn Code.strings(self) -> [u16; symbol_count] {
-  var strings = [u16(0); symbol_count]
-  @each_string((symbol, _, string) => { strings[symbol] = string })
+  (symbols, count) = @symbols()
+  var strings = [u16(0); symbol_count], next = u32(0)
+  for symbol in symbols[..count] { strings[symbol] = take_string(edit next, @lengths[symbol]) }
   strings
+}
+
+// `next` is the next free string, highest bit first, padded with zeros to 16 bits.
+inline fn take_string(edit next: u32, length: Length) -> u16 {
+  string = u16(next).reverse_bits()
+  next += u32(1) << (16 - Int(length))
+  string
 }
 
 // Returns the symbols that are used, from the shortest to the longest, and how many there are.
 simd fn Code.symbols(self) -> ([u8; symbol_count], Size) {
+  claim never panics
+  claim result.1 <= symbol_count
+  claim every symbol in result.0[..result.1] { @lengths[symbol] > 0 }
+  claim @shares(result.0[..result.1]) == @lengths.sum(length => share(length))
+
   var symbols = [u8(0); symbol_count], count = 0
   for step in 4..4 * (longest + 1) {
+    invariant count == count_before(@lengths, step / 4, 64 * (step % 4))
+      and 0 <= count <= symbol_count
+    invariant @shares(symbols[..count]) == shares_before(@lengths, step / 4, 64 * (step % 4))
+    invariant every symbol in symbols[..count] { @lengths[symbol] > 0 }
+
     (length, first) = (u8(step / 4), 64 * (step % 4))
     var found = masks.bitmask_x64(lane => @lengths[first + lane] == length)
+    spec var from = 0
     while found != 0 {
-      symbols[count] = u8(first + masks.first_set_bit(found))
+      invariant 0 <= from <= 64
+      invariant every lane in 0..64 {
+        has_bit(found, lane) == (lane >= from and @lengths[first + lane] == length)
+      }
+
+      invariant count == count_before(@lengths, length, first + from) and 0 <= count <= symbol_count
+      invariant @shares(symbols[..count]) == shares_before(@lengths, length, first + from)
+      invariant every symbol in symbols[..count] { @lengths[symbol] > 0 }
+
+      lane = masks.first_set_bit(found)
+      proof pass_others(@lengths, length, first + from, first + lane)
+      proof pass_one(@lengths, length, first + lane)
+      spec before = symbols[..count]
+      symbols[count] = u8(first + lane)
       count += 1
+      prove symbols[..count] == before + [u8(first + lane)]
       found = masks.clear_first_set_bit(found)
+      spec from = lane + 1
     }
+
+    prove every lane in from..64 { not has_bit(found, lane) }
+    proof pass_others(@lengths, length, first + from, first + 64)
+    proof pass_length(@lengths, length)
   }
 
   (symbols, count)
 }
 
-// Visits each of them with its length and its bits.
-inline fn Code.each_string(self, visit: fn(u8, Length, u16)) {
-  (symbols, count) = @symbols()
-  var next = u32(0)  // The next free string, highest bit first, padded with zeros to 16 bits.
-  for symbol in symbols[..count] {
-    visit(symbol, @lengths[symbol], u16(next).reverse_bits())
-    next += u32(1) << (16 - Int(@lengths[symbol]))
-  }
-}
+// Fills a table that has, for each value of the next `max_length` bits, what `meaning` makes of the
+// symbol that they start with and its length.
+pub inline fn Code.fill_table<T: Plain>(
+  self,
+  max_length: MaxLength,
+  edit table: [T],
+  meaning: fn(u8, Length) -> T,
+) {
+  proved require @is_complete(max_length) and table.size == 1 << max_length
 
-// Fills a table that has, for each value of the next few bits, what `meaning` makes of the symbol
-// that they start with and its length. Its size has to be 2 to the power of the code's max_length.
-pub inline fn Code.fill_table<T: Plain>(self, edit table: [T], meaning: fn(u8, Length) -> T) {
-  var filled = 1
-  @each_string((symbol, length, string) => {
+  (symbols, count) = @symbols()
+  var filled = 1, next = u32(0)
+  for at, symbol in symbols[..count] {
+    invariant next == @shares(symbols[..at]) and is_short(next, max_length)
+    invariant divides_table(filled, max_length)
+
+    length = @lengths[symbol]
     while filled < 1 << Int(length) {
+      invariant divides_table(filled, max_length)
+
       table.copy_items(0, filled, filled)
       filled *= 2
     }
 
-    table[string] = meaning(symbol, length)
-  })
+    proof @room_is_left(symbols[..count], at)
+    proof stays_short(next, length, max_length)
+    table[take_string(edit next, length)] = meaning(symbol, length)
+  }
 
   while filled < table.size {
+    invariant divides_table(filled, max_length)
+
     table.copy_items(0, filled, filled)
     filled *= 2
   }
@@ -187,10 +246,20 @@ inline fn write_step(step: Size, edit output: low_bits.Writer) {
 // Reads a code whose symbols are all below `symbols`.
 pub fn Code.read(edit input: low_bits.Reader, symbols: Size, max_length: MaxLength) -> Code {
   require symbols <= symbol_count
+  claim never panics
+  claim if succeeds { result.is_complete(max_length) }
+  claim if succeeds {
+    every unused in symbols..symbol_count { result.lengths[unused] == 0 }
+  }
 
   var lengths: [Length; symbol_count] = [0; symbol_count]
   var symbol = 0, length = first_length, room = 1 << max_length
   while room > 0 {
+    invariant 0 <= symbol
+      and every unused in min(symbol, symbols)..symbol_count { lengths[unused] == 0 }
+    invariant every used in lengths { used <= max_length }
+    invariant lengths.sum(used => share(used)) + room * share(max_length) == 1 << 16
+
     half = input.unary()
     is_odd = input.unsigned(1)
     if symbol >= symbols or half > longest { fail Damage.bad_coding }
@@ -203,6 +272,10 @@ pub fn Code.read(edit input: low_bits.Reader, symbols: Size, max_length: MaxLeng
 
     length += half * (1 - 2 * is_odd)
     if not 1 <= length <= max_length { fail Damage.bad_coding }
+    prove (1 << (max_length - length)) * share(max_length) == share(length) by {
+      cases max_length, length
+    }
+
     lengths[symbol] = u8(length)
     symbol += 1
     room -= 1 << (max_length - length)

@@ -16,7 +16,7 @@ fn expect_round_trip(counts: [u32], max_length: MaxLength) {
   expect read_code(output.finish(), symbol_count, max_length) == code
 
   var entries = List.filled(1 << max_length, (u8(0), u8(0)))
-  code.fill_table(edit entries, (symbol, length) => (symbol, u8(length)))
+  code.fill_table(max_length, edit entries, (symbol, length) => (symbol, u8(length)))
   strings = code.strings()
   for bits, (symbol, length) in entries {
     expect 0 < length == code.lengths[symbol] and bits % (1 << Int(length)) == strings[symbol]
