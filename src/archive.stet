@@ -195,6 +195,13 @@ pub fn Reader.open(take source: frames.Source) -> Reader {
 }
 
 pub fn Reader.find(self, wanted: Str) -> Entry? {
+  claim Reader.unpack never called
+
+  // So an article that's within the limit is in at most one block.
+  claim if succeeds and result is some(entry) {
+    entry.name == wanted and entry.places.size == pieces.count(entry.size, @directory.limit)
+  }
+
   var found: Entry? = none
   @each_entry(try @directory.page_for(wanted), (name, size, places) => {
     if name == wanted and found is none { found = Entry { name, size, places } }
@@ -236,41 +243,40 @@ pub fn Reader.entries_by_block(self) -> List<Entry> {
 // Passes an article to `add` a piece at a time, so that a long one needn't fit in memory. Each
 // block's checksum is checked, but it's unpacked only as far as the article goes.
 pub fn Reader.read<E>(self, entry: Entry, add: fn([u8]) fails E) {
-  for at, place in entry.places {
-    end = place.offset + @piece_size(entry.size, at)
-    add(piece_of(@unpack(place.block, end), place, end))
-  }
+  // It unpacks one block for each piece, and no others.
+  claim Reader.unpack.calls.size <= entry.places.size except [add]
+
+  lookup.each_piece(entry.size, entry.places, @directory.limit, (place, size) => {
+    add(piece_of(@unpack(place.block, place.offset + size), place, size))
+  })
 }
 
 // The same, for reading many articles. It keeps the last shared block for the next one.
 pub fn Reader.read_next<E>(edit self, entry: Entry, add: fn([u8]) fails E) {
-  for at, place in entry.places {
-    size = @piece_size(entry.size, at)
+  limit = @directory.limit
+  lookup.each_piece(entry.size, entry.places, limit, (place, size) => {
     if @last_shared is some(block) and block.number == place.block {
-      add(piece_of(block.bytes, place, place.offset + size))
-      continue
+      add(piece_of(block.bytes, place, size))
+      return
     }
 
     bytes = @unpack(place.block)
-    add(piece_of(bytes, place, place.offset + size))
+    add(piece_of(bytes, place, size))
 
     // No other article can need a block that one piece fills.
-    if size < @directory.limit { @last_shared = UnpackedBlock { number: place.block, bytes } }
-  }
-}
-
-pub fn Reader.piece_size(self, article_size: Size, piece: Size) -> Size {
-  min(article_size - piece * @directory.limit, @directory.limit)
+    if size < limit { @last_shared = UnpackedBlock { number: place.block, bytes } }
+  })
 }
 
 // Unpacks a block, or at least its first `wanted` bytes.
 pub fn Reader.unpack(self, number: Size, wanted: Size = coder.max_size) -> List<u8> {
+  claim never panics
   claim if succeeds { result.size <= @directory.limit }
 
   if number >= @block_count { fail Damage.bad_table }
   coder.unpack_from(@file.version, @file.frame(@first_block + number), @directory.limit, wanted)
 }
 
-fn piece_of(block: [u8], place: Place, end: Size) -> [u8] {
-  block.slice(place.offset, end) else fail Damage.bad_table
+fn piece_of(block: [u8], place: Place, size: Size) -> [u8] {
+  block.slice(place.offset, place.offset + size) else fail Damage.bad_table
 }

@@ -2,6 +2,7 @@
 import cores
 import ./archive { Reader }
 import ./damage { Damage }
+import ./lookup
 
 // About how many bytes of blocks a core unpacks before it asks for more work.
 const batch_size = 1 << 20
@@ -34,15 +35,18 @@ data Need { block: Size, size: Size }
 
 // Returns how many articles a page has, and what their pieces need.
 fn check_page(reader: Reader, page: Size) -> (Size, List<Need>) {
+  proved require page < reader.directory.page_count()
+  claim never panics
+
   var count = 0, needs = List<Need>(), last_name = ""
   reader.each_entry(page, (name, size, places) => {
     if count > 0 and name <= last_name { fail Damage.bad_table }
     count += 1
     last_name = name
-    for at, place in places {
+    lookup.each_piece(size, places, reader.directory.limit, (place, part) => {
       if place.block >= reader.block_count { fail Damage.bad_table }
-      needs.push(Need { block: place.block, size: place.offset + reader.piece_size(size, at) })
-    }
+      needs.push(Need { block: place.block, size: place.offset + part })
+    })
   })
 
   is_last = page + 1 == reader.directory.page_count()

@@ -60,12 +60,16 @@ fn pack_in_memory(top: io.Folder, to: Path, limit: Limit, effort: u16) -> Report
 }
 
 pub fn show(from: Path, name: Str) {
+  claim never panics
+
   reader = open(from)
   entry = reader.find(name) else fail NoSuchArticle { name }
   io.with_stdout(add => reader.read(entry, add))
 }
 
 pub fn list(from: Path) {
+  claim never panics
+
   for entry in open(from).entries() {
     blocks = entry.places.map(place => "{place.block}").join(",")
     Console.print("{entry.size}\t{blocks}\t{printf.replace_control_chars(entry.name)}")
@@ -84,6 +88,8 @@ const tree_options = system.TreeOptions {
 }
 
 pub fn unpack(from: Path, folder: Path) {
+  claim never panics
+
   var reader = open(from)
   entries = reader.entries_by_block()
   file_trees.save_tree_with(folder, tree_options, (edit tree) => {

@@ -9,8 +9,9 @@ import system { Disk, FileId, Fs, OpenFile, Overwrite }
 // A file that has been written, but doesn't have its name yet.
 pub type Draft { handle: FileId, name: Text }
 
-pub fn Draft.size(self) -> Int {
-  @handle.size() catch reason { fail io.Error { path: @name, reason } }
+pub fn Draft.size(self) -> Size {
+  size = @handle.size() catch reason { fail io.Error { path: @name, reason } }
+  Size.of(size) else fail io.Error { path: @name, reason: :too_large }
 }
 
 pub fn Draft.read_exact(self, at: Int, size: Int) -> List<u8>? {

@@ -110,7 +110,7 @@ fn checksum(number: Size, contents: [u8]) -> u32 {
 // An archive on a disk, or one that hasn't been saved yet.
 pub type Source = file(io.File) | draft(Draft) | memory([u8])
 
-fn Source.size(self) -> Int {
+fn Source.size(self) -> Size {
   match self {
     :file(file) => file.size()
     :draft(draft) => draft.size()
@@ -128,7 +128,7 @@ fn Source.read(self, start: Int, end: Int) -> List<u8> {
 
 pub type Reader {
   source: Source,
-  file_size: Int,
+  file_size: Size,
   offsets_start: Size,
   pub readonly version: Version,
   pub readonly count: Size,
@@ -158,7 +158,7 @@ pub fn Reader.open(take source: Source) -> Reader {
   Reader { source, file_size, offsets_start, version, count }
 }
 
-fn offset_at(bytes: [u8], at: Size, file_size: Int) -> Size {
+fn offset_at(bytes: [u8], at: Int, file_size: Size) -> Size {
   offset = bytes.le64(at) else fail Damage.cut_short
   if offset > file_size { fail Damage.cut_short }
   Int(offset)

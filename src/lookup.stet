@@ -27,10 +27,25 @@ import ./pieces { Limit }
 
 pub const articles_per_page = 256
 
-pub data Place { block: Size, offset: Size }
+pub data Place { block: Size, offset: Size where it < coder.max_size }
 
 // An article, with a place for each of its pieces.
 pub data Entry { name: Text, size: Size, places: List<Place> }
+
+// Visits the place and the size of each of an article's pieces.
+pub inline fn each_piece<E>(
+  size: Size,
+  places: [Place],
+  limit: Limit,
+  visit: fn(Place, Size) fails E,
+) {
+  var left = size
+  for place in places {
+    part = min(left, limit)
+    visit(place, part)
+    left -= part
+  }
+}
 
 // The pages' first names are kept together, since showing one article would otherwise spend much
 // of its time allocating them.
@@ -40,6 +55,9 @@ pub type Directory {
   first_names: List<u8> = [],
   name_ends: List<Size> = [],
 }
+  claim every page, end in @name_ends {
+    (@name_ends.get(page - 1) else 0) <= end <= @first_names.size
+  }
 
 pub fn Directory.page_count(self) -> Size { @name_ends.size }
 

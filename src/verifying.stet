@@ -52,14 +52,12 @@ fn compare_page(reader: Reader, page: Size, catalog: Catalog) -> List<(Size, Sto
     if article == end or reader.directory.page_for(name) != page { fail Damage.bad_table }
     listed = catalog.articles[article]
     if name != listed.name or size != listed.size { fail Damage.bad_table }
-    first = catalog.firsts[article]
-    for at, place in places {
+    var id = catalog.firsts[article]
+    lookup.each_piece(size, places, catalog.limit, (place, part) => {
       if place.block >= reader.block_count { fail Damage.bad_table }
-      piece_size = u32(reader.piece_size(size, at))
-      found.push(
-        (place.block, Stored { id: u32(first + at), offset: u32(place.offset), size: piece_size })
-      )
-    }
+      found.push((place.block, Stored { id: u32(id), offset: u32(place.offset), size: u32(part) }))
+      id += 1
+    })
 
     article += 1
   })
