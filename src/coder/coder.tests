@@ -173,3 +173,13 @@ test "real text packs nearly as small as the first version's slow search made it
   expect_round_trip(real_text)
   expect 100 * pack(real_text).size <= 105 * packer.pack(real_text).size
 }
+
+test "every start of a block is unpacked exactly" {
+  block = sample + "a".repeat(70) + "abc".repeat(30) + sample.upper_ascii() + "the end"
+  packed = pack(block)
+  expect packed[0] != 0
+  for wanted in 0..=block.size {
+    expect unpack(packed, block.size, wanted) == block.bytes[..wanted]
+    expect start_is_the_same(packed, block.size, wanted)
+  }
+}
