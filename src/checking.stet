@@ -12,15 +12,19 @@ pub fn check(reader: Reader) -> Size {
   (article_count, needed) = cores.fold(
     List.filled_by(reader.directory.page_count(), page => page),
     :in_order,
-    (0, List<Size>.filled(reader.block_count, 0)),
+    (Size(0), List<Size>.filled(reader.block_count, 0)),
     page => check_page(reader, page),
     (edit whole, take part) => {
-      whole.0 += part.0
-      for need in part.1 { whole.1[need.block] = max(whole.1[need.block], need.size) }
+      whole.0 = Size.of(whole.0 + part.0) else fail Damage.bad_table
+      for need in part.1 {
+        edit most = whole.1.get(need.block) else fail Damage.bad_table
+        most = max(most, need.size)
+      }
     },
   )
 
-  needs = List.filled_by(needed.size, block => Need { block, size: needed[block] })
+  var needs = List<Need>()
+  for block, size in needed { needs.push(Need { block, size }) }
   _ = cores.map(needs.chunks(batch_size.ceil_div(reader.directory.limit)).list(), batch => {
     for need in batch {
       if need.size > 0 and reader.unpack(need.block).size < need.size { fail Damage.bad_table }
@@ -44,7 +48,6 @@ fn check_page(reader: Reader, page: Size) -> (Size, List<Need>) {
     count += 1
     last_name = name
     lookup.each_piece(size, places, reader.directory.limit, (place, part) => {
-      if place.block >= reader.block_count { fail Damage.bad_table }
       needs.push(Need { block: place.block, size: place.offset + part })
     })
   })

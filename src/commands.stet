@@ -102,6 +102,8 @@ pub fn unpack(from: Path, folder: Path) {
 }
 
 pub fn check(from: Path) {
+  claim never panics
+
   count = checking.check(open(from))
   Console.print("no damage in {count.with_noun("article", "articles")}")
 }
