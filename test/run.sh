@@ -30,3 +30,22 @@ diff -r in out
 diff -r nothing still-nothing
 
 "$PROGRAM" pack in /dev/null | grep -q 'smaller than alphabetical'
+
+# Blocks of any size give the articles back.
+for size in 1 13 2049 1G; do
+  "$PROGRAM" pack in "sized-$size" -b "$size" > /dev/null
+  "$PROGRAM" unpack "sized-$size" "out-$size"
+  diff -r in "out-$size"
+  "$PROGRAM" show "sized-$size" binary | cmp - in/binary
+done
+
+# An archive that's reached by a link is replaced in its own folder, and keeps its mode.
+mkdir shelf
+echo old > shelf/real
+chmod 640 shelf/real
+ln -s shelf/real linked
+"$PROGRAM" pack in linked > /dev/null
+[ -L linked ]
+[ "$(ls -A shelf)" = real ]
+[ "$(stat -c %a shelf/real)" = 640 ]
+cmp all shelf/real

@@ -132,6 +132,29 @@ test "unpacking undoes packing" (parts: List<Part>) {
   expect_round_trip(block)
 }
 
+// Each byte is half as likely as the one before, so that codes grow as long as they may.
+fn skewed(edit rng: random.Rng) -> u8 { u8(u32(1 + rng.below(1 << 20)).trailing_zeros()) }
+
+// The search takes 2,048 bytes at a time, in rounds of eight, which small blocks never reach.
+test "unpacking undoes packing, across the search's stretches and rounds" (seed: u32) {
+  set_time_limit(120s)
+  var rng = random.new(seed), block: List<u8> = [0]
+  size = 2048 * (1 + rng.below(18)) + rng.below(5) - 2
+  longest = 1 << (3 + rng.below(10))
+  while block.size < size {
+    (kind, back) = (rng.below(4), 1 + rng.below(min(block.size, 1 << rng.below(16))))
+    for _ in 0..rng.below(longest) {
+      block.push(match kind {
+        0 => u8(rng.below(256))
+        1 => skewed(edit rng)
+        else => block[block.size - back]
+      })
+    }
+  }
+
+  expect_round_trip(block[..size])
+}
+
 test "blocks that are tiny, random, all alike, or repeated from far back" {
   var rng = random.new(1)
   noise = rng.bytes(70_000)
