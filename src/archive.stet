@@ -47,7 +47,6 @@ pub fn finished_blocks(layout: Layout) -> List<Finished> {
 
   var finished = List<Finished>()
   for at, block in layout.blocks {
-    invariant finished.sum(done => done.cost()) == layout.blocks[..at].sum(done => done.cost())
     invariant every id: Size {
       finished.sum(done => done.copies(id))
         == layout.blocks[..at].sum(done => done.members.count(piece => piece.id == id))
@@ -55,10 +54,7 @@ pub fn finished_blocks(layout: Layout) -> List<Finished> {
 
     invariant every done in finished { done.points_into(layout.pieces) }
 
-    prove every piece in block.members { layout.pieces.has(piece) } by {
-      prove blocks.copies(block.members, piece) >= 1
-      prove blocks.copies(layout.pieces, piece) >= 1
-    }
+    prove every piece in block.members { layout.pieces.has(piece) }
 
     if not block.members.is_empty() { finished.push(Finished.of(block)) }
   }
@@ -133,7 +129,6 @@ pub fn Writer.add(edit self, block: Finished) {
   number = @file.count
   @file.add(block.packed)
   for at, (id, offset) in block.offsets {
-    invariant @places.size == old @places.size
     invariant every other, place in @places {
       if block.offsets[..at].count(entry => entry.0 == other) == 0 {
         place == (old @places)[other]

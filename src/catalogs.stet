@@ -29,12 +29,6 @@ pub fn Catalog.of(take articles: List<Listed>, limit: Limit) -> Catalog {
 
   var spans = List<Span>(), firsts: List<Size> = [0]
   for at, article in articles {
-    invariant firsts.size == at + 1 and firsts[0] == 0 and firsts[at] == spans.size
-    invariant every done in 0..at {
-      firsts[done] <= firsts[done + 1] <= spans.size
-        and is_cut(spans[firsts[done]..firsts[done + 1]], done, articles[done].size, limit)
-    }
-
     spans.append(pieces.cut(u32(at), article.size, limit))
     firsts.push(spans.size)
   }

@@ -56,9 +56,6 @@ pub fn Collection.read(self, ids: [u32]) -> List<u8> {
   bytes.reserve_exact(@catalog.size_of(ids))
   while done < ids.size {
     invariant 0 <= done <= ids.size
-    invariant every texts: List<List<u8>> {
-      if @holds(texts) { bytes == @catalog.joined(ids[..done], texts) }
-    }
 
     article = @catalog.spans[ids[done]].article
     rest = ids[done..]
@@ -117,13 +114,7 @@ fn read_spans(folder: io.Folder, article: Listed, spans: [Span], edit bytes: Lis
 
   file = folder.open(article.name)
   if file.size() != article.size { fail Changed {} }
-  for at, span in spans {
-    invariant every contents: List<u8> {
-      if file_holds(article.name, contents) {
-        bytes == old bytes + spans[..at].flat_map(done => done.bytes_in(contents))
-      }
-    }
-
+  for span in spans {
     bytes.extend(file.read_exact(span.start, span.size) else fail Changed {})
   }
 }

@@ -125,9 +125,6 @@ pub fn Table.write(self, places: [Place]) -> List<List<u8>> {
   claim result.sum(frame => frame.size + frames.overhead) == @exact_cost()
 
   var written = parallel.filled_by(@pages.size, number => @write_page(number, places))
-  prove every number, bytes in written {
-    bytes.size == @pages[number].size(@directory.place_bits())
-  }
 
   written.push(@written_directory)
   written

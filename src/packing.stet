@@ -248,10 +248,6 @@ fn Packer.pack_batch(self, batch: Batch, prints: [Prints]) -> Packed {
   groups = @collection.catalog.pieces_in(batch.blocks, bytes)
   if groups.any(members => members.any(piece => @has_changed(piece))) { fail Changed {} }
 
-  prove every at, members in groups {
-    members.sum(piece => piece.bytes.size) == @collection.catalog.exact_size_of(batch.blocks[at])
-  }
-
   var layout = Layout.of(groups, @collection.catalog.limit)
   prove every id: u32 {
     layout.pieces.count(piece => piece.id == id) == batch.copies(id)
@@ -260,8 +256,6 @@ fn Packer.pack_batch(self, batch: Batch, prints: [Prints]) -> Packed {
     prove every at, members in groups {
       members.count(piece => piece.id == id) == batch.blocks[at].count_of(id)
     }
-
-    prove groups.sum(members => members.count(piece => piece.id == id)) == batch.copies(id)
   }
 
   prove every texts: List<List<u8>> {

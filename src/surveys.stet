@@ -26,13 +26,6 @@ pub fn Survey.of(collection: Collection) -> Survey {
 
   plan = plans.alphabetical(collection.catalog)
   parts = cores.map(plan, batch => survey_batch(collection, batch))
-  prove every texts: List<List<u8>> {
-    if collection.holds(texts) {
-      every at, part in parts {
-        part.alphabetical.file_size == plan[at].cost(collection.catalog, texts)
-      }
-    }
-  }
 
   Survey.joined(parts)
 }

@@ -109,9 +109,6 @@ simd fn read_literals(
   // One look at a stream has the bits of five literals.
   var at = 0
   while at + 5 * literal_streams <= literals.size {
-    invariant 0 <= at <= literals.size
-      and every position in positions { position <= (1 << 59) + 11 * at }
-
     for stream in 0..literal_streams {
       invariant every other, position in positions {
         position <= (1 << 59) + 11 * (if other < stream { at + 5 } else { at })
@@ -279,13 +276,11 @@ simd fn read_repeats(
     if at + run + length > room {
       if at + run >= room {
         buffer.copy_items(literal_at, at, room - at)
-        prove buffer[..room] == next[..room]
       } else {
         copy_step(edit buffer, literal_at, at, run, distance, room - at - run)
         proof repeats_alike(done + left[..run], distance, length, buffer[..room])
       }
 
-      prove buffer[..room] == next[..room]
       return
     }
 
@@ -304,10 +299,7 @@ simd fn read_repeats(
     at += run + length
   }
 
-  spec whole = buffer[..at] + buffer[literal_at..buffer.size - slack]
-  prove contents == whole
   buffer.copy_items(literal_at, at, room - at)
-  prove buffer[..room] == whole[..room]
   positions[format.token_stream] = cursor.token_at
   positions[format.distance_stream] = cursor.distance_at
 }
@@ -326,7 +318,6 @@ inline fn copy_step(
   claim is_stepped(old buffer, buffer, literal_at, at, run, distance, length)
 
   copy_forward(edit buffer, literal_at, at, run)
-  prove buffer[..at + run] == (old buffer)[..at] + (old buffer)[literal_at..literal_at + run]
   if distance >= min(length, slack) {
     copy_forward(edit buffer, at + run - distance, at + run, length)
   } else {
@@ -349,7 +340,6 @@ inline fn copy_short_step(
   claim is_stepped(old buffer, buffer, literal_at, at, run, distance, length)
 
   buffer.copy16(literal_at, at)
-  prove buffer[..at + run] == (old buffer)[..at] + (old buffer)[literal_at..literal_at + run]
   buffer.copy32(at + run - distance, at + run)
 }
 
@@ -365,10 +355,6 @@ inline fn copy_forward(edit buffer: [u8], from: Size, to: Size, count: Size) {
 
   var done = 0
   loop {
-    invariant done == 0 or slack <= done < count
-    invariant every at in 0..buffer.size { to <= at < to + done or buffer[at] == (old buffer)[at] }
-    invariant every at in to..to + done { buffer[at] == buffer[at - to + from] }
-
     buffer.copy32(from + done, to + done)
     done += slack
     if done >= count { break }
@@ -384,10 +370,5 @@ inline fn copy_bytewise(edit buffer: [u8], start: Size, distance: Size, length: 
 
   claim every at in start..start + length { buffer[at] == buffer[at - distance] }
 
-  for to in start..start + length {
-    invariant every at in 0..buffer.size { start <= at < to or buffer[at] == (old buffer)[at] }
-    invariant every at in start..to { buffer[at] == buffer[at - distance] }
-
-    buffer[to] = buffer[to - distance]
-  }
+  for to in start..start + length { buffer[to] = buffer[to - distance] }
 }

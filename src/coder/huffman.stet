@@ -147,33 +147,27 @@ simd fn Code.symbols(self) -> ([u8; symbol_count], Size) {
     invariant count == count_before(@lengths, step / 4, 64 * (step % 4))
       and 0 <= count <= symbol_count
     invariant @shares(symbols[..count]) == shares_before(@lengths, step / 4, 64 * (step % 4))
-    invariant every symbol in symbols[..count] { @lengths[symbol] > 0 }
 
     (length, first) = (u8(step / 4), 64 * (step % 4))
     var found = masks.bitmask_x64(lane => @lengths[first + lane] == length)
     spec var from = 0
     while found != 0 {
-      invariant 0 <= from <= 64
       invariant every lane in 0..64 {
         has_bit(found, lane) == (lane >= from and @lengths[first + lane] == length)
       }
 
       invariant count == count_before(@lengths, length, first + from) and 0 <= count <= symbol_count
       invariant @shares(symbols[..count]) == shares_before(@lengths, length, first + from)
-      invariant every symbol in symbols[..count] { @lengths[symbol] > 0 }
 
       lane = masks.first_set_bit(found)
       proof pass_others(@lengths, length, first + from, first + lane)
       proof pass_one(@lengths, length, first + lane)
-      spec before = symbols[..count]
       symbols[count] = u8(first + lane)
       count += 1
-      prove symbols[..count] == before + [u8(first + lane)]
       found = masks.clear_first_set_bit(found)
       spec from = lane + 1
     }
 
-    prove every lane in from..64 { not has_bit(found, lane) }
     proof pass_others(@lengths, length, first + from, first + 64)
     proof pass_length(@lengths, length)
   }
@@ -257,7 +251,6 @@ pub fn Code.read(edit input: low_bits.Reader, symbols: Size, max_length: MaxLeng
   while room > 0 {
     invariant 0 <= symbol
       and every unused in min(symbol, symbols)..symbol_count { lengths[unused] == 0 }
-    invariant every used in lengths { used <= max_length }
     invariant lengths.sum(used => share(used)) + room * share(max_length) == 1 << 16
 
     half = input.unary()
@@ -272,9 +265,7 @@ pub fn Code.read(edit input: low_bits.Reader, symbols: Size, max_length: MaxLeng
 
     length += half * (1 - 2 * is_odd)
     if not 1 <= length <= max_length { fail Damage.bad_coding }
-    prove (1 << (max_length - length)) * share(max_length) == share(length) by {
-      cases max_length, length
-    }
+    prove (1 << (max_length - length)) * share(max_length) == share(length)
 
     lengths[symbol] = u8(length)
     symbol += 1

@@ -83,13 +83,6 @@ fn fill(take groups: List<Group>, sizes: [Size], limit: Size) -> List<List<u32>>
   }
 
   while not waiting.is_empty() {
-    invariant is_sound(waiting, sizes)
-    invariant every group in filled { size_of(group, sizes) <= limit }
-    invariant every item: u32 {
-      filled.sum(group => group.count_of(item)) + copies_in(waiting, item)
-        == copies(old groups, item)
-    }
-
     var joined = Group {}
     while take_largest(edit waiting, limit - joined.size) is some(group) {
       invariant is_sound(waiting, sizes) and joined.fits(sizes, limit)
@@ -106,7 +99,6 @@ fn fill(take groups: List<Group>, sizes: [Size], limit: Size) -> List<List<u32>>
     filled.push(joined.members)
   }
 
-  proof waiting.size_counts_entries()
   filled
 }
 

@@ -26,7 +26,6 @@ pub fn in_order(sizes: [Size], limit: Size) -> List<List<u32>> {
       groups.sum(group => group.count_of(item)) == once_if(item < next)
     }
 
-    invariant every group in groups { size_of(group, sizes) <= limit }
     invariant groups.is_empty() or size_of(groups[groups.size - 1], sizes) + room == limit
 
     if size > room or groups.is_empty() {

@@ -63,8 +63,6 @@ proof fn take_step(
     } else {
       none
     }
-
-  unfold rebuilt(streams, tables, cursor, done, literals, to_repeat)
 }
 
 // These bytes and then `length` more, each the same as the one `distance` before it.

@@ -33,9 +33,6 @@ proof fn pass_one(lengths: [u8], length: Int, symbol: Int) {
   claim shares_before(lengths, length, symbol + 1)
     == shares_before(lengths, length, symbol) + share(length)
   claim count_before(lengths, length, symbol) < lengths.size
-
-  pass_length(lengths, length)
-  prove count_before(lengths, length, symbol + 1) <= count_before(lengths, length, lengths.size)
 }
 
 proof fn pass_length(lengths: [u8], length: Int) {
@@ -49,9 +46,6 @@ proof fn pass_length(lengths: [u8], length: Int) {
 proof fn Code.room_is_left(self, symbols: [u8], at: Int) {
   require 0 <= at < symbols.size
   claim @shares(symbols[..at]) + share(@lengths[symbols[at]]) <= @shares(symbols)
-
-  prove symbols == symbols[..at] + [symbols[at]] + symbols[at + 1..]
-  prove @shares(symbols[at + 1..]) >= 0
 }
 
 // Whether a padded string has only zeros after its first `max_length` bits.
@@ -59,8 +53,8 @@ spec fn is_short(next: Int, max_length: MaxLength) -> Bool { next % (1 << (16 - 
 
 proof fn stays_short(next: u32, length: Length, max_length: MaxLength) {
   require is_short(next, max_length), next < 1 << 16, 1 <= length <= max_length
-  claim is_short(next + share(length), max_length) by { cases max_length, length }
-  claim u16(next).reverse_bits() < 1 << max_length by { cases max_length }
+  claim is_short(next + share(length), max_length)
+  claim u16(next).reverse_bits() < 1 << max_length
 }
 
 spec fn divides_table(filled: Int, max_length: MaxLength) -> Bool {
