@@ -23,7 +23,7 @@ pub data Unfaithful {}
 // block.
 pub fn save(collection: Collection, effort: u16, to: Path) -> Report {
   claim never uses files except [files.read, Packer.save]
-  claim if succeeds { result.keeps_its_word() }
+  claim if succeeds { result.is_no_worse() }
 
   // It's compared with the size that an alphabetical archive would really have.
   spec catalog = collection.catalog
@@ -40,12 +40,13 @@ pub fn save(collection: Collection, effort: u16, to: Path) -> Report {
   planned.try_plans(packer => packer.save(to))
 }
 
-// Returns the archive's bytes.
+// Returns the archive's bytes, once its articles have been read back from them.
 pub fn pack(collection: Collection, effort: u16) -> (List<u8>, Report) {
   claim if succeeds {
-    result.0.size == result.1.written.file_size and result.1.keeps_its_word()
+    result.0.size == result.1.written.file_size and result.1.is_no_worse()
   }
 
+  // It's compared with the size that an alphabetical archive would really have.
   spec catalog = collection.catalog
   claim every texts: List<List<u8>> {
     if succeeds and collection.holds(texts) {
@@ -105,7 +106,7 @@ inline fn Packer.try_plans<E>(
 
 fn Packer.save(self, to: Path) -> Report {
   claim if succeeds {
-    result.keeps_its_word()
+    result.is_no_worse()
       and result.alphabetical.file_size
         == archive.size_of(@alphabetical.file_size, Table.of(@collection.catalog))
   }
@@ -148,7 +149,7 @@ fn Packer.write(self, take sink: Sink) -> (Sink, Report) {
   }
 
   claim if succeeds {
-    result.0.size() == result.1.written.file_size and result.1.keeps_its_word()
+    result.0.size() == result.1.written.file_size and result.1.is_no_worse()
   }
 
   prints = @prints.by_piece()
@@ -160,7 +161,9 @@ fn Packer.write(self, take sink: Sink) -> (Sink, Report) {
     (edit so_far, take packed) => so_far.add(packed),
   )
 
+  // So each piece has been written once, since the plan has it once.
   prove batches == @plan
+
   if @gathered is none and totals.before.file_size >= @alphabetical.file_size {
     fail GatheringLost { gathered: totals.before }
   }

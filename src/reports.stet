@@ -25,7 +25,7 @@ pub data Report {
 
 // Nobody is worse off than if they'd grouped the articles alphabetically, and each move or swap
 // that was kept saved at least a byte more.
-pub spec fn Report.keeps_its_word(self) -> Bool {
+pub spec fn Report.is_no_worse(self) -> Bool {
   @written.file_size <= @alphabetical.file_size - @trials.kept
 }
 

@@ -12,7 +12,6 @@ const slack = 32
 
 // How many bits into the streams a reader is.
 type Position = Int where it >= 0
-
 type Positions = [Position; stream_count]
 
 // A block whose header has been read.
@@ -91,12 +90,7 @@ pub spec fn Coded.contents(self) -> [u8]? {
 
 data LiteralEntry { bits: Length = 0, byte: u8 = 0 }
 
-simd fn read_literals(
-  streams: [u8],
-  code: Code,
-  edit positions: [Position; stream_count],
-  edit literals: [u8],
-) {
+simd fn read_literals(streams: [u8], code: Code, edit positions: Positions, edit literals: [u8]) {
   proved require code.is_complete(format.literal_bits) and literals.size <= repeats.max_size
   proved require every position in positions { position <= 1 << 59 }
   claim never panics
