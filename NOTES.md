@@ -2,6 +2,7 @@
 
 ## Open questions
 - **How much size may be traded for speed?** Neither SPEC.md nor the ticket says. Here the grouping and the packed bytes aren't answers that have to stay the same. Archives are within about 3% of the first version's, either way, and README.md has the sizes.
+- **Is reading back worth about 5% of `pack`'s time?** The owner asked for both that and the speed. Here the read-back wins. It compares pieces by CRC-32, since the articles are no longer in memory, and each block is also compared byte for byte as it's made.
 - **What is an article?** SPEC.md doesn't say. Here it's a regular file anywhere below one folder, with any bytes in it, and its name is its path below that folder.
 - **Does "the real packed total" include the lookup table?** Here it does: it's the size of the archive file.
 - **Which alphabet?** Names are ordered by their UTF-8 bytes, so `Zebra` comes before `ant`.
@@ -25,6 +26,7 @@
 - An article that changes while `pack` runs is stored as it was at one moment.
 - The same articles and options give the same archive, on any number of cores.
 - `pack` replaces a file that's already at the archive's path, but refuses a path inside the folder that it packs.
+- If a new archive doesn't read back, `pack` says so, exits with 2 and leaves the old file as it was.
 - `unpack` refuses a folder that exists, and leaves nothing if it fails.
 - A damaged block spoils only its own articles. `show` prints a long article block by block, so it may print the start of one before it reports damage.
 - `show` checks a block's whole checksum, but unpacks it only as far as the article goes. So only `check` and `unpack` notice a block that's been forged past that point, with a checksum to match.
