@@ -1,9 +1,10 @@
 // These tests run the real main on a simulated machine.
 import codec
 import server/scenarios {
-  CommandResult, check_all_or_nothing, check_concurrent, read_file, read_file_bytes, run_command,
-  write_file,
+  CommandResult, check_all_or_nothing, check_concurrent, read_file, read_file_bytes, remove_file,
+  run_command, write_file,
 }
+import sim
 import ./collections
 import ./samples
 
@@ -154,5 +155,21 @@ test "show does the same with and without the general parser" with scenarios {
     }
 
     expect run_command("show all --help") == run_command("show --help")
+  })
+}
+
+test "an article that's renamed while pack runs isn't left out" with scenarios {
+  with_archive(() => {
+    _ = sim.pause_at_file_operation(
+      each(1..=20),
+      1m,
+      () => run_command("pack in all"),
+      _ => {
+        remove_file("in/mars")
+        write_file("in/planet", mars)
+      },
+    )
+
+    expect run_command("check all").stdout == "no damage in 3 articles\n"
   })
 }
