@@ -1,5 +1,6 @@
 // These tests run the real main on a simulated machine.
 import codec
+import io
 import server/scenarios {
   CommandResult, check_all_or_nothing, check_concurrent, read_file, read_file_bytes, remove_file,
   run_command, write_file,
@@ -171,5 +172,46 @@ test "an article that's renamed while pack runs isn't left out" with scenarios {
     )
 
     expect run_command("check all").stdout == "no damage in 3 articles\n"
+  })
+}
+
+// What another program may do to the folder of articles.
+type Edit = rename | move_up | move_down | rename_empty | rename_folder | add | rewrite | remove
+
+fn Edit.apply(self) {
+  match self {
+    :rename => io.rename("in/mars", "in/planet")
+    :move_up => io.rename("in/animals/otter", "in/otter")
+    :move_down => io.rename("in/mars", "in/animals/mars")
+    :rename_empty => io.rename("in/empty", "in/animals/empty")
+    :rename_folder => io.rename("in/animals", "in/beasts")
+    :add => io.save("in/animals/vole", "small")
+    :rewrite => io.save("in/animals/otter", otter.upper_ascii())
+    :remove => io.remove("in/empty")
+  }
+}
+
+fn articles_in(folder: Path) -> List<(Text, Text)> {
+  files = io.walk(folder, _ => true).filter(entry => entry.stat.kind is :file)
+  files.map(entry => (copy entry.name, io.read_text(entry.path)))
+}
+
+const most_operations = 120
+
+test "whenever the folder changes, the archive has it as it was before or after" with scenarios {
+  with_archive(() => {
+    before = articles_in("in")
+    operation = each(1..=most_operations)
+    change = each(Edit.all)
+    (packed, changed) = sim.pause_at_file_operation(
+      operation,
+      1m,
+      () => run_command("pack in all -b 200"),
+      _ => change.apply(),
+    )
+
+    if operation == most_operations { expect changed is none }  // So no moment was left out.
+    expect packed.exit_code == 0 and run_command("unpack all out").exit_code == 0
+    expect [before, articles_in("in")].has(articles_in("out"))
   })
 }
