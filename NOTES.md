@@ -23,7 +23,7 @@
 - An article over the limit fills as many whole blocks as it can, and only the rest of it is grouped with others. An empty article is in no block.
 - If gathering by fingerprints doesn't beat alphabetical grouping, the moves start from the alphabetical one.
 - A move or a swap stays within a batch of about 16 blocks. It's tried only if fingerprints say that it would share a further 1/(12 × effort + 1) of the size limit.
-- An article that changes while `pack` runs is stored as it was at one moment.
+- An article that changes while `pack` runs is stored as it was at one moment. One that's renamed or moved within the folder is stored under its old name or its new one.
 - The same articles and options give the same archive, on any number of cores.
 - `pack` replaces a file that's already at the archive's path, but refuses a path inside the folder that it packs.
 - If a new archive doesn't read back, `pack` says so, exits with 2 and leaves the old file as it was.

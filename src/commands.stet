@@ -33,7 +33,7 @@ pub fn pack(folder: Path, to: Path, limit: Limit, effort: u16) {
   if io.is_within(to, folder) { fail ArchiveInFolder {} }
 
   top = io.Folder.open_to_read(folder)
-  Listing { articles, skipped } = take Listing.of(top)
+  Listing { articles, skipped } = take when_settled(() => Listing.of(top))
   for name in skipped { Log.line("skipped {name}, which isn't a regular file") }
   report = packing.save(Collection.in_folder(top, articles, limit), effort, to) catch failure {
     if failure is io.Error(e) and e.reason is not :invalid { fail e }
@@ -42,6 +42,18 @@ pub fn pack(folder: Path, to: Path, limit: Limit, effort: u16) {
   }
 
   Console.print(report.text())
+}
+
+// How many times the folder may be found to have changed, before pack gives up.
+const max_restarts = 20
+
+// Calls `attempt` again whenever something in the folder is renamed, removed or rewritten under it.
+inline fn when_settled<T: Owned>(attempt: fn() -> T fails io.Error) -> T {
+  for _ in 0..max_restarts {
+    return attempt() catch io.Error { reason: :missing | :changed, .. } { continue }
+  }
+
+  attempt()
 }
 
 // Reads each article just once, and writes the archive in one go. That takes far more memory, but

@@ -1,4 +1,4 @@
-// Lists the files below a folder. One core reads names while the others look up their sizes.
+// Lists the files below a folder.
 import cores
 import io
 import parallel
@@ -10,68 +10,57 @@ pub data Listed { name: Text, size: Size }
 // `skipped` names what's neither a regular file nor a folder. Both are in the order of their names.
 pub data Listing { articles: List<Listed> = [], skipped: List<Text> = [] }
 
-pub fn Listing.of(top: io.Folder) -> Listing {
-  (found, _) = cores.fold_stream(
-    Walk {},
-    (edit walk) => walk.next_names(top),
-    :any_order,
-    Listing {},
-    names => look_up(top, names),
-    (edit whole, take part) => {
-      whole.articles.append(part.articles)
-      whole.skipped.append(part.skipped)
-    },
-  )
+// How many names a core looks up before it asks for more work.
+const batch_size = 256
 
-  var listing = found
-  parallel.sort_owned(edit listing.articles, (one, other) => one.name < other.name)
-  listing.skipped.sort()
+// Fails with :missing if a name that it has seen is no longer there.
+pub fn Listing.of(top: io.Folder) -> Listing {
+  // A walk can miss both names of a file that's renamed meanwhile. The other walk then has either
+  // its new name, or its old one, which turns out to be missing.
+  var names = names_below(top)
+  names.append(names_below(top))
+  parallel.sort_owned(edit names, (one, other) => one < other)
+  names.dedup()
+
+  var listing = Listing {}
+  for part in take cores.map(names.chunks(batch_size).list(), batch => look_up(top, batch)) {
+    listing.articles.append(part.articles)
+    listing.skipped.append(part.skipped)
+  }
+
   listing
 }
 
-// `path` is the folder that's being read, and `below` has it open, unless it's the top one.
-type Walk {
-  path: Text = "",
-  below: io.Folder? = none,
-  is_at_start: Bool = true,
-  waiting: List<Text> = [],
-}
-
-// Returns some more paths that aren't folders, or none after the last.
-fn Walk.next_names(edit self, top: io.Folder) -> List<Text>? {
-  entries = @next_entries(top)
-  if entries.is_empty() {
-    @path = try @waiting.pop()
-    @below = top.subfolder(@path)
-    @is_at_start = true
-  }
-
-  var names = List<Text>()
-  for entry in entries {
-    name = if @path.is_empty() { entry.text() } else { "{@path}/{entry.text()}" }
-    kind = if entry.kind is :unknown { top.stat(name)?.kind } else { entry.kind }
-    if kind == :folder { @waiting.push(name) } else { names.push(name) }
+// Returns the paths of all that isn't a folder, in no order.
+fn names_below(top: io.Folder) -> List<Text> {
+  var names = List<Text>(), waiting: List<Text> = [""]
+  while waiting.pop() is some(path) {
+    entries = if path.is_empty() { entries_of(top) } else { entries_of(top.subfolder(path)) }
+    for entry in entries {
+      name = if path.is_empty() { entry.text() } else { "{path}/{entry.text()}" }
+      kind = if entry.kind is :unknown { top.stat(name)?.kind } else { entry.kind }
+      if kind == :folder { waiting.push(name) } else { names.push(name) }
+    }
   }
 
   names
 }
 
-fn Walk.next_entries(edit self, top: io.Folder) -> List<unix.Entry> {
-  from_start = replace(edit @is_at_start, false)
-  if @below is some(folder) { read_names(folder, from_start) } else { read_names(top, from_start) }
-}
-
-fn read_names(folder: io.Folder, from_start: Bool) -> List<unix.Entry> {
-  match FileInfo.read_names(folder.handle, from_start) {
-    :ok(entries) => entries
-    :failed(reason) => fail folder.error("", reason)
+fn entries_of(folder: io.Folder) -> List<unix.Entry> {
+  var entries = List<unix.Entry>()
+  loop {
+    match FileInfo.read_names(folder.handle, entries.is_empty()) {
+      :ok([]) => return entries
+      :ok(more) => entries.append(more)
+      :failed(reason) => fail folder.error("", reason)
+    }
   }
 }
 
-fn look_up(top: io.Folder, take names: List<Text>) -> Listing {
+fn look_up(top: io.Folder, names: [Text]) -> Listing {
   var listing = Listing {}
-  for name in take names {
-    stat = top.stat(name) else continue
+  for name in names {
+    stat = top.stat(name) else fail top.error(name, :missing)
     if stat.kind is not :file {
       listing.skipped.push(name)
       continue
