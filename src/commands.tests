@@ -1,0 +1,19 @@
+import io
+import system { FakeDisk }
+
+fn disk() -> FakeDisk {
+  var made = FakeDisk.new()
+  made.write_file("in/mars", "red")
+  made.write_file("all", "the old archive")
+  made
+}
+
+with Fs, Disk, FileInfo, FileControl = disk()
+
+fn packed_names() -> List<Text> { open("all").entries().map(entry => copy entry.name) }
+
+test "pack succeeds if a file goes missing during its second start too" {
+  for _ in 0..2 { Fs.read.answer_next(:failed(:missing)) }
+  pack("in", "all", 100, 4)
+  expect packed_names() == ["mars"]
+}
