@@ -17,3 +17,17 @@ test "pack succeeds if a file goes missing during its second start too" {
   pack("in", "all", 100, 4)
   expect packed_names() == ["mars"]
 }
+
+test "pack succeeds once the articles stop changing" {
+  reason: system.FsError = each(:missing, :changed)
+  for _ in 0..each(0..=max_restarts) { Fs.read.answer_next(:failed(reason)) }
+  pack("in", "all", 100, 4)
+  expect packed_names() == ["mars"]
+}
+
+test "pack gives up if they never stop, or can't be read, and keeps the old archive" {
+  reason: system.FsError = each(:missing, :changed, :denied)
+  for _ in 0..10 * max_restarts { Fs.read.answer_next(:failed(reason)) }
+  expect pack("in", "all", 100, 4) fails io.Error { path: "in/mars", .. }
+  expect Fs.files["all"] == "the old archive".bytes
+}

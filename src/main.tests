@@ -1,5 +1,6 @@
 // These tests run the real main on a simulated machine.
 import codec
+import file_details
 import io
 import server/scenarios {
   CommandResult, check_all_or_nothing, check_concurrent, read_file, read_file_bytes, remove_file,
@@ -176,7 +177,18 @@ test "an article that's renamed while pack runs isn't left out" with scenarios {
 }
 
 // What another program may do to the folder of articles.
-type Edit = rename | move_up | move_down | rename_empty | rename_folder | add | rewrite | remove
+type Edit =
+  | rename
+  | move_up
+  | move_down
+  | rename_empty
+  | rename_folder
+  | add
+  | rewrite
+  | remove
+  | file_to_link
+  | file_to_folder
+  | folder_to_file
 
 fn Edit.apply(self) {
   match self {
@@ -188,6 +200,18 @@ fn Edit.apply(self) {
     :add => io.save("in/animals/vole", "small")
     :rewrite => io.save("in/animals/otter", otter.upper_ascii())
     :remove => io.remove("in/empty")
+    :file_to_link => {
+      io.remove("in/mars")
+      file_details.make_symlink("empty", "in/mars")
+    }
+    :file_to_folder => {
+      io.remove("in/mars")
+      write_file("in/mars/moons", "two")
+    }
+    :folder_to_file => {
+      io.remove_tree("in/animals")
+      write_file("in/animals", "none")
+    }
   }
 }
 
