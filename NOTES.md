@@ -24,6 +24,7 @@
 - If gathering by fingerprints doesn't beat alphabetical grouping, the moves start from the alphabetical one.
 - A move or a swap stays within a batch of about 16 blocks. It's tried only if fingerprints say that it would share a further 1/(12 × effort + 1) of the size limit.
 - An article that changes while `pack` runs is stored as it was at one moment. One that's renamed or moved within the folder is stored under its old name or its new one.
+- If the folder changes under `pack` about 20 times in a row, it gives up, names the file, exits with 2 and leaves the old archive as it was.
 - The same articles and options give the same archive, on any number of cores.
 - `pack` replaces a file that's already at the archive's path, but refuses a path inside the folder that it packs.
 - If a new archive doesn't read back, `pack` says so, exits with 2 and leaves the old file as it was.

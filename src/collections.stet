@@ -88,7 +88,7 @@ fn Collection.read_from(self, article: Size, ids: [u32], edit bytes: List<u8>) {
       spans,
       edit bytes,
     ) catch io.Error(e) {
-      if e.reason is :missing { fail Changed {} }
+      if listing.is_change(e) { fail Changed {} }
       fail e
     }
     :memory(held) => for span in spans {

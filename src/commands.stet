@@ -33,15 +33,47 @@ pub fn pack(folder: Path, to: Path, limit: Limit, effort: u16) {
   if io.is_within(to, folder) { fail ArchiveInFolder {} }
 
   top = io.Folder.open_to_read(folder)
-  Listing { articles, skipped } = take when_settled(() => Listing.of(top))
-  for name in skipped { Log.line("skipped {name}, which isn't a regular file") }
-  report = packing.save(Collection.in_folder(top, articles, limit), effort, to) catch failure {
+  report = pack_from_folder(top, to, limit, effort) catch failure {
     if failure is io.Error(e) and e.reason is not :invalid { fail e }
     if failure is packing.Unfaithful(e) { fail e }
-    pack_in_memory(top, to, limit, effort)
+    pack_from_memory(top, to, limit, effort)
   }
 
   Console.print(report.text())
+}
+
+fn pack_from_folder(top: io.Folder, to: Path, limit: Limit, effort: u16) -> Report {
+  Listing { articles, skipped } = take when_settled(() => Listing.of(top))
+  report = packing.save(Collection.in_folder(top, articles, limit), effort, to)
+  warn_of(skipped)
+  report
+}
+
+// Reads each article just once, and writes the archive in one go. That takes far more memory, but
+// it works while articles are changing, and for a device such as /dev/null.
+fn pack_from_memory(top: io.Folder, to: Path, limit: Limit, effort: u16) -> Report {
+  (articles, skipped) = when_settled(() => read_all(top))
+  (file, report) = packing.pack(Collection.of(articles, limit), effort) catch Changed(_) {
+    panic("articles in memory can't change")
+  }
+
+  io.save(to, file)
+  warn_of(skipped)
+  report
+}
+
+// Returns the articles, and the names that were skipped.
+fn read_all(top: io.Folder) -> (List<Article>, List<Text>) {
+  Listing { articles, skipped } = take Listing.of(top)
+  held = cores.map(articles, listed => {
+    Article { name: listed.name, contents: top.read(listed.name) }
+  })
+
+  (held, skipped)
+}
+
+fn warn_of(skipped: [Text]) {
+  for name in skipped { Log.line("skipped {name}, which isn't a regular file") }
 }
 
 // How many times the folder may be found to have changed, before pack gives up.
@@ -50,25 +82,13 @@ const max_restarts = 20
 // Calls `attempt` again whenever something in the folder is renamed, removed or rewritten under it.
 inline fn when_settled<T: Owned>(attempt: fn() -> T fails io.Error) -> T {
   for _ in 0..max_restarts {
-    return attempt() catch io.Error { reason: :missing | :changed, .. } { continue }
+    return attempt() catch e {
+      if listing.is_change(e) { continue }
+      fail e
+    }
   }
 
   attempt()
-}
-
-// Reads each article just once, and writes the archive in one go. That takes far more memory, but
-// it works while articles are changing, and for a device such as /dev/null.
-fn pack_in_memory(top: io.Folder, to: Path, limit: Limit, effort: u16) -> Report {
-  articles = cores.map(Listing.of(top).articles, listed => {
-    Article { name: listed.name, contents: top.read(listed.name) }
-  })
-
-  (file, report) = packing.pack(Collection.of(articles, limit), effort) catch Changed(_) {
-    panic("articles in memory can't change")
-  }
-
-  io.save(to, file)
-  report
 }
 
 pub fn show(from: Path, name: Str) {

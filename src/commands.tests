@@ -27,7 +27,8 @@ test "pack succeeds once the articles stop changing" {
 
 test "pack gives up if they never stop, or can't be read, and keeps the old archive" {
   reason: system.FsError = each(:missing, :changed, :denied)
-  for _ in 0..10 * max_restarts { Fs.read.answer_next(:failed(reason)) }
+  readings = if reason is :denied { 1 } else { max_restarts + 2 }
+  for _ in 0..readings { Fs.read.answer_next(:failed(reason)) }
   expect pack("in", "all", 100, 4) fails io.Error { path: "in/mars", .. }
-  expect Fs.files["all"] == "the old archive".bytes
+  expect io.read_text("all") == "the old archive"
 }

@@ -13,7 +13,12 @@ pub data Listing { articles: List<Listed> = [], skipped: List<Text> = [] }
 // How many names a core looks up before it asks for more work.
 const batch_size = 256
 
-// Fails with :missing if a name that it has seen is no longer there.
+// Whether a failure to read what was listed means that it has changed since.
+pub fn is_change(failure: io.Error) -> Bool {
+  failure.reason is :missing | :changed | :link | :not_file | :is_folder | :not_folder
+}
+
+// Fails in one of those ways if a name that it has seen is no longer what it was.
 pub fn Listing.of(top: io.Folder) -> Listing {
   // A walk can miss both names of a file that's renamed meanwhile. The other walk then has either
   // its new name, or its old one, which turns out to be missing.
@@ -61,6 +66,7 @@ fn look_up(top: io.Folder, names: [Text]) -> Listing {
   var listing = Listing {}
   for name in names {
     stat = top.stat(name) else fail top.error(name, :missing)
+    if stat.kind is :folder { fail top.error(name, :is_folder) }
     if stat.kind is not :file {
       listing.skipped.push(name)
       continue

@@ -237,5 +237,8 @@ test "whenever the folder changes, the archive has it as it was before or after"
     if operation == most_operations { expect changed is none }  // So no moment was left out.
     expect packed.exit_code == 0 and run_command("unpack all out").exit_code == 0
     expect [before, articles_in("in")].has(articles_in("out"))
+    is_skipped = change is :file_to_link and articles_in("out") != before
+    expect packed.stderr
+      == if is_skipped { "skipped mars, which isn't a regular file\n" } else { "" }
   })
 }
