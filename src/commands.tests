@@ -32,3 +32,10 @@ test "pack gives up if they never stop, or can't be read, and keeps the old arch
   expect pack("in", "all", 100, 4) fails io.Error { path: "in/mars", .. }
   expect io.read_text("all") == "the old archive"
 }
+
+test "an archive that doesn't read back isn't saved after a second start either" {
+  Fs.read.answer_next(:failed(:missing))
+  Disk.write_at.answer_next(:done)  // This write is lost.
+  expect pack("in", "all", 100, 4) fails packing.Unfaithful(_)
+  expect io.read_text("all") == "the old archive"
+}
