@@ -31,6 +31,14 @@ diff -r nothing still-nothing
 
 "$PROGRAM" pack in /dev/null | grep -q 'smaller than alphabetical'
 
+# A stream can't be read back, and the report or a warning would end up in the archive.
+for stream in /dev/stdout /dev/fd/1 /dev/stderr; do
+  status=0
+  "$PROGRAM" pack in "$stream" > streamed 2>&1 || status=$?
+  [ "$status" = 2 ]
+  [ "$(grep -c TOGETHR streamed)" = 0 ]
+done
+
 # Blocks of any size give the articles back.
 for size in 1 13 2049 1G; do
   "$PROGRAM" pack in "sized-$size" -b "$size" > /dev/null
