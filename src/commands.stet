@@ -13,21 +13,14 @@ import ./listing { Listing }
 import ./packing
 import ./pieces { Limit }
 import ./reports { Report }
-import ./verifying
 
 pub data NoSuchArticle { name: Text }
 pub data ArchiveInFolder {}
 pub data CantUnpack { folder: Text, reason: Text }
 
 pub fn pack(folder: Path, to: Path, limit: Limit, effort: u16) {
-  // An archive is saved only once its articles have been read back from it. Packer.save claims the
-  // same of one that's written a batch at a time.
-  claim never uses files except [files.read, packing.save, io.save, Writer.add, Writer.rewrite]
-  claim before io.save(_, saved, _) {
-    last verifying.reads_back(source, _, _) returned true
-      and source is :memory(verified)
-      and verified == saved
-  }
+  // Every archive is saved by packing.save, which first reads it back from the finished file.
+  claim never uses files except [files.read, packing.save, Writer.add, Writer.rewrite]
 
   // It could replace an article, and the next run would take it for one.
   if io.is_within(to, folder) { fail ArchiveInFolder {} }
