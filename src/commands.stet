@@ -16,6 +16,7 @@ import ./reports { Report }
 
 pub data NoSuchArticle { name: Text }
 pub data ArchiveInFolder {}
+pub data ArchiveNotAFile {}
 pub data CantUnpack { folder: Text, reason: Text }
 
 pub fn pack(folder: Path, to: Path, limit: Limit, effort: u16) {
@@ -26,9 +27,7 @@ pub fn pack(folder: Path, to: Path, limit: Limit, effort: u16) {
   if io.is_within(to, folder) { fail ArchiveInFolder {} }
 
   top = io.Folder.open_to_read(folder)
-  report = pack_from_folder(top, to, limit, effort) catch failure {
-    if failure is io.Error(e) and e.reason is not :invalid { fail e }
-    if failure is packing.Unfaithful(e) { fail e }
+  report = pack_from_folder(top, to, limit, effort) catch Changed(_) {
     pack_from_memory(top, to, limit, effort)
   }
 
@@ -37,22 +36,29 @@ pub fn pack(folder: Path, to: Path, limit: Limit, effort: u16) {
 
 fn pack_from_folder(top: io.Folder, to: Path, limit: Limit, effort: u16) -> Report {
   Listing { articles, skipped } = take when_settled(() => Listing.of(top))
-  report = packing.save(Collection.in_folder(top, articles, limit), effort, to)
+  report = save(Collection.in_folder(top, articles, limit), effort, to)
   warn_of(skipped)
   report
 }
 
-// Reads each article just once, and writes the archive in one go. That takes far more memory, but
-// it works while articles are changing, and for a device such as /dev/null.
+// Reads each article just once. That takes far more memory, but works while articles are changing.
 fn pack_from_memory(top: io.Folder, to: Path, limit: Limit, effort: u16) -> Report {
   (articles, skipped) = when_settled(() => read_all(top))
-  (file, report) = packing.pack(Collection.of(articles, limit), effort) catch Changed(_) {
+  report = save(Collection.of(articles, limit), effort, to) catch Changed(_) {
     panic("articles in memory can't change")
   }
 
-  io.save(to, file)
   warn_of(skipped)
   report
+}
+
+// Packing to /dev/null only measures. No other device will do, since it couldn't be read back.
+fn save(collection: Collection, effort: u16, to: Path) -> Report {
+  real_path = io.real_path(to) catch io.Error { reason: :missing, .. } { "" }
+  if real_path == "/dev/null" { return packing.pack(collection, effort).1 }
+  packing.save(collection, effort, to) catch io.Error { reason: :invalid, .. } {
+    fail ArchiveNotAFile {}
+  }
 }
 
 // Returns the articles, and the names that were skipped.

@@ -74,6 +74,7 @@ fn main() -> u8 {
       commands.NoSuchArticle(missing) => report(1, "no article is named \"{missing.name}\"")
       commands.ArchiveInFolder(_) =>
         report(2, "the archive can't be inside the folder that it packs")
+      commands.ArchiveNotAFile(_) => report(2, "the archive has to be a regular file, or /dev/null")
       packing.Unfaithful(_) => report(2, "the new archive doesn't read back, so it wasn't saved")
       io.Error(e) => report(2, "{e}")
       commands.CantUnpack(e) => report(2, "can't unpack into \"{e.folder}\": {e.reason}")

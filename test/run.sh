@@ -38,6 +38,7 @@ for stream in /dev/stdout /dev/fd/1 /dev/stderr; do
   [ "$status" = 2 ]
   [ "$(grep -c TOGETHR streamed)" = 0 ]
 done
+"$PROGRAM" pack in /dev/stdout 2>&1 | grep -q 'has to be a regular file'
 
 # Blocks of any size give the articles back.
 for size in 1 13 2049 1G; do
