@@ -242,3 +242,11 @@ test "whenever the folder changes, the archive has it as it was before or after"
       == if is_skipped { "skipped mars, which isn't a regular file\n" } else { "" }
   })
 }
+
+test "pack refuses a link to a new name among the articles" with scenarios {
+  with_archive(() => {
+    file_details.make_symlink("in/new", "link")
+    expect run_command("pack in link")
+      == failure(2, "the archive can't be inside the folder that it packs")
+  })
+}
