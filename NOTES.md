@@ -26,7 +26,7 @@
 - An article that changes while `pack` runs is stored as it was at one moment. One that's renamed or moved within the folder is stored under its old name or its new one.
 - If the folder changes under `pack` about 20 times in a row, it gives up, names the file, exits with 2 and leaves the old archive as it was.
 - The same articles and options give the same archive, on any number of cores.
-- `pack` replaces a file that's already at the archive's path, but refuses a path inside the folder that it packs.
+- `pack` replaces a file that's already at the archive's path, but refuses a path that leads inside the folder that it packs.
 - `pack` writes only to a regular file, and refuses a pipe or a device such as /dev/stdout. The exception is /dev/null, for which it just prints the report.
 - If a new archive doesn't read back, `pack` says so, exits with 2 and leaves the old file as it was.
 - `unpack` refuses a folder that exists, and leaves nothing if it fails.

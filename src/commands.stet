@@ -2,6 +2,7 @@
 import cores
 import error
 import file_changes { Writer }
+import file_details
 import file_trees
 import io
 import printf
@@ -23,8 +24,9 @@ pub fn pack(folder: Path, to: Path, limit: Limit, effort: u16) {
   // Every archive is saved by packing.save, which first reads it back from the finished file.
   claim never uses files except [files.read, packing.save, Writer.add, Writer.rewrite]
 
-  // It could replace an article, and the next run would take it for one.
-  if io.is_within(to, folder) { fail ArchiveInFolder {} }
+  // It could replace an article, and the next run would take it for one. A save follows a link even
+  // to a name that doesn't exist yet, which is_within wouldn't.
+  if io.is_within(file_details.resolve_link(to), folder) { fail ArchiveInFolder {} }
 
   top = io.Folder.open_to_read(folder)
   report = pack_from_folder(top, to, limit, effort) catch Changed(_) {
