@@ -58,3 +58,10 @@ ln -s shelf/real linked
 [ "$(ls -A shelf)" = real ]
 [ "$(stat -c %a shelf/real)" = 640 ]
 cmp all shelf/real
+
+# Output that can't be written is reported like any other file, and not as a crash.
+for command in 'pack in again' 'show all numbers' 'list all' 'check all'; do
+  status=0
+  "$PROGRAM" $command > /dev/full 2> /dev/null || status=$?
+  [ "$status" = 2 ]
+done
