@@ -33,7 +33,7 @@ pub fn pack(folder: Path, to: Path, limit: Limit, effort: u16) {
     pack_from_memory(top, to, limit, effort)
   }
 
-  Console.print(report.text())
+  print(report.text())
 }
 
 fn pack_from_folder(top: io.Folder, to: Path, limit: Limit, effort: u16) -> Report {
@@ -103,10 +103,13 @@ pub fn show(from: Path, name: Str) {
 pub fn list(from: Path) {
   claim never panics
 
-  for entry in open(from).entries() {
-    blocks = entry.places.map(place => "{place.block}").join(",")
-    Console.print("{entry.size}\t{blocks}\t{printf.replace_control_chars(entry.name)}")
-  }
+  entries = open(from).entries()
+  io.with_stdout(
+    add => for entry in entries {
+      blocks = entry.places.map(place => "{place.block}").join(",")
+      add("{entry.size}\t{blocks}\t{printf.replace_control_chars(entry.name)}\n")
+    }
+  )
 }
 
 // Whatever pack accepts has to come back, so the library's limits on sizes and names are lifted.
@@ -138,7 +141,10 @@ pub fn check(from: Path) {
   claim never panics
 
   count = checking.check(open(from))
-  Console.print("no damage in {count.with_noun("article", "articles")}")
+  print("no damage in {count.with_noun("article", "articles")}")
 }
 
 fn open(path: Path) -> archive.Reader { archive.Reader.open(:file(io.open(path))) }
+
+// Unlike Console.print, this fails if the output is lost.
+fn print(text: Str) { io.with_stdout(add => add("{text}\n")) }

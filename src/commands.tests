@@ -1,5 +1,5 @@
 import io
-import system { FakeDisk }
+import system { FakeDisk, FakeStdout }
 
 fn disk() -> FakeDisk {
   var made = FakeDisk.new()
@@ -8,7 +8,7 @@ fn disk() -> FakeDisk {
   made
 }
 
-with Fs, Disk, FileInfo, FileControl = disk()
+with Fs, Disk, FileInfo, FileControl = disk(), Stdout = FakeStdout.new()
 
 fn packed_names() -> List<Text> { open("all").entries().map(entry => copy entry.name) }
 
