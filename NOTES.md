@@ -1,7 +1,10 @@
 # Notes
 
 ## Open questions
-- **How much size may be traded for speed?** Neither SPEC.md nor the ticket says. Here the grouping and the packed bytes aren't answers that have to stay the same. Archives are within about 3% of the first version's, either way, and README.md has the sizes.
+- **Should a checksum tie each block to its own archive?** Today it doesn't. If two archives have exactly the same size, a file that's part one and part the other, as from a resumed download of a new edition, can pass `check` and show wrong text. That breaks rule 7. The cure is a new format, which the copies of the program on laptops couldn't open.
+- **Do archives come from people who can't be trusted?** Here they're taken not to. A forged archive of 87 bytes makes `show` use 1 GB, since a page of the table may unpack to that much. A cap on pages would also limit the length of names.
+- **Should `pack` limit its memory for very large blocks?** It doesn't. One block of 1G takes 7.5 GB, and `-b 1G` on 4.5 GB of articles ran out of memory on a machine with 24 GB. The old archive is kept. A lower maximum for `-b` would avoid that.
+- **How much size may be traded for speed?** Neither SPEC.md nor the ticket says. Here the grouping and the packed bytes aren't answers that have to stay the same. On real files, archives are 1% to 5% larger than the first version's with the default blocks, and about 6% with blocks of 1M. README.md has some sizes.
 - **Is reading back worth about 5% of `pack`'s time?** The owner asked for both that and the speed. Here the read-back wins. It compares pieces by CRC-32, since the articles are no longer in memory, and each block is also compared byte for byte as it's made.
 - **What is an article?** SPEC.md doesn't say. Here it's a regular file anywhere below one folder, with any bytes in it, and its name is its path below that folder.
 - **Does "the real packed total" include the lookup table?** Here it does: it's the size of the archive file.
@@ -23,14 +26,14 @@
 - An article over the limit fills as many whole blocks as it can, and only the rest of it is grouped with others. An empty article is in no block.
 - If gathering by fingerprints doesn't beat alphabetical grouping, the moves start from the alphabetical one.
 - A move or a swap stays within a batch of about 16 blocks. It's tried only if fingerprints say that it would share a further 1/(12 × effort + 1) of the size limit.
-- An article that changes while `pack` runs is stored as it was at one moment. One that's renamed or moved within the folder is stored under its old name or its new one.
+- An article that changes while `pack` runs is stored as it was at one moment. One that's renamed or moved within the folder is stored under its old name or its new one. But one that's renamed twice while the folder is being listed can be missed.
 - If the folder changes under `pack` about 20 times in a row, it gives up, names the file, exits with 2 and leaves the old archive as it was.
 - The same articles and options give the same archive, on any number of cores.
 - `pack` replaces a file that's already at the archive's path, but refuses a path that leads inside the folder that it packs.
 - `pack` writes only to a regular file, and refuses a pipe or a device such as /dev/stdout. The exception is /dev/null, for which it just prints the report.
 - If a new archive doesn't read back, `pack` says so, exits with 2 and leaves the old file as it was.
-- `unpack` refuses a folder that exists, and leaves nothing if it fails.
+- `unpack` refuses a folder that exists, and leaves nothing if it fails. If it's interrupted, it leaves a hidden folder, `.partial-tree-of-NAME`, until it's run again.
 - A damaged block spoils only its own articles. `show` prints a long article block by block, so it may print the start of one before it reports damage.
 - `show` checks a block's whole checksum, but unpacks it only as far as the article goes. So only `check` and `unpack` notice a block that's been forged past that point, with a checksum to match.
 - The size limit is for blocks. A page of the lookup table has up to 256 names, whatever the limit.
-- `list` replaces control characters in names.
+- `list` replaces control characters in names, and bytes that aren't UTF-8.
