@@ -2,13 +2,7 @@
 
 ## Open questions
 - **Should a checksum tie each block to its own archive?** Today it doesn't. If two archives have exactly the same size, a file that's part one and part the other, as from a resumed download of a new edition, can pass `check` and show wrong text. That breaks rule 7. The cure is a new format, which the copies of the program on laptops couldn't open.
-- **Do archives come from people who can't be trusted?** Here they're taken not to. A forged archive of 87 bytes makes `show` use 1 GB, since a page of the table may unpack to that much. A cap on pages would also limit the length of names.
 - **Should `pack` limit its memory for very large blocks?** It doesn't. One block of 1G takes 7.5 GB, and `-b 1G` on 4.5 GB of articles ran out of memory on a machine with 24 GB. The old archive is kept. A lower maximum for `-b` would avoid that.
-- **How much size may be traded for speed?** Neither SPEC.md nor the ticket says. Here the grouping and the packed bytes aren't answers that have to stay the same. On real files, archives are 1% to 5% larger than the first version's with the default blocks, and about 6% with blocks of 1M. README.md has some sizes.
-- **Is reading back worth about 5% of `pack`'s time?** The owner asked for both that and the speed. Here the read-back wins. It compares pieces by CRC-32, since the articles are no longer in memory, and each block is also compared byte for byte as it's made.
-- **What is an article?** SPEC.md doesn't say. Here it's a regular file anywhere below one folder, with any bytes in it, and its name is its path below that folder.
-- **Does "the real packed total" include the lookup table?** Here it does: it's the size of the archive file.
-- **Which alphabet?** Names are ordered by their UTF-8 bytes, so `Zebra` comes before `ant`.
 
 ## Rules that must always hold
 1. Every article comes back exactly as it went in.
@@ -18,8 +12,15 @@
 5. A move or a swap is kept only when the archive really gets smaller.
 6. The archive is never larger than grouping the articles alphabetically would make it.
 7. A damaged archive is reported as damaged, and isn't shown as wrong text.
+8. A new archive is saved only if every article reads back from it.
+9. Every archive that an earlier version wrote still gives its articles back exactly.
+10. The same articles and options give the same archive, on any number of cores.
+11. No more of an archive's size is traded for speed.
 
 ## Other rules that a user would notice
+- An article is a regular file anywhere below the folder, with any bytes in it. Its name is its path below that folder.
+- Names are ordered by their UTF-8 bytes, so `Zebra` comes before `ant`.
+- SPEC.md's "real packed total" is the size of the archive file, with its lookup table.
 - Only names and contents are stored. Times, permissions and empty folders aren't.
 - `pack` skips links, pipes and devices with a warning, and still exits with 0. Hidden files are articles.
 - Two files with the same contents are two articles, and each is stored.
@@ -28,7 +29,6 @@
 - A move or a swap stays within a batch of about 16 blocks. It's tried only if fingerprints say that it would share a further 1/(12 × effort + 1) of the size limit.
 - An article that changes while `pack` runs is stored as it was at one moment. One that's renamed or moved within the folder is stored under its old name or its new one. But one that's renamed twice while the folder is being listed can be missed.
 - If the folder changes under `pack` about 20 times in a row, it gives up, names the file, exits with 2 and leaves the old archive as it was.
-- The same articles and options give the same archive, on any number of cores.
 - `pack` replaces a file that's already at the archive's path, but refuses a path that leads inside the folder that it packs.
 - `pack` writes only to a regular file, and refuses a pipe or a device such as /dev/stdout. The exception is /dev/null, for which it just prints the report.
 - If a new archive doesn't read back, `pack` says so, exits with 2 and leaves the old file as it was.
