@@ -137,16 +137,65 @@ const first_archive = "VE9HRVRIUjEwAAAAAAAAAEUAAAAAAAAAbAAAAAAAAADIAAAAAAAAAAQBA
   + "uxOPxMQdnYXjRUZn1gprJ/T3NNXgK8ohN40E0b5iWyaeAe3IKVEAZSBmaXNoIHRoYXQgbGl2"
   + "ZSBpbiByaXZlcnMuCk1hcnMgaXMgdGhlIGZvdXJ0aCBwbGFuZXQuCnNfhMY="
 
-test "an archive of the first version still opens" with scenarios {
+// The second version wrote this, by the same command.
+const second_archive = "VE9HRVRIUjLgAAAAAAAAAAQAAAAAAAAAyAEyCAcGBgMEoxoWHofeYGkk6zHdLb2W82k1wZOG"
+  + "6cHVgKJGgCfN4fcC/87TohYH9AEu8J63WwgP1CwQUHkAYCDTVG4Lyk4RnpNiBi3MukUAZSBm"
+  + "aXNoIHRoYXQgbGl2ZSBpbiByaXZlcnMuCk1hcnMgaXMgdGhlIGZvdXJ0aCBwbGFuZXQuChgC"
+  + "nwMeAA1hbmltYWxzL290dGVy5AEFZW1wdHkABG1hcnMbAAQQB4FkogTIAQMNYW5pbWFscy9v"
+  + "dHRlcjKM8SUYAAAAAAAAAGgAAAAAAAAApAAAAAAAAADLAAAAAAAAAOAAAAAAAAAA"
+
+// And they wrote these by `pack in all -b 1G`.
+const first_1g_archive = "VE9HRVRIUjEoAAAAAAAAAEAAAAAAAAAAawAAAAAAAADUAAAAAAAAAICAgIAEAg1hbmltYWxz"
+  + "L290dGVybhHcXh4ADWFuaW1hbHMvb3R0ZXLkAQVlbXB0eQAEbWFycxsAAAAAkAMAAAbPF+H/"
+  + "AZAGDzSgBlDw0AZlsGQARgZQBFEAVQZANFYQBg8PDw8PDw8PVgBlgAYPDw8ANgAjIvDw8CB7"
+  + "VjRSHcW6Bo4Xbl09Vkg9we+vwhj7sshgFg4FVqeRlp+KbeIBm1h7nBl3kapMC6PNt84="
+
+const second_1g_archive = "VE9HRVRIUjK7AAAAAAAAAAMAAAAAAAAA/wFGCwoJCAQFozwsHofuoWvaSKbHdG7pls4ZeTXB"
+  + "k4bZahB5QFEjwLPm+LkA18x1e4W+YM9p0gFG6F7HI060+hENylFQgGV+Ij8FUEemsExCnINI"
+  + "OhMH/1aMGAbE7m3dHgANYW5pbWFscy9vdHRlcuQBBWVtcHR5AARtYXJzGwAAAACQAwAABs8X"
+  + "4YCAgIAEAg1hbmltYWxzL290dGVyVOu3XRgAAAAAAAAAeAAAAAAAAACjAAAAAAAAALsAAAAA"
+  + "AAAA"
+
+fn decoded(base64: Str) -> List<u8> { codec.from_base64(base64) else panic("it's base64") }
+
+test "an archive of an earlier version still opens" with scenarios {
   with_archive(() => {
-    file = codec.from_base64(first_archive) else panic("it's base64")
-    write_file("first", file)
+    file = decoded(each(first_archive, second_archive))
+    write_file("old", file)
     for command in ["show _ animals/otter", "show _ mars", "show _ venus", "list _", "check _"] {
-      expect run_command(command.replace("_", "first")) == run_command(command.replace("_", "all"))
+      expect run_command(command.replace("_", "old")) == run_command(command.replace("_", "all"))
     }
 
-    write_file("first", each(file[..file.size - 1].list(), file + [0]))
-    expect run_command("check first").exit_code == 3
+    write_file("old", each(file[..file.size - 1].list(), file + [0]))
+    expect run_command("check old").exit_code == 3
+  })
+}
+
+test "an earlier archive with a limit of 1G still opens" with scenarios {
+  with_archive(() => {
+    write_file("old", decoded(each(first_1g_archive, second_1g_archive)))
+    expect run_command("check old") == CommandResult { stdout: "no damage in 3 articles\n" }
+    expect run_command("show old mars") == CommandResult { stdout: mars }
+    expect run_command("unpack old out") == CommandResult {}
+    expect articles_in("out") == articles_in("in")
+  })
+}
+
+// This is of the second version, with a limit of over 64M and a block for each of two articles.
+const wide_archive = "VE9HRVRIUjJrAAAAAAAAAAQAAAAAAAAAAE1hcnMgaXMgc21hbGwhCiMEYwcAUGx1dG8gaXMg"
+  + "YnJpZ2h0LgpVTlF0DgAEbWFycw8FcGx1dG8RAAAAIAAAAAASNio+4YaAIAIEbWFycxMDYDAY"
+  + "AAAAAAAAACwAAAAAAAAAQgAAAAAAAABdAAAAAAAAAGsAAAAAAAAA"
+
+test "damage is still noticed in an earlier archive with a large limit" with scenarios {
+  with_archive(() => {
+    write_file("wide", decoded(wide_archive))
+    expect run_command("check wide") == CommandResult { stdout: "no damage in 2 articles\n" }
+    expect run_command("show wide pluto") == CommandResult { stdout: "Pluto is bright.\n" }
+
+    write_file("spoilt", decoded(wide_archive).replace("Pluto is", "Pluto iz"))
+    expect run_command("check spoilt")
+      == failure(3, "can't read the archive: it's damaged: a checksum is wrong")
+    expect run_command("show spoilt mars") == CommandResult { stdout: "Mars is small!\n" }
   })
 }
 
