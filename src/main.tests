@@ -115,6 +115,39 @@ test "a damaged block spoils only its own articles" with scenarios {
   })
 }
 
+// Packs an article and "venus" into a block each, and returns the archive.
+fn edition_with(name: Str, text: Str) -> List<u8> {
+  io.remove_tree("edition")
+  write_file("edition/{name}", text)
+  write_file("edition/venus", "Venus is hot.\n")
+  expect run_command("pack edition packed -b 16").exit_code == 0
+  io.read("packed")
+}
+
+test "a download that's resumed from another edition is damaged" with scenarios {
+  with_archive(() => {
+    one = edition_with("mars", "Mars is red.\n")
+    other = edition_with("moon", "Moon is dry.\n")
+    write_file("mix", one[..50] + other[50..])
+    for command in ["check mix", "show mix moon", "unpack mix out"] {
+      expect run_command(command) is CommandResult { exit_code: 3, stdout: "", .. }
+    }
+  })
+}
+
+test "a stretch from an edition of another size is damage" with scenarios {
+  with_archive(() => {
+    one = edition_with("the red planet", "Mars is red.\n")
+    other = edition_with("moon", "Moon is dry.\n")
+    start = one.find_bytes("Mars") else panic("so short a block is stored as it is")
+    end = one.find_bytes("Venus") else panic("so short a block is stored as it is")
+    write_file("mix", other[..start] + one[start..end] + other[end..])
+    for command in ["check mix", "show mix moon", "unpack mix out"] {
+      expect run_command(command) is CommandResult { exit_code: 3, stdout: "", .. }
+    }
+  })
+}
+
 test "another kind of file is refused" with scenarios {
   with_archive(() => {
     expect run_command("show in/mars mars")
