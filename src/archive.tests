@@ -1,3 +1,4 @@
+import crc
 import ./checking
 import ./collections { Article }
 import ./pieces { Limit }
@@ -136,4 +137,98 @@ test "check notices pages that are out of order" {
   file = samples.write_frames([one.frame(0), other.frame(0), one.frame(1) + other.frame(1)[2..]])
   expect Reader.open(:memory(file)).directory.page_count() == 2
   expect checked(file) is none and plainly_checked(file) is none
+}
+
+// How one edition of a collection may differ from the next.
+type Revision = reworded | traded | lengthened | renamed | added | regrouped | other_limit
+
+// Returns the archives of an edition and of the next. `at` is the article that a revision picks.
+fn editions(articles: [Article], revision: Revision, at: Size) -> (List<u8>, List<u8>) {
+  first = archive_of(articles, 16)
+  var next = copy articles
+  match revision {
+    :reworded => for edit article in next {
+      for edit byte in article.contents { byte ^= 1 }
+    }
+    :traded => {
+      next[at].contents = articles[0].contents
+      next[0].contents = articles[at].contents
+    }
+    :lengthened => next[at].contents.push('!')
+    :renamed => next[at].name += "x"
+    :added => next.push(Article { name: "new", contents: articles[at].contents })
+    :regrouped => {
+      backward = samples.cut_all(articles, 16).reversed()
+      return (first, write_archive(articles, samples.in_order(backward, 16)))
+    }
+    :other_limit => return (first, archive_of(articles, 15))
+  }
+
+  (first, archive_of(next, 16))
+}
+
+// Returns `base` with a stretch from `other`. One that reaches other's end becomes the file's end.
+fn spliced(base: [u8], other: [u8], start: Size, end: Size) -> List<u8> {
+  rest = if end < min(base.size, other.size) { base[end..] } else { base[..0] }
+  concat([base[..start], other[start..end], rest])
+}
+
+// Whether every answer that `file` gives, short of damage, is the one that `edition` gives.
+fn answers_as(file: [u8], edition: [u8], names: [Text]) -> Bool {
+  ((entries_of(file) == entries_of(edition)) catch Damage(_) { true }) and names.all(name => {
+    (contents_of(file, name) == contents_of(edition, name)) catch Damage(_) { true }
+  })
+}
+
+fn entries_of(file: [u8]) -> List<Entry> { Reader.open(:memory(file)).entries() }
+
+fn expect_mix_is_damage(mix: [u8], one: [u8], other: [u8]) {
+  is_whole = mix == one or mix == other
+  expect (checked(mix) is not none) == is_whole and (plainly_checked(mix) is not none) == is_whole
+  names = (entries_of(one) + entries_of(other)).map(entry => copy entry.name)
+  expect answers_as(mix, one, names) or answers_as(mix, other, names)
+}
+
+fn expect_every_splice_is_damage(one: [u8], other: [u8]) {
+  for start in 0..=min(one.size, other.size) {
+    for end in start..=other.size {
+      expect_mix_is_damage(spliced(one, other, start, end), one, other)
+    }
+  }
+}
+
+test "any stretch from another edition is damage" {
+  articles = articles_of(["Mars is red.", "Moon is dry."])
+  (earlier, later) = editions(articles, each(Revision.all), 1)
+  expect_every_splice_is_damage(earlier, later)
+  expect_every_splice_is_damage(later, earlier)
+}
+
+// Blocks of one size that hold such articles all have the same CRC-32, whatever it starts from.
+test "editions are told apart even if their articles end with their own CRC-32" {
+  sealed = [["Mars", "red."], ["Moon", "dry."]].map(texts => {
+    var articles = articles_of(texts.map(text => copy text))
+    for edit article in articles { article.contents.put_le32(crc.crc32(0, article.contents)) }
+    archive_of(articles, 8)
+  })
+
+  expect_every_splice_is_damage(sealed[0], sealed[1])
+}
+
+// Each bit of `picks` says which edition a run of differing bytes comes from.
+test "any number of stretches from another edition is damage" (
+  texts: List<Text>,
+  revision: Revision,
+  at: u8,
+  picks: u8,
+) {
+  articles = articles_of(texts + ["Venus is hot."])
+  (one, other) = editions(articles, revision, Int(at) % articles.size)
+  var mix = copy one, run = 0
+  for position in 1..min(one.size, other.size) {
+    if one[position] != other[position] and one[position - 1] == other[position - 1] { run += 1 }
+    if ((picks >> (run % 8)) & 1) == 1 { mix[position] = other[position] }
+  }
+
+  expect_mix_is_damage(mix, one, other)
 }
