@@ -1,7 +1,6 @@
 # Notes
 
 ## Open questions
-- **Should a checksum tie each block to its own archive?** Today it doesn't. If two archives have exactly the same size, a file that's part one and part the other, as from a resumed download of a new edition, can pass `check` and show wrong text. That breaks rule 7. The cure is a new format, which the copies of the program on laptops couldn't open.
 - **Should `pack` limit its memory for very large blocks?** It doesn't. One block of 1G takes 7.5 GB, and `-b 1G` on 4.5 GB of articles ran out of memory on a machine with 24 GB. The old archive is kept. A lower maximum for `-b` would avoid that.
 
 ## Rules that must always hold
@@ -11,7 +10,7 @@
 4. Showing an article unpacks just one block, unless the article is larger than the limit.
 5. A move or a swap is kept only when the archive really gets smaller.
 6. The archive is never larger than grouping the articles alphabetically would make it.
-7. A damaged archive is reported as damaged, and isn't shown as wrong text.
+7. A damaged archive is reported as damaged, and isn't shown as wrong text. A new archive that's mixed with another is damaged, and all that's printed from it is from just one of them.
 8. A new archive is saved only if every article reads back from it.
 9. Every archive that an earlier version wrote still gives its articles back exactly.
 10. The same articles and options give the same archive, on any number of cores.

@@ -9,9 +9,12 @@ test "frames read back" (frames: List<List<u8>>) { expect read_all(write_frames(
 
 test "the format, worked by hand" {
   file = write_frames([[7, 8]])
-  expect file[..8] == "TOGETHR2".bytes and file.size == 46
-  expect file.le64(8) == 30 and file.le64(16) == 1 and file[24..26] == [7, 8]
-  expect file.le64(30) == 24 and file.le64(38) == 30
+  hash = xxh.xxh64([7, 8])
+  edition = xxh.xxh64(hash.le_bytes())
+  expect file[..8] == "TOGETHR3".bytes and file.size == 54
+  expect file.le64(8) == 34 and file.le64(16) == 1 and file.le64(24) == edition
+  expect file[32..34] == [7, 8] and file.le64(34) == 32 and file.le64(46) == 34
+  expect file.le32(42) == u32.wrap(xxh.xxh64(hash.le_bytes(), edition))
 }
 
 test "any flipped bit, missing end or added byte is noticed" {
@@ -29,6 +32,11 @@ test "any flipped bit, missing end or added byte is noticed" {
 }
 
 test "two frames that have changed places are noticed" {
-  file = write_frames([[1], [2]])
-  expect read_all(file[..24] + file[29..34] + file[24..29] + file[34..]) fails Damage(:bad_checksum)
+  var file = write_frames([[1], [2]])
+  file.swap(32, 33)
+  expect read_all(file) fails Damage(:bad_checksum)
+
+  // Their checksums go with them.
+  for at in 42..46 { file.swap(at, at + overhead) }
+  expect read_all(file) fails Damage(:bad_checksum)
 }

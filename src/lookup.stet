@@ -151,7 +151,7 @@ fn entry_for(catalog: Catalog, article: Size, places: [Place]) -> Entry {
 fn Directory.reads_back(self, page: Size, bytes: [u8], entries: [Entry]) -> Bool {
   is_in_order(entries)
     and [0, entries.size - 1].all(at => @page_for(entries[at].name) == page)
-    and ((@read_page(:second, bytes) == entries) catch _ { false })
+    and ((@read_page(:third, bytes) == entries) catch _ { false })
 }
 
 pub fn is_in_order(entries: [Entry]) -> Bool {

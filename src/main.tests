@@ -204,6 +204,20 @@ test "an archive of an earlier version still opens" with scenarios {
   })
 }
 
+test "a new archive that's joined to one of an earlier version is damaged" with scenarios {
+  with_archive(() => {
+    earlier = decoded(each(first_archive, second_archive))
+    new = io.read("all")
+    for at in 0..=min(earlier.size, new.size) {
+      for mix in [earlier[..at] + new[at..], new[..at] + earlier[at..]] {
+        write_file("mix", mix)
+        expect run_command("check mix").exit_code
+          == if mix == earlier or mix == new { 0 } else { 3 }
+      }
+    }
+  })
+}
+
 test "an earlier archive with a limit of 1G still opens" with scenarios {
   with_archive(() => {
     write_file("old", decoded(each(first_1g_archive, second_1g_archive)))

@@ -62,13 +62,13 @@ pub fn start_is_the_same(packed: [u8], limit: Size, wanted: Size) -> Bool {
   whole.starts_with(start) and start.size >= min(wanted, whole.size)
 }
 
-// The same, for a block from an archive of either version.
+// The same, for a block from an archive of any version.
 pub fn unpack_from(version: Version, packed: [u8], limit: Size, wanted: Size = max_size) -> List<u8>
     fails Damage {
   claim if succeeds { result.size <= limit }
 
   match version {
     :first => first_coder.unpack(packed, limit)
-    :second => unpack(packed, limit, wanted)
+    :second | :third => unpack(packed, limit, wanted)
   }
 }
