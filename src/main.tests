@@ -101,6 +101,34 @@ test "pack refuses a wrong size, a missing folder, and to write among the articl
   })
 }
 
+// This is of the second version, and has the articles "ceres" and "venus".
+const venus_archive = "VE9HRVRIUjJkAAAAAAAAAAQAAAAAAAAAAENlcmVzIGlzIHNtYWxsLgpn1ahZAFZlbnVzIGlz"
+  + "IHdpbmR5IQoVCVItDwAFY2VyZXMQBXZlbnVzEAABKwbLryECBWNlcmVzAxRkYxgAAAAAAAAA"
+  + "LQAAAAAAAABCAAAAAAAAAFgAAAAAAAAAZAAAAAAAAAA="
+
+test "pack refuses blocks of more than 16M, and touches no file" with scenarios {
+  with_archive(() => {
+    write_file("all", decoded(venus_archive))
+    names = io.list_names(".")
+    option = each("-b 16777217", "-b 16385K", "-b 17M", "--block-size 1G", "-b 2G")
+    for to in ["all", "new"] {
+      refused = run_command("pack in {to} {option}")
+      expect refused.exit_code == 2 and refused.stdout == "" and refused.stderr.contains("16M")
+    }
+
+    expect io.read("all") == decoded(venus_archive) and io.list_names(".") == names
+    expect run_command("show all venus") == CommandResult { stdout: "Venus is windy!\n" }
+  })
+}
+
+test "pack takes blocks of 16M" with scenarios {
+  with_archive(() => {
+    packed = run_command("pack in new -b {each("16M", "16777216")}")
+    expect packed.exit_code == 0 and packed.stdout.contains("at most 16,777,216 bytes")
+    expect run_command("show new mars") == CommandResult { stdout: mars }
+  })
+}
+
 test "a damaged block spoils only its own articles" with scenarios {
   with_archive(() => {
     expect run_command("pack in all -b {otter.size}").exit_code == 0
