@@ -3,7 +3,7 @@
 import io
 import ./catalogs { Catalog }
 import ./listing { Listed }
-import ./pieces { Limit, Span }
+import ./pieces { PackLimit, Span }
 
 pub data Article { name: Text, contents: List<u8> }
 
@@ -14,7 +14,7 @@ type Source = folder(read io.Folder) | memory([Article])
 
 pub type Collection { source: Source, pub readonly catalog: Catalog }
 
-pub fn Collection.of(held: [Article], limit: Limit) -> Collection {
+pub fn Collection.of(held: [Article], limit: PackLimit) -> Collection {
   claim result.holds(held.map(article => article.contents)) and result.catalog.limit == limit
   claim result.catalog.articles.map(listed => listed.name) == held.map(article => article.name)
 
@@ -25,7 +25,7 @@ pub fn Collection.of(held: [Article], limit: Limit) -> Collection {
 pub fn Collection.in_folder(
   folder: read io.Folder,
   take articles: List<Listed>,
-  limit: Limit,
+  limit: PackLimit,
 ) -> Collection {
   Collection { source: :folder(folder), catalog: Catalog.of(articles, limit) }
 }

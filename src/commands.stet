@@ -12,7 +12,7 @@ import ./checking
 import ./collections { Article, Changed, Collection }
 import ./listing { Listing }
 import ./packing
-import ./pieces { Limit }
+import ./pieces { PackLimit }
 import ./reports { Report }
 
 pub data NoSuchArticle { name: Text }
@@ -20,7 +20,7 @@ pub data ArchiveInFolder {}
 pub data ArchiveNotAFile {}
 pub data CantUnpack { folder: Text, reason: Text }
 
-pub fn pack(folder: Path, to: Path, limit: Limit, effort: u16) {
+pub fn pack(folder: Path, to: Path, limit: PackLimit, effort: u16) {
   // Every archive is saved by packing.save, which first reads it back from the finished file.
   claim never uses files except [files.read, packing.save, Writer.add, Writer.rewrite]
 
@@ -36,7 +36,7 @@ pub fn pack(folder: Path, to: Path, limit: Limit, effort: u16) {
   print(report.text())
 }
 
-fn pack_from_folder(top: io.Folder, to: Path, limit: Limit, effort: u16) -> Report {
+fn pack_from_folder(top: io.Folder, to: Path, limit: PackLimit, effort: u16) -> Report {
   Listing { articles, skipped } = take when_settled(() => Listing.of(top))
   report = save(Collection.in_folder(top, articles, limit), effort, to)
   warn_of(skipped)
@@ -44,7 +44,7 @@ fn pack_from_folder(top: io.Folder, to: Path, limit: Limit, effort: u16) -> Repo
 }
 
 // Reads each article just once. That takes far more memory, but works while articles are changing.
-fn pack_from_memory(top: io.Folder, to: Path, limit: Limit, effort: u16) -> Report {
+fn pack_from_memory(top: io.Folder, to: Path, limit: PackLimit, effort: u16) -> Report {
   (articles, skipped) = when_settled(() => read_all(top))
   report = save(Collection.of(articles, limit), effort, to) catch Changed(_) {
     panic("articles in memory can't change")

@@ -5,6 +5,10 @@ import ./coder/coder
 // The most bytes that a block may unpack to.
 pub type Limit = Int where 1 <= it <= coder.max_size
 
+// A limit for a new archive. Packing holds dozens of blocks for each core, so larger ones would run
+// out of memory. Earlier versions wrote them, so a reader has to take any Limit.
+pub type PackLimit = Limit where it <= 16 << 20
+
 // Pieces are numbered from 0, in the order of their articles.
 pub data Piece { id: Size, bytes: [u8] }
 
