@@ -1,7 +1,7 @@
 # Notes
 
 ## Open questions
-- **Should `pack` limit its memory for very large blocks?** It doesn't. One block of 1G takes 7.5 GB, and `-b 1G` on 4.5 GB of articles ran out of memory on a machine with 24 GB. The old archive is kept. A lower maximum for `-b` would avoid that.
+None.
 
 ## Rules that must always hold
 1. Every article comes back exactly as it went in.

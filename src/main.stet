@@ -6,7 +6,7 @@ import system
 import ./commands
 import ./damage { Damage }
 import ./packing
-import ./pieces { Limit }
+import ./pieces { PackLimit }
 
 // Packs similar articles together in small blocks, so that any one of them opens quickly.
 type Command =
@@ -27,17 +27,17 @@ PackOptions is cli.Cli {
   block_size as "-b --block-size SIZE", effort as "-e --effort N"
 }
 
-type BlockSize { bytes: Limit }
+type BlockSize { bytes: PackLimit }
 
 BlockSize is Shown {
   fn text(self) -> Text { "{@bytes}" }
 }
 
 BlockSize is FromText {
-  misfit = "must be a size from 1 to 1G, such as 4096 or 64K"
+  misfit = "must be a size from 1 to 16M, such as 4096 or 64K"
 
   fn read(text: Str) -> BlockSize? {
-    BlockSize { bytes: try Limit.of(try settings.SizeBase.binary.parse_size(text)) }
+    BlockSize { bytes: try PackLimit.of(try settings.SizeBase.binary.parse_size(text)) }
   }
 }
 

@@ -91,7 +91,7 @@ test "pack refuses a wrong size, a missing folder, and to write among the articl
   with_archive(() => {
     for size in ["0", "2G", "lots"] {
       refused = run_command("pack in new -b {size}")
-      expect refused.exit_code == 2 and refused.stderr.contains("must be a size from 1 to 1G")
+      expect refused.exit_code == 2 and refused.stderr.contains("must be a size from 1 to 16M")
     }
 
     expect run_command("pack nowhere new") == failure(2, "\"nowhere\": no such file or folder")

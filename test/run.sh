@@ -41,7 +41,7 @@ done
 "$PROGRAM" pack in /dev/stdout 2>&1 | grep -q 'has to be a regular file'
 
 # Blocks of any size give the articles back.
-for size in 1 13 2049 1G; do
+for size in 1 13 2049 16M; do
   "$PROGRAM" pack in "sized-$size" -b "$size" > /dev/null
   "$PROGRAM" unpack "sized-$size" "out-$size"
   diff -r in "out-$size"
