@@ -263,6 +263,27 @@ pub fn Reader.read_next<E>(edit self, entry: Entry, add: fn([u8]) fails E) {
   })
 }
 
+// About how many bytes of blocks a core unpacks before it asks for more work.
+const batch_size = 1 << 20
+
+// Divides the blocks' numbers into batches, for reading them all on several cores.
+pub fn Reader.batches(self) -> List<List<Size>> {
+  claim every block in 0..@block_count {
+    any batch in result { batch.has(block) }
+  }
+
+  claim every batch in result {
+    every block in batch { block < @block_count }
+  }
+
+  numbers = List<Size>.filled_by(@block_count, number => number)
+  per_batch = batch_size.ceil_div(@directory.limit)
+  batches = numbers.chunks(per_batch).list().map(batch => copy batch)
+  prove every block in 0..@block_count { batches[block / per_batch][block % per_batch] == block }
+
+  batches
+}
+
 // Unpacks a block, or at least its first `wanted` bytes.
 pub fn Reader.unpack(self, number: Size, wanted: Size = coder.max_size) -> List<u8> {
   claim never panics

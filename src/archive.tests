@@ -111,11 +111,9 @@ test "a flipped bit never shows wrong text" {
 
 test "damage behind a correct checksum can't crash the reader" (edits: List<(u8, u8, u8)>) {
   articles = sample_articles()
-  file = archive_of(articles, 100)
-  reader = frames.Reader.open(:memory(file))
-  var parts = List.filled_by(reader.count, number => reader.frame(number))
+  var parts = samples.read_frames(archive_of(articles, 100))
   for (number, at, byte) in edits.first_items(3) {
-    edit part = parts[Int(number) % reader.count]
+    edit part = parts[Int(number) % parts.size]
     part[Int(at) % part.size] = byte
   }
 
@@ -125,7 +123,44 @@ test "damage behind a correct checksum can't crash the reader" (edits: List<(u8,
     _ = contents_of(damaged, article.name) catch Damage(_) { none }
   }
 
-  expect checked(damaged) == plainly_checked(damaged)
+  expect checked(damaged)
+    == if every_block_unpacks(damaged) { plainly_checked(damaged) } else { none }
+}
+
+fn every_block_unpacks(file: [u8]) -> Bool {
+  {
+    reader = Reader.open(:memory(file))
+    for block in 0..reader.block_count { _ = reader.unpack(block) }
+    true
+  } catch Damage(_) {
+    false
+  }
+}
+
+test "check and unpack notice a flipped bit in any block or page" {
+  (articles, file) = samples.many_blocks(each(64 << 10, 1 << 20))
+  expect checked(file) == articles.size
+  for number in 0..samples.read_frames(file).size {
+    damaged = samples.flip_in_frame(file, number)
+    expect checked(damaged) is none and plainly_checked(damaged) is none
+  }
+}
+
+test "check notices any block that's too short, though its checksum is right" {
+  file = samples.many_blocks(each(64 << 10, 1 << 20)).1
+  reader = Reader.open(:memory(file))
+  for number in 0..reader.block_count {
+    var parts = samples.read_frames(file)
+    parts[number] = coder.pack(reader.unpack(number)[1..])
+    expect checked(samples.write_frames(parts)) is none
+  }
+}
+
+test "check notices damage in a block that no article is in" {
+  var parts = samples.read_frames(archive_of(articles_of(["a"]), 10))
+  parts.insert(1, coder.pack("spare"))
+  file = samples.write_frames(parts)
+  expect checked(file) == 1 and checked(samples.flip_in_frame(file, 1)) is none
 }
 
 test "check notices pages that are out of order" {

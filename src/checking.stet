@@ -1,14 +1,20 @@
-// Looks for any damage that would keep an article from being read, on all cores.
+// Looks for damage in any page or block, on all cores.
 import cores
 import ./archive { Reader }
 import ./damage { Damage }
 import ./lookup
 
-// About how many bytes of blocks a core unpacks before it asks for more work.
-const batch_size = 1 << 20
-
 // Returns how many articles there are.
 pub fn check(reader: Reader) -> Size {
+  // No block or page is skipped.
+  claim if succeeds {
+    every blocks in reader.batches() { check_batch(batch: blocks) returned _ }
+  }
+
+  claim if succeeds {
+    every page in 0..reader.directory.page_count() { check_page(page: page) returned _ }
+  }
+
   (article_count, needed) = cores.fold(
     List.filled_by(reader.directory.page_count(), page => page),
     :in_order,
@@ -23,15 +29,18 @@ pub fn check(reader: Reader) -> Size {
     },
   )
 
-  var needs = List<Need>()
-  for block, size in needed { needs.push(Need { block, size }) }
-  _ = cores.map(needs.chunks(batch_size.ceil_div(reader.directory.limit)).list(), batch => {
-    for need in batch {
-      if need.size > 0 and reader.unpack(need.block).size < need.size { fail Damage.bad_table }
-    }
-  })
-
+  _ = cores.map(reader.batches(), batch => check_batch(reader, batch, needed))
   article_count
+}
+
+fn check_batch(reader: Reader, batch: [Size], needed: [Size]) {
+  claim if succeeds {
+    every block in batch { Reader.unpack(number: block) returned _ }
+  }
+
+  for block in batch {
+    if reader.unpack(block).size < needed[block] { fail Damage.bad_table }
+  }
 }
 
 // A block has to unpack to at least this size, for a piece to be in it.

@@ -143,6 +143,26 @@ test "a damaged block spoils only its own articles" with scenarios {
   })
 }
 
+// With the default options, these make one block more than a batch has.
+fn write_17_blocks() {
+  for letter in "abcdefghijklmnopq".chars {
+    write_file("letters/{letter}", "{letter}".repeat(65_536))
+  }
+}
+
+test "damage is reported in a block after the first batch" with scenarios {
+  with_archive(() => {
+    write_17_blocks()
+    expect run_command("pack letters all").exit_code == 0
+    expect run_command("check all") == CommandResult { stdout: "no damage in 17 articles\n" }
+    write_file("all", samples.flip_in_frame(io.read("all"), 16))
+    for command in ["check all", "unpack all out"] {
+      expect run_command(command)
+        == failure(3, "can't read the archive: it's damaged: a checksum is wrong")
+    }
+  })
+}
+
 // Packs an article and "venus" into a block each, and returns the archive.
 fn edition_with(name: Str, text: Str) -> List<u8> {
   io.remove_tree("edition")

@@ -90,6 +90,27 @@ pub fn write_archive(articles: [Article], layout: Layout) -> List<u8> {
   writer.finish(Table.of(collection.catalog)).into_bytes()
 }
 
+// Returns articles that fill three pages, and an archive that has them in 35 blocks. Those make
+// three batches with a limit of 64K, and a batch each with 1M.
+pub fn many_blocks(limit: Limit) -> (List<Article>, List<u8>) {
+  articles = articles_of(List.filled_by(35 * 15, at => "{at}"))
+  homes = List<Size>.filled_by(articles.size, at => at / 15)
+  file = write_archive(articles, layout_of(cut_all(articles, limit), homes, limit))
+  (articles, file)
+}
+
+pub fn read_frames(file: [u8]) -> List<List<u8>> {
+  reader = frames.Reader.open(:memory(file))
+  List.filled_by(reader.count, number => reader.frame(number))
+}
+
+// Flips a bit in the last byte of a frame, and leaves its checksum as it was.
+pub fn flip_in_frame(take file: List<u8>, number: Size) -> List<u8> {
+  frames_end = Int(file.load_le64(8))
+  file[frames_end - read_frames(file)[number + 1..].sum(later => later.size) - 1] ^= 1
+  file
+}
+
 // Returns whether reading the file gives exactly these articles, which are in the order of their
 // names.
 pub fn reads_back(file: [u8], articles: [Article]) -> Bool {
