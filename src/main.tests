@@ -3,8 +3,8 @@ import codec
 import file_details
 import io
 import server/scenarios {
-  CommandResult, check_all_or_nothing, check_concurrent, read_file, read_file_bytes, remove_file,
-  run_command, write_file,
+  CommandResult, check_all_or_nothing, check_concurrent, main_host, read_file, read_file_bytes,
+  remove_file, run_command, write_file,
 }
 import sim
 import ./collections
@@ -143,22 +143,52 @@ test "a damaged block spoils only its own articles" with scenarios {
   })
 }
 
-// With the default options, these make one block more than a batch has.
-fn write_17_blocks() {
-  for letter in "abcdefghijklmnopq".chars {
-    write_file("letters/{letter}", "{letter}".repeat(65_536))
-  }
-}
-
 test "damage is reported in a block after the first batch" with scenarios {
   with_archive(() => {
-    write_17_blocks()
+    for article in samples.letters() { write_file("letters/{article.name}", article.contents) }
     expect run_command("pack letters all").exit_code == 0
     expect run_command("check all") == CommandResult { stdout: "no damage in 17 articles\n" }
     write_file("all", samples.flip_in_frame(io.read("all"), 16))
     for command in ["check all", "unpack all out"] {
       expect run_command(command)
         == failure(3, "can't read the archive: it's damaged: a checksum is wrong")
+    }
+  })
+}
+
+// Flips a bit in a frame of the archive that's being saved, if all of it has been written.
+fn spoil_draft(number: Size) -> Bool {
+  main_host().edit_disk(disk => {
+    for name in disk.files.keys() {
+      edit file = disk.files.get(name) else panic("it was just listed")
+      if name != "all" and file.starts_with("TOGETHR") {
+        file = samples.flip_in_frame(file, number)
+        return true
+      }
+    }
+
+    false
+  })
+}
+
+test "pack exits with 2 and keeps the old file if a block doesn't read back" with scenarios {
+  with_archive(() => {
+    // This stops at the first moment when the draft is whole, which is before it's read back.
+    var operation = 0
+    loop {
+      operation += 1
+      write_file("all", "the old archive")
+      (packed, spoiled) = sim.pause_at_file_operation(
+        operation,
+        1m,
+        () => run_command("pack in all -b 200"),
+        _ => spoil_draft(1),
+      )
+
+      if spoiled == false { continue }
+      expect packed == failure(2, "the new archive doesn't read back, so it wasn't saved")
+      expect read_file("all") == "the old archive"
+      break
     }
   })
 }

@@ -34,6 +34,11 @@ pub fn interleaved(topics: Size, each_topic: Size) -> List<Article> {
   )
 }
 
+// Makes 17 articles that each fill a block of the default size, which is one more than a batch.
+pub fn letters() -> List<Article> {
+  articles_of("abcdefghijklmnopq".char_list().map(letter => "{letter}".repeat(65_536)))
+}
+
 pub fn index_of(all: [Piece]) -> Index { Index.of(fingerprints.sheets_of(all)) }
 
 pub fn prints_of(all: [Piece]) -> PrintTable { PrintTable.of(index_of(all), all.size) }

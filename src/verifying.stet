@@ -7,17 +7,25 @@ import ./frames { Source }
 import ./lookup
 import ./pieces
 
-// About how many bytes of blocks a core unpacks before it asks for more work.
-const batch_size = 1 << 20
-
 // Returns whether the archive has just the catalog's articles, with each piece stored once. The
 // articles are no longer in memory, so a piece is compared with its CRC-32 in `checksums`.
 pub fn reads_back(take source: Source, catalog: Catalog, checksums: [u32]) -> Bool {
+  claim if succeeds and result { compare(catalog: catalog, checksums: checksums) returned _ }
+
   { compare(Reader.open(source), catalog, checksums) } catch Damage(_) { return false }
   true
 }
 
 fn compare(reader: Reader, catalog: Catalog, checksums: [u32]) {
+  // No block or page is skipped.
+  claim if succeeds {
+    every blocks in reader.batches() { compare_batch(batch: blocks) returned _ }
+  }
+
+  claim if succeeds {
+    every page in 0..reader.directory.page_count() { compare_page(page: page) returned _ }
+  }
+
   page_count = catalog.articles.size.ceil_div(lookup.articles_per_page)
   if reader.directory.limit != catalog.limit or reader.directory.page_count() != page_count {
     fail Damage.bad_table
@@ -33,12 +41,15 @@ fn compare(reader: Reader, catalog: Catalog, checksums: [u32]) {
     },
   )
 
-  numbers = List.filled_by(reader.block_count, number => number)
-  _ = cores.map(numbers.chunks(batch_size.ceil_div(catalog.limit)).list(), batch => {
-    for number in batch {
-      compare_block(reader.unpack(number), by_block[number], checksums)
-    }
-  })
+  _ = cores.map(reader.batches(), batch => compare_batch(reader, batch, by_block, checksums))
+}
+
+fn compare_batch(reader: Reader, batch: [Size], by_block: [List<Stored>], checksums: [u32]) {
+  claim if succeeds {
+    every block in batch { compare_block(number: block) returned _ }
+  }
+
+  for number in batch { compare_block(reader, number, by_block[number], checksums) }
 }
 
 // What the table says of a piece, besides its block.
@@ -67,8 +78,9 @@ fn compare_page(reader: Reader, page: Size, catalog: Catalog) -> List<(Size, Sto
 }
 
 // The pieces have to fill the block, with no gap or overlap.
-fn compare_block(block: [u8], members: [Stored], checksums: [u32]) {
-  var rest = block
+fn compare_block(reader: Reader, number: Size, members: [Stored], checksums: [u32]) {
+  block = reader.unpack(number)
+  var rest = block[..]
   for stored in members.sorted_by(member => member.offset) {
     if stored.offset != block.size - rest.size or stored.size > rest.size { fail Damage.bad_table }
     if pieces.checksum(rest[..stored.size]) != checksums[stored.id] { fail Damage.bad_checksum }

@@ -76,3 +76,23 @@ test "the last article of the last page is compared too" {
   articles[512].contents[0] = 'x'
   expect not is_archive_of(file, articles, 100)
 }
+
+test "a flipped bit in any block or page is noticed" {
+  limit: Limit = each(64 << 10, 1 << 20)
+  (articles, file) = samples.many_blocks(limit)
+  expect is_archive_of(file, articles, limit)
+  for number in 0..samples.read_frames(file).size {
+    expect not is_archive_of(samples.flip_in_frame(file, number), articles, limit)
+  }
+}
+
+test "a wrong text or name is noticed in any block and on any page" {
+  limit: Limit = each(64 << 10, 1 << 20)
+  (articles, file) = samples.many_blocks(limit)
+  for at in 0..articles.size {
+    var changed = copy articles, renamed = copy articles
+    changed[at].contents[0] = 'x'
+    renamed[at].name += "x"
+    expect not is_archive_of(file, changed, limit) and not is_archive_of(file, renamed, limit)
+  }
+}
