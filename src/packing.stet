@@ -1,5 +1,6 @@
 // The steps from a collection to an archive.
 import cores
+import io
 import system { Disk }
 import ./archive { Finished }
 import ./collections { Changed, Collection }
@@ -139,6 +140,9 @@ fn Packer.save(self, to: Path) -> Report {
 }
 
 fn Packer.verify(self, take source: Source) {
+  // It reads no article.
+  claim io.Folder.read never called and io.Folder.open never called
+
   if not verifying.reads_back(source, @collection.catalog, @checksums) { fail Unfaithful {} }
 }
 
