@@ -16,8 +16,8 @@ size=$(wc -c < all)
 [ "$size" -lt "$(reported 'by fingerprints')" ]
 [ $((3 * size)) -lt $((2 * $(reported alphabetical))) ]
 
-# It's no larger than the first, slower version of the program made it.
-[ "$size" -le 7937480 ]
+# No more size is traded for speed: it's within 0.1% of what the second version made.
+[ "$size" -le $((7695843 + 7695)) ]
 
 # Exactly the articles that are over the limit span blocks.
 "$PROGRAM" list all > listing
