@@ -15,6 +15,9 @@ None.
 9. Every archive that an earlier version wrote still gives its articles back exactly.
 10. The same articles and options give the same archive, on any number of cores.
 11. No more of an archive's size is traded for speed.
+12. A search finds every article that matches and no other. Its output doesn't depend on the block size, the grouping, the format or the cores.
+13. Damage never makes a search print wrong text, or leave out a match without saying so.
+14. Searching writes no file.
 
 ## Other rules that a user would notice
 - An article is a regular file anywhere below the folder, with any bytes in it. Its name is its path below that folder.
@@ -36,3 +39,11 @@ None.
 - `show` checks a block's whole checksum, but unpacks it only as far as the article goes. So only `check` and `unpack` notice a block that's been forged past that point, with a checksum to match.
 - The size limit is for blocks. A page of the lookup table has up to 256 names, whatever the limit.
 - `list` replaces control characters in names, and bytes that aren't UTF-8.
+- A word starts with a Unicode letter or number, and runs on over letters, numbers and marks. Anything else separates words, even `_`. Each invalid byte is one character, and a separator.
+- To compare words, `search` decomposes each character canonically, drops U+0300 to U+036F and applies simple case folding. So `ß` isn't `ss`.
+- A match may cross the blocks of a long article, but never runs from a name into a text, or between articles. Only a `*` at the very end of a term is special.
+- A match's count is how many of the text's words begin a match of any term. A word that begins several counts once.
+- An excerpt starts 30 characters before the text's first match, or at its line's start, and stops after 80 characters, or at the line's end. A line feed or a carriage return ends a line. With a count of 0 it's empty. Characters in names and excerpts are replaced as `list` replaces them.
+- Articles whose name has every term come first, the shortest in bytes first. The others follow, the highest count first. Ties go in `list`'s order.
+- `search` leaves out every article that has a piece in a damaged block, and counts them all, whether or not they'd have matched. It doesn't then say "no article matches". `--names` reads no block, so it doesn't notice.
+- A block whose checksum is wrong, or that can't be unpacked, is a damaged block. An offset or a place that can't be right is damage outside the blocks, so `search` prints nothing.
