@@ -1,0 +1,62 @@
+// What a word is, and the form in which words are compared.
+import unicode
+
+type Kind = letter_or_number | mark | separator
+
+table kind_of(category: unicode.Category) -> Kind {
+  :uppercase_letter or :lowercase_letter or :titlecase_letter => :letter_or_number
+  :modifier_letter or :other_letter => :letter_or_number
+  :decimal_number or :letter_number or :other_number => :letter_or_number
+  :nonspacing_mark or :spacing_mark or :enclosing_mark => :mark
+  else                              => :separator
+}
+
+// Returns whether a character is part of a word, given whether the one before it was.
+pub fn is_in_word(c: Char, follows_word: Bool) -> Bool {
+  match kind_of(unicode.category(c)) {
+    :letter_or_number => true
+    :mark => follows_word
+    :separator => false
+  }
+}
+
+// Returns the character at an offset, and its size. An invalid byte is read as U+FFFD.
+pub fn char_at(bytes: [u8], at: Size) -> (Char, Size) {
+  require at < bytes.size
+  claim 1 <= result.1 <= bytes.size - at
+
+  bytes.decode_char(at) else ('\u{fffd}', 1)
+}
+
+// Visits the code points that a character is compared as, which have no case or accents. `scratch`
+// only saves allocating a list for each character.
+pub inline fn each_folded(c: Char, edit scratch: List<Int>, visit: fn(Int)) {
+  scratch.clear()
+  unicode.push_nfd_codes(edit scratch, c)
+  for code in scratch {
+    if code is not 0x300..=0x36f { visit(Int(unicode.fold_char(decomposed_char(code)))) }
+  }
+}
+
+// The library doesn't claim that it decomposes characters into characters, so a test tries them
+// all.
+pub fn decomposed_char(code: Int) -> Char { Char.of(u32(code)) else panic("it's a character") }
+
+// Stands for the end of a word, and any separators after it. No word has it.
+pub const gap = Int(' ')
+
+// Returns the text's words, folded, with a gap after each.
+pub fn folded(text: Str) -> List<Int> {
+  var codes = List<Int>(), scratch = List<Int>(), in_word = false
+  for c in "{text} ".chars {
+    was_in_word = in_word
+    in_word = is_in_word(c, was_in_word)
+    if in_word {
+      each_folded(c, edit scratch, code => codes.push(code))
+    } else if was_in_word {
+      codes.push(gap)
+    }
+  }
+
+  codes
+}
