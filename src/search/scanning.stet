@@ -1,0 +1,103 @@
+// Finds terms in a name or a text that arrives in pieces. It keeps none of the text, not even the
+// current word, so its memory doesn't depend on how long they are.
+import ./terms { Terms, root }
+import ./words
+
+pub data Findings {
+  has_term: List<Bool>,  // by the term's number
+  count: Size = 0,       // how many words begin a match
+  first: Size? = none,   // the offset of the first of those
+}
+
+// A word from which the text so far spells the start of some term, and how far that has got.
+data Attempt { start: Size, node: Size = root, has_matched: Bool = false }
+
+pub type Scanner {
+  terms: read Terms,
+  findings: Findings,
+  attempts: List<Attempt> = [],
+  in_word: Bool = false,
+  scanned: Size = 0,
+  // The start of a character that the last piece ended in.
+  partial_char: List<u8> = [],
+  scratch: List<Int> = [],
+}
+
+pub fn Scanner.new(terms: read Terms) -> Scanner {
+  Scanner { terms, findings: Findings { has_term: List.filled(terms.count, false) } }
+}
+
+pub fn Scanner.add(edit self, piece: [u8]) {
+  if @partial_char.is_empty() { @scan(piece) } else { @scan(@partial_char + piece) }
+}
+
+fn Scanner.scan(edit self, bytes: [u8]) {
+  whole = bytes.trim_partial_char()
+  var at: Size = 0
+  while at < whole.size {
+    (c, size) = words.char_at(whole, at)
+    @read(c, @scanned + at)
+    at += size
+  }
+
+  @scanned += whole.size
+  @partial_char = bytes[whole.size..]
+}
+
+fn Scanner.read(edit self, c: Char, offset: Size) {
+  was_in_word = @in_word
+  @in_word = words.is_in_word(c, was_in_word)
+  if @in_word and not was_in_word { @attempts.push(Attempt { start: offset }) }
+  if @attempts.is_empty() { return }
+  if @in_word {
+    words.each_folded(
+      c,
+      edit @scratch,
+      code => advance(edit @attempts, edit @findings, @terms, code),
+    )
+  } else if was_in_word {
+    advance(edit @attempts, edit @findings, @terms, words.gap)
+  }
+}
+
+// Takes every attempt one code further, and ends those that no term goes on with.
+fn advance(edit attempts: List<Attempt>, edit findings: Findings, terms: Terms, code: Int) {
+  var kept = 0
+  for at in 0..attempts.size {
+    var attempt = attempts[at]
+    attempt.node = terms.next(attempt.node, code) else {
+      findings.record(attempt)
+      continue
+    }
+
+    if terms.nodes[attempt.node].term is some(term) {
+      findings.has_term[term] = true
+      attempt.has_matched = true
+    }
+
+    attempts[kept] = attempt
+    kept += 1
+  }
+
+  attempts.truncate(kept)
+}
+
+// Attempts don't end in the order in which they started, since a longer term takes longer.
+fn Findings.record(edit self, ended: Attempt) {
+  if not ended.has_matched { return }
+  @count += 1
+  @first = min(@first else ended.start, ended.start)
+}
+
+pub fn Scanner.finish(take self) -> Findings {
+  // A partial character is now invalid bytes, which end a word just as the text's end does.
+  @read(' ', @scanned)
+  for attempt in @attempts { @findings.record(attempt) }
+  @findings
+}
+
+pub fn scan(terms: Terms, text: [u8]) -> Findings {
+  var scanner = Scanner.new(terms)
+  scanner.add(text)
+  scanner.finish()
+}

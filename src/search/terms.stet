@@ -1,0 +1,54 @@
+// The terms of a search, as a trie, so that looking for many takes no longer than looking for one.
+//
+// A term is spelled as its folded words, with a gap after each. One that ends with * has no gap
+// after its last word. So a term matches wherever the text from the start of a word, spelled the
+// same way, starts with it.
+import ./words
+
+pub data NoWord { term: Text }
+
+// Terms that are spelled alike are one term. They're numbered from 0.
+pub type Terms { pub readonly nodes: List<Node>, pub readonly count: Size }
+
+// A start that some terms' spellings share. `term` is the one that ends here.
+pub data Node { edges: List<Edge> = [], term: Size? = none }
+
+pub data Edge { code: Int, to: Size }
+
+// The node for the empty start.
+pub const root = 0
+
+pub fn Terms.of(typed: [Text]) -> Terms {
+  var terms = Terms { nodes: [Node {}], count: 0 }
+  for term in typed { terms.add(spelling_of(term)) }
+  terms
+}
+
+fn spelling_of(term: Str) -> List<Int> {
+  var codes = words.folded(term)
+  if codes.is_empty() { fail NoWord { term } }
+  if term.ends_with("*") { _ = codes.pop() }
+  codes
+}
+
+fn Terms.add(edit self, spelling: [Int]) {
+  var node: Size = root
+  for code in spelling { node = @next(node, code) else @add_node(node, code) }
+
+  if @nodes[node].term is none {
+    @nodes[node].term = @count
+    @count += 1
+  }
+}
+
+fn Terms.add_node(edit self, parent: Size, code: Int) -> Size {
+  to = @nodes.size
+  @nodes.push(Node {})
+  @nodes[parent].edges.push(Edge { code, to })
+  to
+}
+
+// Returns none if no term goes on that way.
+pub fn Terms.next(self, node: Size, code: Int) -> Size? {
+  @nodes[node].edges.first_where(edge => edge.code == code)?.to
+}
