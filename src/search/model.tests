@@ -1,5 +1,6 @@
 // A slow, plain search that's written from the ticket's words, and texts to try it on. It shares no
 // code with the real one.
+import printf
 import unicode
 
 // `value` is none for an invalid byte.
@@ -64,6 +65,22 @@ pub fn matches(term: Str, text: [u8]) -> List<Size> {
 pub fn matches_of_any(terms: [Text], text: [u8]) -> List<Size> {
   Set.of(terms.flat_map(term => matches(term, text))).keys().sorted()
 }
+
+// Returns the excerpt for a match that starts at this offset.
+pub fn excerpt(text: [u8], offset: Size) -> Text {
+  all = characters(text)
+  match_at = all.count(c => c.offset < offset)
+  var at = match_at, line = ""
+  while at > 0 and match_at - at < 30 and not all[at - 1].ends_line() { at -= 1 }
+  while at < all.size and line.char_count() < 80 and not all[at].ends_line() {
+    line.push_char(all[at].value else '\u{fffd}')
+    at += 1
+  }
+
+  printf.replace_control_chars(line)
+}
+
+fn Character.ends_line(self) -> Bool { @value is some('\n' | '\r') }
 
 // There are few of these, so that generated terms often match generated texts.
 pub table Letter | text: Str {
