@@ -231,7 +231,7 @@ pub fn Reader.entries(self) -> List<Entry> {
 // Returns every article's entry, in an order in which reading them unpacks each block just once.
 pub fn Reader.entries_by_block(self) -> List<Entry> {
   var entries = @entries()
-  entries.sort_by(entry => if entry.places.last() is some(place) { place.block } else { -1 })
+  entries.sort_by(entry => entry.last_block())
   entries
 }
 
@@ -264,7 +264,7 @@ pub fn Reader.read_next<E>(edit self, entry: Entry, add: fn([u8]) fails E) {
 }
 
 // About how many bytes of blocks a core unpacks before it asks for more work.
-const batch_size = 1 << 20
+pub const batch_size = 1 << 20
 
 // Divides the blocks' numbers into batches, for reading them all on several cores.
 pub fn Reader.batches(self) -> List<List<Size>> {
@@ -293,6 +293,6 @@ pub fn Reader.unpack(self, number: Size, wanted: Size = coder.max_size) -> List<
   coder.unpack_from(@file.version, @file.frame(@first_block + number), @directory.limit, wanted)
 }
 
-fn piece_of(block: [u8], place: Place, size: Size) -> [u8] {
+pub fn piece_of(block: [u8], place: Place, size: Size) -> [u8] {
   block.slice(place.offset, place.offset + size) else fail Damage.bad_table
 }

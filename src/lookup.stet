@@ -32,6 +32,9 @@ pub data Place { block: Size, offset: Size where it < coder.max_size }
 // An article, with a place for each of its pieces.
 pub data Entry { name: Text, size: Size, places: List<Place> }
 
+// The only block that an article may share with others. An empty one has none, and gives -1.
+pub fn Entry.last_block(self) -> Int { @places.last()?.block else -1 }
+
 // Visits the place and the size of each of an article's pieces.
 pub inline fn each_piece<E>(
   size: Size,

@@ -1,7 +1,9 @@
 // A slow, plain search that's written from the ticket's words, and texts to try it on. It shares no
 // code with the real one.
 import printf
+import system
 import unicode
+import /src/collections { Article }
 
 // `value` is none for an invalid byte.
 pub data Character { value: Char?, offset: Size }
@@ -81,6 +83,26 @@ pub fn excerpt(text: [u8], offset: Size) -> Text {
 }
 
 fn Character.ends_line(self) -> Bool { @value is some('\n' | '\r') }
+
+// Returns the lines that a search prints. The articles are in the order of their names.
+pub fn search(terms: [Text], articles: [Article]) -> List<Text> {
+  var named = List<(Size, Text)>(), others = List<(Size, Text)>()
+  for article in articles {
+    name = system.raw_name_bytes(article.name)
+    starts = matches_of_any(terms, article.contents)
+    shown = if starts.first() is some(first) { excerpt(article.contents, first) } else { "" }
+    line = "{starts.size}\t{printf.replace_control_chars(article.name)}\t{shown}"
+    if terms.all(term => matches(term, name).size > 0) {
+      named.push((name.size, line))
+    } else if terms.all(
+      term => matches(term, name).size + matches(term, article.contents).size > 0
+    ) {
+      others.push((starts.size, line))
+    }
+  }
+
+  (named.sorted_by(row => row.0) + others.sorted_by(row => -row.0)).map(row => copy row.1)
+}
 
 // There are few of these, so that generated terms often match generated texts.
 pub table Letter | text: Str {

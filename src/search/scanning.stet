@@ -9,6 +9,8 @@ pub data Findings {
   first: Size? = none,   // the offset of the first of those
 }
 
+pub fn Findings.has_every_term(self) -> Bool { not @has_term.has(false) }
+
 // A word from which the text so far spells the start of some term, and how far that has got.
 data Attempt { start: Size, node: Size = root, has_matched: Bool = false }
 

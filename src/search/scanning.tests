@@ -36,8 +36,7 @@ fn expect_same_as_model(typed: [Text], text: [u8], piece_size: Size) {
   findings = scanner.finish()
   starts = model.matches_of_any(typed, text)
   expect findings.count == starts.size and findings.first == starts.first()
-  expect findings.has_term.all(has => has)
-    == typed.all(term => not model.matches(term, text).is_empty())
+  expect findings.has_every_term() == typed.all(term => not model.matches(term, text).is_empty())
 }
 
 test "it finds what the model does, however the text is cut" (

@@ -1,0 +1,80 @@
+// Finds the articles that match some terms, on all cores, and ranks them.
+import cores
+import printf
+import system
+import /src/archive { Reader }
+import /src/lookup { Entry }
+import ./excerpts
+import ./scanning { Scanner }
+import ./terms { Terms }
+import ./texts { Texts }
+
+// An article that matches.
+pub data Hit { name: Text, is_by_name: Bool, count: Size = 0, excerpt: Text = "" }
+
+pub fn Hit.line(self) -> Text {
+  "{@count}\t{printf.replace_control_chars(@name)}\t{@excerpt}"
+}
+
+// A lower rank comes first. The name comes last because `list` is in the order of the names.
+fn Hit.rank(self) -> (Bool, Int, Str) {
+  (not @is_by_name, if @is_by_name { system.raw_name_bytes(@name).size } else { -@count }, @name)
+}
+
+pub fn search(reader: Reader, terms: Terms) -> List<Hit> {
+  entries = reader.entries_by_block()
+  var hits = List<Hit>()
+  batches = batches_of(entries, reader.directory.limit)
+  for part in take cores.map(batches, batch => search_batch(reader, terms, batch)) {
+    hits.append(part)
+  }
+
+  hits.sort_by(hit => hit.rank())
+  hits
+}
+
+// Divides the articles among the cores. Those that share a block stay together, so that it's
+// unpacked just once, unless they're long enough for that to make little difference.
+fn batches_of(entries: [Entry], limit: Size) -> List<[Entry]> {
+  var batches = List<[Entry]>(), start = 0, room: Int = archive.batch_size
+  for at, entry in entries {
+    if room <= 0 and (entry.size > limit or entry.last_block() != entries[at - 1].last_block()) {
+      batches.push(entries[start..at])
+      start = at
+      room = archive.batch_size
+    }
+
+    room = max(room - entry.size, 0)
+  }
+
+  batches.push(entries[start..])
+  batches
+}
+
+fn search_batch(reader: Reader, terms: Terms, batch: [Entry]) -> List<Hit> {
+  var texts = Texts.new(reader), hits = List<Hit>()
+  for entry in batch {
+    if search_article(edit texts, terms, entry) is some(hit) { hits.push(hit) }
+  }
+
+  hits
+}
+
+fn search_article(edit texts: Texts, terms: Terms, entry: Entry) -> Hit? {
+  var scanner = Scanner.new(terms)
+  texts.read(entry, 0, entry.size, piece => scanner.add(piece))
+  in_text = scanner.finish()
+  in_name = scanning.scan(terms, entry.name)
+  if any term in 0..terms.count { not in_name.has_term[term] and not in_text.has_term[term] } {
+    return none
+  }
+
+  excerpt = if in_text.first is some(first) { excerpt_at(edit texts, entry, first) } else { "" }
+  Hit { name: entry.name, is_by_name: in_name.has_every_term(), count: in_text.count, excerpt }
+}
+
+// A match may begin any number of blocks before it's known to be one, so this reads them again.
+fn excerpt_at(edit texts: Texts, entry: Entry, offset: Size) -> Text {
+  before = texts.bytes(entry, offset - excerpts.bytes_before, offset)
+  excerpts.excerpt(before, texts.bytes(entry, offset, offset + excerpts.bytes_after))
+}
