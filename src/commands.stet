@@ -14,8 +14,11 @@ import ./listing { Listing }
 import ./packing
 import ./pieces { PackLimit }
 import ./reports { Report }
+import ./search/searching
+import ./search/terms { Terms }
 
 pub data NoSuchArticle { name: Text }
+pub data NoMatch {}
 pub data ArchiveInFolder {}
 pub data ArchiveNotAFile {}
 pub data CantUnpack { folder: Text, reason: Text }
@@ -110,6 +113,16 @@ pub fn list(from: Path) {
       add("{entry.size}\t{blocks}\t{printf.replace_control_chars(entry.name)}\n")
     }
   )
+}
+
+// A limit of 0 prints every match.
+pub fn search(from: Path, typed: [Text], limit: Size) {
+  wanted = Terms.of(typed)
+  hits = searching.search(open(from), wanted)
+  shown = if limit == 0 { hits[..] } else { hits.first_items(limit) }
+  io.with_stdout(add => for hit in shown { add("{hit.line()}\n") })
+  if shown.size < hits.size { Log.line("showing {shown.size} of {hits.size}") }
+  if hits.is_empty() { fail NoMatch {} }
 }
 
 // Whatever pack accepts has to come back, so the library's limits on sizes and names are lifted.

@@ -7,12 +7,14 @@ import ./commands
 import ./damage { Damage }
 import ./packing
 import ./pieces { PackLimit }
+import ./search/terms
 
 // Packs similar articles together in small blocks, so that any one of them opens quickly.
 type Command =
   | pack(folder: cli.File, archive: cli.File, PackOptions)  // pack every file below a folder
   | show(archive: cli.File, name: Text)  // print one article
   | list(archive: cli.File)  // print each article's size, blocks and name
+  | search(archive: cli.File, terms: Terms, SearchOptions)  // find articles by their words
   | unpack(archive: cli.File, folder: cli.File)  // write every article to a new folder
   | check(archive: cli.File)  // read every article, to look for damage
 
@@ -21,7 +23,14 @@ data PackOptions {
   effort: u16 = 16,  // how many moves and swaps to try for each block
 }
 
+type Terms = List<Text> where it.size > 0
+
+data SearchOptions {
+  limit: Size = 20,  // how many articles to print, or 0 for all
+}
+
 Command is cli.Cli
+SearchOptions is cli.Cli { limit as "-n --limit N" }
 
 PackOptions is cli.Cli {
   block_size as "-b --block-size SIZE", effort as "-e --effort N"
@@ -47,6 +56,7 @@ fn run(command: Command) {
       commands.pack(folder.path(), archive.path(), options.block_size.bytes, options.effort)
     :show(archive, name) => commands.show(archive.path(), name)
     :list(archive) => commands.list(archive.path())
+    :search(archive, typed, options) => commands.search(archive.path(), typed, options.limit)
     :unpack(archive, folder) => commands.unpack(archive.path(), folder.path())
     :check(archive) => commands.check(archive.path())
   }
@@ -72,6 +82,8 @@ fn main() -> u8 {
   run_arguments() catch failure {
     match failure {
       commands.NoSuchArticle(missing) => report(1, "no article is named \"{missing.name}\"")
+      commands.NoMatch(_) => report(1, "no article matches")
+      terms.NoWord(empty) => report(2, "the term \"{empty.term}\" has no word in it")
       commands.ArchiveInFolder(_) =>
         report(2, "the archive can't be inside the folder that it packs")
       commands.ArchiveNotAFile(_) => report(2, "the archive has to be a regular file, or /dev/null")

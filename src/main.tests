@@ -238,7 +238,12 @@ test "whatever fails, pack leaves the old archive or the new one" with scenarios
 }
 
 test "a command that runs during a pack acts as if it ran before or after" with scenarios {
-  with_archive(() => check_concurrent("pack other all", each("show all mars", "pack in all")))
+  with_archive(
+    () => check_concurrent(
+      "pack other all",
+      each("show all mars", "search all mars", "pack in all"),
+    )
+  )
 }
 
 // The first version of the program wrote this, by `pack in all -b 200`.
@@ -422,5 +427,90 @@ test "pack refuses a link to a new name among the articles" with scenarios {
     file_details.make_symlink("in/new", "link")
     expect run_command("pack in link")
       == failure(2, "the archive can't be inside the folder that it packs")
+  })
+}
+
+// Runs a scene on a machine whose archive, "all", has a few articles about planets.
+fn with_planets(block_size: Size, scene: fn()) {
+  venus = "Of all the planets that go round the Sun, Venus is the hottest, though Mercury is much "
+    + "nearer to it than Venus or Mars is. It is not a red planet, and neither is Mars.\n"
+  files: [(Str, [u8])] = [
+    ("in/mars", "Mars is the red\nplanet. It has two moons.\n"),
+    ("in/art/mars-in-film", "Mars, MARS and mars again.\n"),
+    ("in/moons/of_mars", "Phobos and Deimos.\n"),
+    ("in/earth", "Our planet has one moon.\r\nMars is next door.\n"),
+    ("in/venus", venus),
+    ("in/food/Café", "A marsh CAFÉ\tsells cafe\u{301} au lait to other cafes.\n"),
+    ("in/x1", "deep"),
+    ("in/x2", " sea"),
+  ]
+  scenarios.run(main, autostart: false, files: files, () => {
+    expect run_command("pack in all -b {block_size}").exit_code == 0
+    scene()
+  })
+}
+
+fn printed(lines: [Str]) -> CommandResult { CommandResult { stdout: "{lines.join("\n")}\n" } }
+
+test "search prints a count, a name and an excerpt, whatever the block size" with scenarios {
+  with_planets(each(1, 12, 65_536), () => {
+    expect run_command("search all mars") == printed([
+      "1\tmars\tMars is the red",
+      "0\tmoons/of_mars\t",
+      "3\tart/mars-in-film\tMars, MARS and mars again.",
+      "2\tvenus\tch nearer to it than Venus or Mars is. It is not a red planet, and neither is Ma",
+      "1\tearth\tMars is next door.",
+    ])
+    expect run_command("search all 'Red Planet' red") == printed([
+      "1\tmars\tMars is the red",
+      "1\tvenus\tVenus or Mars is. It is not a red planet, and neither is Mars.",
+    ])
+    expect run_command("search all cafe food")
+      == printed(["2\tfood/Café\tA marsh CAFÉ\u{fffd}sells cafe\u{301} au lait to other cafes."])
+    expect run_command("search all 'moon*' planet -n 1") == CommandResult {
+      stdout: "2\tearth\tOur planet has one moon.\n",
+      stderr: "showing 1 of 2\n",
+    }
+
+    expect run_command("search all 'deep sea'") == failure(1, "no article matches")
+  })
+}
+
+test "search prints 20 articles, unless it's given another limit" with scenarios {
+  with_archive(() => {
+    for at in 10..31 { write_file("many/{at}", "x") }
+    expect run_command("pack many all").exit_code == 0
+    (option, count) = each(("", 20), ("--limit 3", 3), ("-n 21", 21), ("-n 22", 21), ("-n 0", 21))
+    expect run_command("search all x {option}") == CommandResult {
+      stdout: List.filled_by(count, at => "1\t{10 + at}\tx\n").join(""),
+      stderr: if count < 21 { "showing {count} of 21\n" } else { "" },
+    }
+  })
+}
+
+test "search refuses no term, a term with no word and a bad limit" with scenarios {
+  with_archive(() => {
+    for rest in ["", "''", "mars -n -1", "mars -n x", "mars -n 1.5", "mars --limit"] {
+      expect run_command("search all {rest}") is CommandResult { exit_code: 2, stdout: "", .. }
+    }
+
+    expect run_command("search in/mars mars '*'") == failure(2, "the term \"*\" has no word in it")
+    expect run_command("search nowhere mars") == failure(2, "\"nowhere\": no such file or folder")
+  })
+}
+
+test "search gives the same in every format" with scenarios {
+  with_archive(() => {
+    write_file(
+      "old",
+      decoded(each(first_archive, second_archive, first_1g_archive, second_1g_archive)),
+    )
+    for file in ["all", "old"] {
+      expect run_command("search {file} 'the f*'") == printed([
+        "3\tanimals/otter\tby rivers, and the otter eats the fish that live in rivers.",
+        "1\tmars\tMars is the fourth planet.",
+      ])
+      expect run_command("search {file} empty") == printed(["0\tempty\t"])
+    }
   })
 }
