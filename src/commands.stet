@@ -116,11 +116,22 @@ pub fn list(from: Path) {
 }
 
 // A limit of 0 prints every match.
-pub fn search(from: Path, typed: [Text], limit: Size) {
+pub fn search(from: Path, typed: [Text], limit: Size, names_only: Bool) {
   wanted = Terms.of(typed)
-  hits = searching.search(open(from), wanted)
+  reader = open(from)
+  hits = if names_only {
+    searching.search_names(reader, wanted)
+  } else {
+    searching.search(reader, wanted)
+  }
+
   shown = if limit == 0 { hits[..] } else { hits.first_items(limit) }
-  io.with_stdout(add => for hit in shown { add("{hit.line()}\n") })
+  io.with_stdout(
+    add => for hit in shown {
+      add("{if names_only { hit.shown_name() } else { hit.line() }}\n")
+    }
+  )
+
   if shown.size < hits.size { Log.line("showing {shown.size} of {hits.size}") }
   if hits.is_empty() { fail NoMatch {} }
 }

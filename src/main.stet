@@ -27,6 +27,7 @@ type Terms = List<Text> where it.size > 0
 
 data SearchOptions {
   limit: Size = 20,  // how many articles to print, or 0 for all
+  names: Bool,       // match names alone, and print only them
 }
 
 Command is cli.Cli
@@ -56,7 +57,8 @@ fn run(command: Command) {
       commands.pack(folder.path(), archive.path(), options.block_size.bytes, options.effort)
     :show(archive, name) => commands.show(archive.path(), name)
     :list(archive) => commands.list(archive.path())
-    :search(archive, typed, options) => commands.search(archive.path(), typed, options.limit)
+    :search(archive, typed, options) =>
+      commands.search(archive.path(), typed, options.limit, options.names)
     :unpack(archive, folder) => commands.unpack(archive.path(), folder.path())
     :check(archive) => commands.check(archive.path())
   }

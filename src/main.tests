@@ -514,3 +514,14 @@ test "search gives the same in every format" with scenarios {
     }
   })
 }
+
+test "search --names matches names alone, and reads no block" with scenarios {
+  with_planets(12, () => {
+    write_file("all", samples.flip_in_frame(io.read("all"), 0))
+    expect run_command("search all 'MAR*' --names")
+      == printed(["mars", "moons/of_mars", "art/mars-in-film"])
+    expect run_command("search all --names mars -n 1")
+      == CommandResult { stdout: "mars\n", stderr: "showing 1 of 3\n" }
+    expect run_command("search all mars red --names") == failure(1, "no article matches")
+  })
+}

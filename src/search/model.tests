@@ -104,6 +104,12 @@ pub fn search(terms: [Text], articles: [Article]) -> List<Text> {
   (named.sorted_by(row => row.0) + others.sorted_by(row => -row.0)).map(row => copy row.1)
 }
 
+// The same, with --names.
+pub fn search_names(terms: [Text], articles: [Article]) -> List<Text> {
+  without_texts = articles.map(article => Article { name: article.name, contents: [] })
+  search(terms, without_texts).map(line => copy line[2..line.size - 1])
+}
+
 // There are few of these, so that generated terms often match generated texts.
 pub table Letter | text: Str {
   a              | "a"

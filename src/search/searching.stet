@@ -12,13 +12,27 @@ import ./texts { Texts }
 // An article that matches.
 pub data Hit { name: Text, is_by_name: Bool, count: Size = 0, excerpt: Text = "" }
 
-pub fn Hit.line(self) -> Text {
-  "{@count}\t{printf.replace_control_chars(@name)}\t{@excerpt}"
-}
+pub fn Hit.shown_name(self) -> Text { printf.replace_control_chars(@name) }
+
+pub fn Hit.line(self) -> Text { "{@count}\t{@shown_name()}\t{@excerpt}" }
 
 // A lower rank comes first. The name comes last because `list` is in the order of the names.
 fn Hit.rank(self) -> (Bool, Int, Str) {
   (not @is_by_name, if @is_by_name { system.raw_name_bytes(@name).size } else { -@count }, @name)
+}
+
+pub fn search_names(reader: Reader, terms: Terms) -> List<Hit> {
+  claim Reader.unpack never called
+
+  var hits = List<Hit>()
+  for entry in reader.entries() {
+    if scanning.scan(terms, entry.name).has_every_term() {
+      hits.push(Hit { name: entry.name, is_by_name: true })
+    }
+  }
+
+  hits.sort_by(hit => hit.rank())
+  hits
 }
 
 pub fn search(reader: Reader, terms: Terms) -> List<Hit> {

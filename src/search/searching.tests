@@ -82,4 +82,7 @@ test "it prints what the model does, with any block size and grouping" (
   expect lines(archive_of(articles, limit), typed) == expected
   expect lines(archive_of(articles, 65_536), typed) == expected
   expect lines(samples.write_archive(articles, backward), typed) == expected
+
+  named = search_names(Reader.open(:memory(archive_of(articles, limit))), Terms.of(typed))
+  expect named.map(hit => hit.shown_name()) == model.search_names(typed, articles)
 }
