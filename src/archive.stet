@@ -293,6 +293,14 @@ pub fn Reader.unpack(self, number: Size, wanted: Size = coder.max_size) -> List<
   coder.unpack_from(@file.version, @file.frame(@first_block + number), @directory.limit, wanted)
 }
 
+// Unpacks a whole block, or returns none if it's damaged. It fails if the damage is plainly outside
+// the block, as when its number or its offsets can't be right.
+pub fn Reader.unpack_if_sound(self, number: Size) -> List<u8>? {
+  if number >= @block_count { fail Damage.bad_table }
+  packed = @file.frame(@first_block + number) catch Damage(:bad_checksum) { return none }
+  coder.unpack_from(@file.version, packed, @directory.limit) catch Damage(_) { none }
+}
+
 pub fn piece_of(block: [u8], place: Place, size: Size) -> [u8] {
   block.slice(place.offset, place.offset + size) else fail Damage.bad_table
 }

@@ -14,11 +14,12 @@ import ./listing { Listing }
 import ./packing
 import ./pieces { PackLimit }
 import ./reports { Report }
-import ./search/searching
+import ./search/searching { Results }
 import ./search/terms { Terms }
 
 pub data NoSuchArticle { name: Text }
 pub data NoMatch {}
+pub data LeftOut {}
 pub data ArchiveInFolder {}
 pub data ArchiveNotAFile {}
 pub data CantUnpack { folder: Text, reason: Text }
@@ -119,11 +120,14 @@ pub fn list(from: Path) {
 pub fn search(from: Path, typed: [Text], limit: Size, names_only: Bool) {
   wanted = Terms.of(typed)
   reader = open(from)
-  hits = if names_only {
+  Results { hits, left_out } = if names_only {
     searching.search_names(reader, wanted)
   } else {
     searching.search(reader, wanted)
   }
+
+  // This comes first, since a pipe that closes early, as with `| head`, ends the program.
+  if left_out > 0 { warn_of_damage(left_out) }
 
   shown = if limit == 0 { hits[..] } else { hits.first_items(limit) }
   io.with_stdout(
@@ -133,7 +137,13 @@ pub fn search(from: Path, typed: [Text], limit: Size, names_only: Bool) {
   )
 
   if shown.size < hits.size { Log.line("showing {shown.size} of {hits.size}") }
+  if left_out > 0 { fail LeftOut {} }
   if hits.is_empty() { fail NoMatch {} }
+}
+
+fn warn_of_damage(left_out: Size) {
+  articles = if left_out == 1 { "article" } else { "articles" }
+  Log.line("together: the archive is damaged, so the search left out {left_out} {articles}")
 }
 
 // Whatever pack accepts has to come back, so the library's limits on sizes and names are lifted.

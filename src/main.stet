@@ -92,6 +92,7 @@ fn main() -> u8 {
       packing.Unfaithful(_) => report(2, "the new archive doesn't read back, so it wasn't saved")
       io.Error(e) => report(2, "{e}")
       commands.CantUnpack(e) => report(2, "can't unpack into \"{e.folder}\": {e.reason}")
+      commands.LeftOut(_) => 3  // The search has already said so.
       Damage(damage) => report(3, "can't read the archive: {damage.message}")
     }
   }

@@ -525,3 +525,64 @@ test "search --names matches names alone, and reads no block" with scenarios {
     expect run_command("search all mars red --names") == failure(1, "no article matches")
   })
 }
+
+fn left_out(articles: Str) -> Text {
+  "together: the archive is damaged, so the search left out {articles}\n"
+}
+
+test "search goes on past a damaged block, and says so" with scenarios {
+  with_archive(() => {
+    write_file("spoilt", decoded(wide_archive).replace("Pluto is", "Pluto iz"))
+    damaged = CommandResult { exit_code: 3, stderr: left_out("1 article") }
+    expect run_command("search spoilt is")
+      == CommandResult { ..damaged, stdout: "1\tmars\tMars is small!\n" }
+    expect run_command("search spoilt pluto") == damaged
+  })
+}
+
+test "search says both that articles were left out and that matches were held back" with scenarios {
+  with_planets(12, () => {
+    write_file("all", io.read("all").replace("Phobos", "Fobos!").replace("Of all", "Of ALL"))
+    expect run_command("search all mars -n 1") == CommandResult {
+      exit_code: 3,
+      stdout: "1\tmars\tMars is the red\n",
+      stderr: left_out("2 articles") + "showing 1 of 3\n",
+    }
+  })
+}
+
+test "search prints nothing if the damage is outside the blocks" with scenarios {
+  with_archive(() => {
+    file = io.read("all")
+    var far_offset = copy file
+    far_offset[Int(file.load_le64(8)) + 7] = 1
+    for damaged in [
+      samples.flip_in_frame(file, 2),
+      samples.flip_in_frame(file, 3),
+      file[..file.size - 1].list(),
+      far_offset,
+    ] {
+      write_file("all", damaged)
+      searched = run_command("search all mars")
+      expect searched.exit_code == 3
+        and searched.stdout == ""
+        and searched.stderr.contains("damaged")
+    }
+  })
+}
+
+test "search notices a flipped bit anywhere, in every format, and prints no wrong line"
+    with scenarios {
+  with_archive(() => {
+    file = each(io.read("all"), decoded(first_archive), decoded(second_archive))
+    sound = run_command("search all 'e*'").stdout.lines().map(line => copy line)
+    for at in 0..file.size {
+      var damaged = copy file
+      damaged[at] ^= u8(1) << (at % 8)
+      write_file("damaged", damaged)
+      searched = run_command("search damaged 'e*'")
+      expect searched.exit_code == 3 and searched.stderr != ""
+      expect searched.stdout.lines().all(line => sound.has(line))
+    }
+  })
+}

@@ -7,7 +7,7 @@ import /src/lookup { Entry }
 import ./excerpts
 import ./scanning { Scanner }
 import ./terms { Terms }
-import ./texts { Texts }
+import ./texts { InDamagedBlock, Texts }
 
 // An article that matches.
 pub data Hit { name: Text, is_by_name: Bool, count: Size = 0, excerpt: Text = "" }
@@ -21,8 +21,11 @@ fn Hit.rank(self) -> (Bool, Int, Str) {
   (not @is_by_name, if @is_by_name { system.raw_name_bytes(@name).size } else { -@count }, @name)
 }
 
-pub fn search_names(reader: Reader, terms: Terms) -> List<Hit> {
-  claim Reader.unpack never called
+// `left_out` is how many articles have a piece in a damaged block, and so may or may not match.
+pub data Results { hits: List<Hit> = [], left_out: Size = 0 }
+
+pub fn search_names(reader: Reader, terms: Terms) -> Results {
+  claim Reader.unpack never called and Reader.unpack_if_sound never called
 
   var hits = List<Hit>()
   for entry in reader.entries() {
@@ -32,19 +35,20 @@ pub fn search_names(reader: Reader, terms: Terms) -> List<Hit> {
   }
 
   hits.sort_by(hit => hit.rank())
-  hits
+  Results { hits }
 }
 
-pub fn search(reader: Reader, terms: Terms) -> List<Hit> {
+pub fn search(reader: Reader, terms: Terms) -> Results {
   entries = reader.entries_by_block()
-  var hits = List<Hit>()
+  var results = Results {}
   batches = batches_of(entries, reader.directory.limit)
   for part in take cores.map(batches, batch => search_batch(reader, terms, batch)) {
-    hits.append(part)
+    results.left_out += part.left_out
+    results.hits.append(part.hits)
   }
 
-  hits.sort_by(hit => hit.rank())
-  hits
+  results.hits.sort_by(hit => hit.rank())
+  results
 }
 
 // Divides the articles among the cores. Those that share a block stay together, so that it's
@@ -65,13 +69,18 @@ fn batches_of(entries: [Entry], limit: Size) -> List<[Entry]> {
   batches
 }
 
-fn search_batch(reader: Reader, terms: Terms, batch: [Entry]) -> List<Hit> {
-  var texts = Texts.new(reader), hits = List<Hit>()
+fn search_batch(reader: Reader, terms: Terms, batch: [Entry]) -> Results {
+  var texts = Texts.new(reader), results = Results {}
   for entry in batch {
-    if search_article(edit texts, terms, entry) is some(hit) { hits.push(hit) }
+    found = search_article(edit texts, terms, entry) catch InDamagedBlock(_) {
+      results.left_out += 1
+      continue
+    }
+
+    if found is some(hit) { results.hits.push(hit) }
   }
 
-  hits
+  results
 }
 
 fn search_article(edit texts: Texts, terms: Terms, entry: Entry) -> Hit? {

@@ -1,5 +1,8 @@
 import system
+import /src/coder/coder
 import /src/collections { Article }
+import /src/damage { Damage }
+import /src/lookup { Place }
 import /src/pieces { Limit }
 import /src/samples
 import ./model { Few, Term, Token }
@@ -9,7 +12,7 @@ fn archive_of(articles: [Article], limit: Limit) -> List<u8> {
 }
 
 fn lines(file: [u8], typed: [Text]) -> List<Text> {
-  search(Reader.open(:memory(file)), Terms.of(typed)).map(hit => hit.line())
+  search(Reader.open(:memory(file)), Terms.of(typed)).hits.map(hit => hit.line())
 }
 
 fn articles_of(rows: [(Str, Str)]) -> List<Article> {
@@ -84,5 +87,67 @@ test "it prints what the model does, with any block size and grouping" (
   expect lines(samples.write_archive(articles, backward), typed) == expected
 
   named = search_names(Reader.open(:memory(archive_of(articles, limit))), Terms.of(typed))
-  expect named.map(hit => hit.shown_name()) == model.search_names(typed, articles)
+  expect named.hits.map(hit => hit.shown_name()) == model.search_names(typed, articles)
+}
+
+// Flips a bit in each of these blocks.
+fn spoiled(file: [u8], blocks: [Size]) -> List<u8> {
+  var all = copy file
+  for block in blocks {
+    for at, byte in samples.flip_in_frame(file, block) { all[at] ^= byte ^ file[at] }
+  }
+
+  all
+}
+
+// Expects the results for all the articles that have no piece in the `damaged` blocks.
+fn expect_rest(file: [u8], damaged: [Size], typed: [Text], articles: [Article]) {
+  reader = Reader.open(:memory(file))
+  sound = articles.filter(article => {
+    entry = reader.find(article.name) else panic("the table isn't damaged")
+    not entry.places.any(place => damaged.has(place.block))
+  })
+
+  results = search(reader, Terms.of(typed))
+  expect results.hits.map(hit => hit.line()) == model.search(typed, sound)
+  expect results.left_out == articles.size - sound.size
+}
+
+test "damaged blocks leave out just their own articles, and each is counted once" (
+  term: Term,
+  rows: FewArticles,
+  limit: SmallLimit,
+  picks: Few<u8>,
+) {
+  articles = generated(rows)
+  file = archive_of(articles, limit)
+  block_count = Reader.open(:memory(file)).block_count
+  damaged = List<Size>
+    .filled_by(block_count, at => at)
+    .filter(at => picks.any(pick => pick % block_count == at))
+  expect_rest(spoiled(file, damaged), damaged, [term.text()], articles)
+}
+
+test "articles that are left out are counted in every batch" {
+  articles = samples.articles_of(List.filled(3, " ".repeat(archive.batch_size)) + ["x"])
+  file = spoiled(archive_of(articles, archive.batch_size), [0, 2])
+  results = search(Reader.open(:memory(file)), Terms.of(["0*"]))
+  expect results.left_out == 2 and results.hits.map(hit => copy hit.name) == ["0001", "0003"]
+}
+
+test "a block that can't be unpacked is damaged, though its checksum is right" {
+  articles = articles_of([("a", "x"), ("b", "x x"), ("c", "x x x")])
+  var parts = samples.read_frames(archive_of(articles, 5))
+  parts[0] = each(List<u8>(), [4, 0xff], coder.pack("over the limit"))
+  expect_rest(samples.write_frames(parts), [0], ["x"], articles)
+}
+
+test "a place that can't be right is damage outside the blocks" {
+  wrong = each(Place { block: 0, offset: 2 }, Place { block: 1, offset: 0 })
+  entries = [
+    Entry { name: "a", size: 1, places: [Place { block: 0, offset: 0 }] },
+    Entry { name: "b", size: 3, places: [wrong] },
+  ]
+  file = samples.write_frames([coder.pack("x yz")] + samples.write_table(entries, 4))
+  expect lines(file, ["x"]) fails Damage(:bad_table)
 }

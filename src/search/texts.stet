@@ -5,7 +5,11 @@ import /src/lookup { Entry }
 // It keeps two blocks, so that a long article doesn't push out the one that it shares with others.
 pub type Texts { reader: read Reader, last_shared: Kept = Kept {}, last_filled: Kept = Kept {} }
 
-data Kept { number: Size? = none, bytes: List<u8> = [] }
+// `bytes` is none if the block is damaged, so that each of its articles needn't find that out
+// again.
+data Kept { number: Size? = none, bytes: List<u8>? = none }
+
+pub data InDamagedBlock {}
 
 pub fn Texts.new(reader: read Reader) -> Texts { Texts { reader } }
 
@@ -18,10 +22,11 @@ pub inline fn Texts.read(edit self, entry: Entry, start: Int, end: Int, add: fn(
     if low < high {
       edit kept = if size < limit { @last_shared } else { @last_filled }
       if kept.number != place.block {
-        kept = Kept { number: place.block, bytes: @reader.unpack(place.block) }
+        kept = Kept { number: place.block, bytes: @reader.unpack_if_sound(place.block) }
       }
 
-      add(archive.piece_of(kept.bytes, place, size)[low..high])
+      block = kept.bytes else fail InDamagedBlock {}
+      add(archive.piece_of(block, place, size)[low..high])
     }
 
     offset += size
