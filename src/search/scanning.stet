@@ -36,7 +36,9 @@ pub fn Scanner.add(edit self, piece: [u8]) {
 fn Scanner.scan(edit self, bytes: [u8]) {
   whole = bytes.trim_partial_char()
   var at: Size = 0
-  while at < whole.size {
+  loop {
+    if @attempts.is_empty() { (at, @in_word) = skip(whole, at, @in_word, @terms) }
+    if at == whole.size { break }
     (c, size) = words.char_at(whole, at)
     @read(c, @scanned + at)
     at += size
@@ -46,7 +48,24 @@ fn Scanner.scan(edit self, bytes: [u8]) {
   @partial_char = bytes[whole.size..]
 }
 
-fn Scanner.read(edit self, c: Char, offset: Size) {
+// Passes over ASCII and invalid bytes in which no match can begin, which is most of most articles.
+// Returns where it stopped, and whether that follows part of a word.
+inline fn skip(bytes: [u8], start: Size, follows_word: Bool, terms: Terms) -> (Size, Bool) {
+  var at = start, in_word = follows_word
+  while at + 1 < bytes.size {
+    byte = bytes[at]
+
+    // Each half of these tests is hard to predict, so they take one branch between them.
+    may_be_longer = (byte >= 0xc0) & ((bytes[at + 1] & 0xc0) == 0x80)
+    if may_be_longer | (terms.may_start[byte] & (not in_word)) { break }
+    in_word = words.is_ascii_word[byte]
+    at += 1
+  }
+
+  (at, in_word)
+}
+
+inline fn Scanner.read(edit self, c: Char, offset: Size) {
   was_in_word = @in_word
   @in_word = words.is_in_word(c, was_in_word)
   if @in_word and not was_in_word { @attempts.push(Attempt { start: offset }) }
@@ -63,7 +82,7 @@ fn Scanner.read(edit self, c: Char, offset: Size) {
 }
 
 // Takes every attempt one code further, and ends those that no term goes on with.
-fn advance(edit attempts: List<Attempt>, edit findings: Findings, terms: Terms, code: Int) {
+inline fn advance(edit attempts: List<Attempt>, edit findings: Findings, terms: Terms, code: Int) {
   var kept = 0
   for at in 0..attempts.size {
     var attempt = attempts[at]

@@ -52,3 +52,11 @@ test "it finds what the model does in any bytes" (before: List<u8>, term: Text, 
   text = concat([before, term, "7", after])
   for size in [1, 2, 1000] { expect_same_as_model(["{term}7", "7*"], text, size) }
 }
+
+test "no byte is passed over wrongly, whatever comes before or after it" {
+  byte = u8(each(0..256))
+  for next in [u8('z'), ' ', 0x80, 0xaa, 0xbf, 0xc3] {
+    text = concat([[byte, next], "z a", [byte, next], "z ", [byte, next], "z"])
+    for term in ["z", "a*", "0*", "9zz", "zzz", "ê*"] { expect_same_as_model([term], text, 100) }
+  }
+}

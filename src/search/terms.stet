@@ -1,4 +1,4 @@
-// The terms of a search, as a trie, so that looking for many takes no longer than looking for one.
+// The terms of a search, as a trie, so that one pass over a text looks for them all.
 //
 // A term is spelled as its folded words, with a gap after each. One that ends with * has no gap
 // after its last word. So a term matches wherever the text from the start of a word, spelled the
@@ -8,7 +8,12 @@ import ./words
 pub data NoWord { term: Text }
 
 // Terms that are spelled alike are one term. They're numbered from 0.
-pub type Terms { pub readonly nodes: List<Node>, pub readonly count: Size }
+pub type Terms {
+  pub readonly nodes: List<Node>,
+  pub readonly count: Size,
+  // Whether each byte is an ASCII character that some term starts with, in either case.
+  pub readonly may_start: [Bool; 256] = [false; 256],
+}
 
 // A start that some terms' spellings share. `term` is the one that ends here.
 pub data Node { edges: List<Edge> = [], term: Size? = none }
@@ -21,6 +26,10 @@ pub const root = 0
 pub fn Terms.of(typed: [Text]) -> Terms {
   var terms = Terms { nodes: [Node {}], count: 0 }
   for term in typed { terms.add(spelling_of(term)) }
+  for byte in u8(0)..128 {
+    terms.may_start[byte] = terms.next(root, Int(byte.lower_ascii())) is not none
+  }
+
   terms
 }
 

@@ -11,8 +11,18 @@ table kind_of(category: unicode.Category) -> Kind {
   else                              => :separator
 }
 
+// Whether each byte is an ASCII letter or digit.
+pub const is_ascii_word: [Bool; 256] = ascii_word_bytes()
+
+fn ascii_word_bytes() -> [Bool; 256] {
+  var found = [false; 256]
+  for byte in u8(0)..128 { found[byte] = byte.is_letter() or byte.is_digit() }
+  found
+}
+
 // Returns whether a character is part of a word, given whether the one before it was.
-pub fn is_in_word(c: Char, follows_word: Bool) -> Bool {
+pub inline fn is_in_word(c: Char, follows_word: Bool) -> Bool {
+  if Int(c) < 128 { return is_ascii_word[Int(c)] }
   match kind_of(unicode.category(c)) {
     :letter_or_number => true
     :mark => follows_word
@@ -21,16 +31,18 @@ pub fn is_in_word(c: Char, follows_word: Bool) -> Bool {
 }
 
 // Returns the character at an offset, and its size. An invalid byte is read as U+FFFD.
-pub fn char_at(bytes: [u8], at: Size) -> (Char, Size) {
+pub inline fn char_at(bytes: [u8], at: Size) -> (Char, Size) {
   require at < bytes.size
   claim 1 <= result.1 <= bytes.size - at
 
+  if bytes[at] < 128 { return (Char(bytes[at]), 1) }
   bytes.decode_char(at) else ('\u{fffd}', 1)
 }
 
 // Visits the code points that a character is compared as, which have no case or accents. `scratch`
 // only saves allocating a list for each character.
 pub inline fn each_folded(c: Char, edit scratch: List<Int>, visit: fn(Int)) {
+  if Int(c) < 128 { return visit(Int(c.lower_ascii())) }
   scratch.clear()
   unicode.push_nfd_codes(edit scratch, c)
   for code in scratch {
