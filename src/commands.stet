@@ -16,6 +16,7 @@ import ./pieces { PackLimit }
 import ./reports { Report }
 import ./search/searching { Results }
 import ./search/terms { Terms }
+import ./search/words
 
 pub data NoSuchArticle { name: Text }
 pub data NoMatch {}
@@ -118,6 +119,9 @@ pub fn list(from: Path) {
 
 // A limit of 0 prints every match.
 pub fn search(from: Path, typed: [Text], limit: Size, names_only: Bool) {
+  claim never panics except [words.decomposed_char]
+  claim never uses files except [files.read]
+
   wanted = Terms.of(typed)
   reader = open(from)
   Results { hits, left_out } = if names_only {

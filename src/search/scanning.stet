@@ -15,7 +15,7 @@ pub fn Findings.has_every_term(self) -> Bool { not @has_term.has(false) }
 data Attempt { start: Size, node: Size = root, has_matched: Bool = false }
 
 pub type Scanner {
-  terms: read Terms,
+  pub readonly terms: read Terms,
   findings: Findings,
   attempts: List<Attempt> = [],
   in_word: Bool = false,
@@ -24,27 +24,45 @@ pub type Scanner {
   partial_char: List<u8> = [],
   scratch: List<Int> = [],
 }
+  claim fit(@terms, @findings, @attempts) and @findings.count + @attempts.size <= @scanned
+
+spec fn fit(terms: Terms, findings: Findings, attempts: [Attempt]) -> Bool {
+  findings.has_term.size == terms.count
+    and every attempt in attempts { attempt.node < terms.nodes.size }
+}
+
+// How many bytes have been added.
+pub spec fn Scanner.added(self) -> Int { @scanned + @partial_char.size }
 
 pub fn Scanner.new(terms: read Terms) -> Scanner {
+  claim result.added() == 0 and result.terms.count == terms.count
+
   Scanner { terms, findings: Findings { has_term: List.filled(terms.count, false) } }
 }
 
 pub fn Scanner.add(edit self, piece: [u8]) {
+  proved require @added() + piece.size <= Size.largest()
+  claim @added() == old @added() + piece.size and @terms.count == old @terms.count
+
   if @partial_char.is_empty() { @scan(piece) } else { @scan(@partial_char + piece) }
 }
 
 fn Scanner.scan(edit self, bytes: [u8]) {
+  proved require @scanned + bytes.size <= Size.largest()
+  claim @added() == old @scanned + bytes.size
+
   whole = bytes.trim_partial_char()
+  start = @scanned
   var at: Size = 0
   loop {
     if @attempts.is_empty() { (at, @in_word) = skip(whole, at, @in_word, @terms) }
+    @scanned = start + at
     if at == whole.size { break }
     (c, size) = words.char_at(whole, at)
-    @read(c, @scanned + at)
+    @read(c, size)
     at += size
   }
 
-  @scanned += whole.size
   @partial_char = bytes[whole.size..]
 }
 
@@ -65,10 +83,14 @@ inline fn skip(bytes: [u8], start: Size, follows_word: Bool, terms: Terms) -> (S
   (at, in_word)
 }
 
-inline fn Scanner.read(edit self, c: Char, offset: Size) {
+inline fn Scanner.read(edit self, c: Char, size: Size) {
+  proved require 1 <= size <= Size.largest() - @scanned
+  claim @scanned == old @scanned + size
+
   was_in_word = @in_word
   @in_word = words.is_in_word(c, was_in_word)
-  if @in_word and not was_in_word { @attempts.push(Attempt { start: offset }) }
+  if @in_word and not was_in_word { @attempts.push(Attempt { start: @scanned }) }
+  @scanned += size
   if @attempts.is_empty() { return }
   if @in_word {
     words.each_folded(
@@ -83,6 +105,10 @@ inline fn Scanner.read(edit self, c: Char, offset: Size) {
 
 // Takes every attempt one code further, and ends those that no term goes on with.
 inline fn advance(edit attempts: List<Attempt>, edit findings: Findings, terms: Terms, code: Int) {
+  proved require fit(terms, findings, attempts) and findings.count + attempts.size <= Size.largest()
+  claim fit(terms, findings, attempts)
+  claim findings.count + attempts.size <= old findings.count + old attempts.size
+
   var kept = 0
   for at in 0..attempts.size {
     var attempt = attempts[at]
@@ -111,8 +137,10 @@ fn Findings.record(edit self, ended: Attempt) {
 }
 
 pub fn Scanner.finish(take self) -> Findings {
+  claim result.has_term.size == old @terms.count
+
   // A partial character is now invalid bytes, which end a word just as the text's end does.
-  @read(' ', @scanned)
+  if @in_word { advance(edit @attempts, edit @findings, @terms, words.gap) }
   for attempt in @attempts { @findings.record(attempt) }
   @findings
 }

@@ -5,7 +5,7 @@ import system
 import /src/archive { Reader }
 import /src/lookup { Entry }
 import ./excerpts
-import ./scanning { Scanner }
+import ./scanning { Findings, Scanner }
 import ./terms { Terms }
 import ./texts { InDamagedBlock, Texts }
 
@@ -42,7 +42,12 @@ pub fn search(reader: Reader, terms: Terms) -> Results {
   entries = reader.entries_by_block()
   var results = Results {}
   batches = batches_of(entries, reader.directory.limit)
-  for part in take cores.map(batches, batch => search_batch(reader, terms, batch)) {
+  parts = cores.map(batches, batch => search_batch(reader, terms, batch))
+  prove batches.sum(batch => batch.size) == entries.size
+  prove every at, part in parts { part.left_out <= batches[at].size }
+  for at, part in take parts {
+    invariant results.left_out <= batches[..at].sum(batch => batch.size)
+
     results.left_out += part.left_out
     results.hits.append(part.hits)
   }
@@ -54,6 +59,8 @@ pub fn search(reader: Reader, terms: Terms) -> Results {
 // Divides the articles among the cores. Those that share a block stay together, so that it's
 // unpacked just once, unless they're long enough for that to make little difference.
 fn batches_of(entries: [Entry], limit: Size) -> List<[Entry]> {
+  claim result.flat_map(batch => batch) == entries
+
   var batches = List<[Entry]>(), start = 0, room: Int = archive.batch_size
   for at, entry in entries {
     if room <= 0 and (entry.size > limit or entry.last_block() != entries[at - 1].last_block()) {
@@ -70,6 +77,8 @@ fn batches_of(entries: [Entry], limit: Size) -> List<[Entry]> {
 }
 
 fn search_batch(reader: Reader, terms: Terms, batch: [Entry]) -> Results {
+  claim if succeeds { result.hits.size + result.left_out <= batch.size }
+
   var texts = Texts.new(reader), results = Results {}
   for entry in batch {
     found = search_article(edit texts, terms, entry) catch InDamagedBlock(_) {
@@ -88,12 +97,16 @@ fn search_article(edit texts: Texts, terms: Terms, entry: Entry) -> Hit? {
   texts.read(entry, 0, entry.size, piece => scanner.add(piece))
   in_text = scanner.finish()
   in_name = scanning.scan(terms, entry.name)
-  if any term in 0..terms.count { not in_name.has_term[term] and not in_text.has_term[term] } {
-    return none
-  }
+  if not has_each_term(in_name, in_text) { return none }
 
   excerpt = if in_text.first is some(first) { excerpt_at(edit texts, entry, first) } else { "" }
   Hit { name: entry.name, is_by_name: in_name.has_every_term(), count: in_text.count, excerpt }
+}
+
+fn has_each_term(in_name: Findings, in_text: Findings) -> Bool {
+  require in_name.has_term.size == in_text.has_term.size
+
+  every term, has in in_name.has_term { has or in_text.has_term[term] }
 }
 
 // A match may begin any number of blocks before it's known to be one, so this reads them again.

@@ -14,6 +14,10 @@ pub type Terms {
   // Whether each byte is an ASCII character that some term starts with, in either case.
   pub readonly may_start: [Bool; 256] = [false; 256],
 }
+  claim root < @nodes.size and @count == @nodes.count(node => node.term is not none)
+  claim every node in @nodes {
+    (every edge in node.edges { edge.to < @nodes.size }) and (node.term else -1) < @count
+  }
 
 // A start that some terms' spellings share. `term` is the one that ends here.
 pub data Node { edges: List<Edge> = [], term: Size? = none }
@@ -51,6 +55,9 @@ fn Terms.add(edit self, spelling: [Int]) {
 }
 
 fn Terms.add_node(edit self, parent: Size, code: Int) -> Size {
+  proved require parent < @nodes.size
+  claim result < @nodes.size
+
   to = @nodes.size
   @nodes.push(Node {})
   @nodes[parent].edges.push(Edge { code, to })
@@ -59,5 +66,8 @@ fn Terms.add_node(edit self, parent: Size, code: Int) -> Size {
 
 // Returns none if no term goes on that way.
 pub fn Terms.next(self, node: Size, code: Int) -> Size? {
+  proved require node < @nodes.size
+  claim if result is some(next) { next < @nodes.size }
+
   @nodes[node].edges.first_where(edge => edge.code == code)?.to
 }
