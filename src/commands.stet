@@ -122,6 +122,11 @@ pub fn search(from: Path, typed: [Text], limit: Size, names_only: Bool) {
   claim never panics except [words.decomposed_char]
   claim never uses files except [files.read]
 
+  // If articles are left out, it says how many, and doesn't end as if all was well.
+  claim after searching.search returned results {
+    if results.left_out > 0 { fails and warn_of_damage(results.left_out) called }
+  }
+
   wanted = Terms.of(typed)
   reader = open(from)
   Results { hits, left_out } = if names_only {

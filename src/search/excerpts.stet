@@ -12,6 +12,9 @@ pub const bytes_after = most_chars * longest_char
 // Returns the excerpt for the match that starts between `before` and `after`. They may be cut
 // anywhere beyond the sizes above, since a character that's cut there is too far away to be shown.
 pub fn excerpt(before: [u8], after: [u8]) -> Text {
+  // Whatever an article has in it, it can't add a line or a column, or send a terminal an escape.
+  claim every byte in result.bytes { byte >= ' ' and byte != 127 }
+
   line_start = if before.find_last_where(is_line_end) is some(at) { at + 1 } else { 0 }
   lead = characters(before[line_start..], before.size)
   shown = lead.last_items(chars_before)

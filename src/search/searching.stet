@@ -21,11 +21,26 @@ fn Hit.rank(self) -> (Bool, Int, Str) {
   (not @is_by_name, if @is_by_name { system.raw_name_bytes(@name).size } else { -@count }, @name)
 }
 
+// Whether one hit may be printed before another.
+spec fn may_precede(one: Hit, other: Hit) -> Bool {
+  (one_size, other_size) =
+    (system.raw_name_bytes(one.name).size, system.raw_name_bytes(other.name).size)
+  if one.is_by_name != other.is_by_name { return one.is_by_name }
+  if one.is_by_name and one_size != other_size { return one_size < other_size }
+  if not one.is_by_name and one.count != other.count { return one.count > other.count }
+  one.name <= other.name
+}
+
+spec fn is_ranked(hits: [Hit]) -> Bool {
+  every at in 1..hits.size { may_precede(hits[at - 1], hits[at]) }
+}
+
 // `left_out` is how many articles have a piece in a damaged block, and so may or may not match.
 pub data Results { hits: List<Hit> = [], left_out: Size = 0 }
 
 pub fn search_names(reader: Reader, terms: Terms) -> Results {
   claim Reader.unpack never called and Reader.unpack_if_sound never called
+  claim if succeeds { is_ranked(result.hits) }
 
   var hits = List<Hit>()
   for entry in reader.entries() {
@@ -39,20 +54,47 @@ pub fn search_names(reader: Reader, terms: Terms) -> Results {
 }
 
 pub fn search(reader: Reader, terms: Terms) -> Results {
-  entries = reader.entries_by_block()
-  var results = Results {}
+  claim if succeeds { is_ranked(result.hits) }
+
+  var results = search_entries(reader, terms, reader.entries_by_block())
+  results.hits.sort_by(hit => hit.rank())
+  results
+}
+
+fn search_entries(reader: Reader, terms: Terms, entries: [Entry]) -> Results {
+  // No batch is skipped, and none of their damage is forgotten.
+  claim if succeeds {
+    every articles in batches_of(entries, reader.directory.limit) {
+      search_batch(batch: articles) returned _
+    }
+  }
+
+  claim if succeeds {
+    every search_batch returned part { part.left_out <= result.left_out }
+  }
+
   batches = batches_of(entries, reader.directory.limit)
   parts = cores.map(batches, batch => search_batch(reader, terms, batch))
   prove batches.sum(batch => batch.size) == entries.size
   prove every at, part in parts { part.left_out <= batches[at].size }
-  for at, part in take parts {
-    invariant results.left_out <= batches[..at].sum(batch => batch.size)
+  prove every done in 0..=parts.size {
+    parts[..done].sum(part => part.left_out) <= batches[..done].sum(batch => batch.size)
+  }
 
+  joined(parts)
+}
+
+fn joined(take parts: List<Results>) -> Results {
+  proved require parts.sum(part => part.left_out) <= Size.largest()
+  claim result.left_out == (old parts).sum(part => part.left_out)
+  claim result.hits == (old parts).flat_map(part => part.hits)
+
+  var results = Results {}
+  for part in take parts {
     results.left_out += part.left_out
     results.hits.append(part.hits)
   }
 
-  results.hits.sort_by(hit => hit.rank())
   results
 }
 
@@ -78,6 +120,13 @@ fn batches_of(entries: [Entry], limit: Size) -> List<[Entry]> {
 
 fn search_batch(reader: Reader, terms: Terms, batch: [Entry]) -> Results {
   claim if succeeds { result.hits.size + result.left_out <= batch.size }
+
+  // No article is skipped, and one that can't be read doesn't go unnoticed.
+  claim if succeeds {
+    every article in batch { search_article(entry: article) called }
+  }
+
+  claim if succeeds and search_article failed _ { result.left_out > 0 }
 
   var texts = Texts.new(reader), results = Results {}
   for entry in batch {
