@@ -25,6 +25,12 @@ done
 "$PROGRAM" unpack all out
 diff -r in out
 
+# A name or a term may have any bytes in it, and a term that looks like a path isn't one.
+[ "$("$PROGRAM" search all --names "$(printf 'not\376utf8')")" = "$(printf 'not\357\277\275utf8')" ]
+[ "$("$PROGRAM" search all --names /planets/mars)" = planets/mars ]
+[ "$("$PROGRAM" search all --names -- -dash)" = -dash ]
+[ "$("$PROGRAM" search all emile)" = "$(printf '1\tÉmile Zola\tÉmile Zola')" ]
+
 "$PROGRAM" pack nothing none
 "$PROGRAM" unpack none still-nothing
 diff -r nothing still-nothing
@@ -60,7 +66,7 @@ ln -s shelf/real linked
 cmp all shelf/real
 
 # Output that can't be written is reported like any other file, and not as a crash.
-for command in 'pack in again' 'show all numbers' 'list all' 'check all'; do
+for command in 'pack in again' 'show all numbers' 'list all' 'check all' 'search all mars'; do
   status=0
   "$PROGRAM" $command > /dev/full 2> /dev/null || status=$?
   [ "$status" = 2 ]
