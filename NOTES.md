@@ -1,7 +1,7 @@
 # Notes
 
 ## Open questions
-None.
+- Should a search's memory be flat even with tiny blocks? It keeps no article's text, but it holds the lookup table, which takes up to 40 bytes for each piece. For a gigabyte that's under 1 MB with the default block size, and 39 MB with 1K. For now that's taken to be within "memory doesn't grow with the articles' length".
 
 ## Rules that must always hold
 1. Every article comes back exactly as it went in.
@@ -47,3 +47,4 @@ None.
 - Articles whose name has every term come first, the shortest in bytes first. The others follow, the highest count first. Ties go in `list`'s order.
 - `search` leaves out every article that has a piece in a damaged block, and counts them all, whether or not they'd have matched. It doesn't then say "no article matches". `--names` reads no block, so it doesn't notice.
 - A block whose checksum is wrong, or that can't be unpacked, is a damaged block. An offset or a place that can't be right is damage outside the blocks, so `search` prints nothing.
+- `search` warns of damage before it prints any match, so that `| head` can't hide the warning. It doesn't read a block that no article is in, which only a forged archive has.
