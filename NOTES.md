@@ -1,7 +1,7 @@
 # Notes
 
 ## Open questions
-- Should a search's memory be flat even with tiny blocks? It keeps no article's text, but it holds the lookup table, which takes up to 40 bytes for each piece. For a gigabyte that's under 1 MB with the default block size, and 39 MB with 1K. For now that's taken to be within "memory doesn't grow with the articles' length".
+- Should an article's exact path always open that article? Read literally, the ticket on titles has `mars.txt` open `Mars.txt` if there are both, and `café` open `cafe`. No name would then show the other one, against rules 1 and 9. So for now the exact path wins, and nothing is said of others that fit.
 
 ## Rules that must always hold
 1. Every article comes back exactly as it went in.
@@ -18,6 +18,8 @@
 12. A search finds every article that matches and no other. Its output doesn't depend on the block size, the grouping, the format or the cores.
 13. Damage never makes a search print wrong text, or leave out a match without saying so.
 14. Searching writes no file.
+15. `show` opens only an article that the name fits, and never says that there's none when one fits.
+16. Which article `show` opens doesn't depend on the block size, the grouping, the format or the cores.
 
 ## Other rules that a user would notice
 - An article is a regular file anywhere below the folder, with any bytes in it. Its name is its path below that folder.
@@ -48,3 +50,8 @@
 - `search` leaves out every article that has a piece in a damaged block, and counts them all, whether or not they'd have matched. It doesn't then say "no article matches". `--names` reads no block, so it doesn't notice.
 - A block whose checksum is wrong, or that can't be unpacked, is a damaged block. An offset or a place that can't be right is damage outside the blocks, so `search` prints nothing.
 - `search` warns of damage before it prints any match, so that `| head` can't hide the warning. It doesn't read a block that no article is in, which only a forged archive has.
+- A search holds no article's text, but may hold the lookup table, even with tiny blocks. It searches each article on one core.
+- A name fits an article if it's the article's path, but for case and accents, whole folders left off the front, and the ending left off. The ending runs from the last dot in the file's own name, unless that dot starts it. An empty name fits nothing.
+- `show` compares every character of a name as `search` compares those of a word, so `≠` is `=` with an accent. No space or punctuation is dropped, and an invalid byte equals only itself.
+- `show` opens the article whose path is exactly the name. Failing that, it opens the shortest path in bytes that the name fits, with ties in `list`'s order, and first says which on standard error, with how many fit if several do.
+- An exact path needs one page of the lookup table. Any other name needs them all, so damage in any page gives 3, even if an article on another fits. If the chosen article's block is damaged, no other is shown in its place.
