@@ -220,11 +220,20 @@ pub inline fn Reader.each_entry(self, page: Size, visit: fn(Str, Size, [Place]) 
 // Returns every article's entry, in the order of their names.
 pub fn Reader.entries(self) -> List<Entry> {
   var entries = List<Entry>()
-  for page in 0..@directory.page_count() {
-    @each_entry(page, (name, size, places) => entries.push(Entry { name, size, places }))
-  }
+  for page in 0..@directory.page_count() { entries.append(@entries_on(page)) }
+  entries
+}
 
-  if not lookup.is_in_order(entries) { fail Damage.bad_table }
+// The same, for one page. Its names have to come before the next page's.
+pub fn Reader.entries_on(self, page: Size) -> List<Entry> {
+  require page < @directory.page_count()
+
+  var entries = List<Entry>()
+  @each_entry(page, (name, size, places) => entries.push(Entry { name, size, places }))
+  overlaps_next = page + 1 < @directory.page_count()
+    and entries.last() is some(last)
+    and @directory.first_name(page + 1) <= last.name.bytes
+  if overlaps_next or not lookup.is_in_order(entries) { fail Damage.bad_table }
   entries
 }
 

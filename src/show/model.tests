@@ -33,6 +33,13 @@ pub fn fits(name: Str, path: Str) -> Bool {
   name != "" and shortenings(path).any(short => plain(short) == plain(name))
 }
 
+// Returns the path that a name opens, and how many it's the first of. The paths are in order.
+pub fn choose(name: Str, paths: [Text]) -> (Text, Size)? {
+  fitting = paths.filter(path => fits(name, path))
+  if fitting.has(name) { return (name, 1) }
+  (try fitting.sorted_by(path => system.raw_name_bytes(path).size).first(), fitting.size)
+}
+
 // There are few of these, so that generated names often fit generated paths.
 pub table Token | text: Str {
   a             | "a"
