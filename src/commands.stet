@@ -17,6 +17,7 @@ import ./reports { Report }
 import ./search/searching { Results }
 import ./search/terms { Terms }
 import ./search/words
+import ./show/choosing { Choice }
 
 pub data NoSuchArticle { name: Text }
 pub data NoMatch {}
@@ -98,11 +99,18 @@ inline fn when_settled<T: Owned>(attempt: fn() -> T fails io.Error) -> T {
 }
 
 pub fn show(from: Path, name: Str) {
-  claim never panics
+  claim never panics except [words.decomposed_char]
 
   reader = open(from)
-  entry = reader.find(name) else fail NoSuchArticle { name }
-  io.with_stdout(add => reader.read(entry, add))
+  choice = choosing.choose(reader, name) else fail NoSuchArticle { name }
+  if choice.entry.name != name { announce(choice) }
+  io.with_stdout(add => reader.read(choice.entry, add))
+}
+
+// Log.line would cut a long path short.
+fn announce(choice: Choice) {
+  others = if choice.among > 1 { ", the first of {choice.among} that fit" } else { "" }
+  io.print_error("showing {printf.replace_control_chars(choice.entry.name)}{others}")
 }
 
 pub fn list(from: Path) {

@@ -12,7 +12,7 @@ import ./search/terms
 // Packs similar articles together in small blocks, so that any one of them opens quickly.
 type Command =
   | pack(folder: cli.File, archive: cli.File, PackOptions)  // pack every file below a folder
-  | show(archive: cli.File, name: Text)  // print one article
+  | show(archive: cli.File, name: Text)  // print one article, by its path or its title
   | list(archive: cli.File)  // print each article's size, blocks and name
   | search(archive: cli.File, terms: Terms, SearchOptions)  // find articles by their words
   | unpack(archive: cli.File, folder: cli.File)  // write every article to a new folder
