@@ -31,6 +31,11 @@ diff -r in out
 [ "$("$PROGRAM" search all --names -- -dash)" = -dash ]
 [ "$("$PROGRAM" search all emile)" = "$(printf '1\tÉmile Zola\tÉmile Zola')" ]
 
+# In a title, an invalid byte equals only itself, and is replaced when the path is printed.
+"$PROGRAM" show all "$(printf 'NOT\377UTF8')" 2> said | cmp - "in/$(printf 'not\377utf8')"
+[ "$(cat said)" = "$(printf 'showing not\357\277\275utf8')" ]
+"$PROGRAM" show all "$(printf 'not\376utf8')" 2>&1 | grep -q 'no article is named'
+
 "$PROGRAM" pack nothing none
 "$PROGRAM" unpack none still-nothing
 diff -r nothing still-nothing
