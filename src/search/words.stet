@@ -50,6 +50,37 @@ pub inline fn each_folded(c: Char, edit scratch: List<Int>, visit: fn(Int)) {
   }
 }
 
+// The same, but adds them to a list.
+pub inline fn push_folded(edit codes: List<Int>, c: Char, edit scratch: List<Int>) {
+  claim codes == old codes + folded_char(c)
+
+  each_folded(c, edit scratch, code => codes.push(code))
+}
+
+// What a character is compared as: its decomposition, with no accents and with its case folded.
+pub spec fn folded_char(c: Char) -> [Int] {
+  if Int(c) < 128 { return [Int(c.lower_ascii())] }
+  decomposition(c).filter(code => code is not 0x300..=0x36f).map(code => folded_code(code))
+}
+
+spec fn folded_code(code: Int) -> Int {
+  if u32.of(code) is some(number) and Char.of(number) is some(c) {
+    Int(unicode.fold_char(c))
+  } else {
+    code
+  }
+}
+
+// Only proofs use this, since a spec function can't call one that edits its argument.
+fn decomposition(c: Char) -> List<Int> {
+  claim never panics
+  claim terminates
+
+  var codes = List<Int>()
+  unicode.push_nfd_codes(edit codes, c)
+  codes
+}
+
 // The library doesn't claim that it decomposes characters into characters, so a test tries them
 // all.
 pub fn decomposed_char(code: Int) -> Char { Char.of(u32(code)) else panic("it's a character") }
@@ -63,11 +94,7 @@ pub fn folded(text: Str) -> List<Int> {
   for c in "{text} ".chars {
     was_in_word = in_word
     in_word = is_in_word(c, was_in_word)
-    if in_word {
-      each_folded(c, edit scratch, code => codes.push(code))
-    } else if was_in_word {
-      codes.push(gap)
-    }
+    if in_word { push_folded(edit codes, c, edit scratch) } else if was_in_word { codes.push(gap) }
   }
 
   codes
