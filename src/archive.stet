@@ -227,6 +227,9 @@ pub fn Reader.entries(self) -> List<Entry> {
 // The same, for one page. Its names have to come before the next page's.
 pub fn Reader.entries_on(self, page: Size) -> List<Entry> {
   require page < @directory.page_count()
+  claim if succeeds {
+    every entry in result { entry.is_cut_by(@directory.limit) }
+  }
 
   var entries = List<Entry>()
   @each_entry(page, (name, size, places) => entries.push(Entry { name, size, places }))

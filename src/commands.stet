@@ -101,6 +101,16 @@ inline fn when_settled<T: Owned>(attempt: fn() -> T fails io.Error) -> T {
 pub fn show(from: Path, name: Str) {
   claim never panics except [words.decomposed_char]
 
+  // It reads just the article that was chosen, and first says which unless its path is the name.
+  claim archive.Reader.read.calls.size <= 1
+  claim before archive.Reader.read(entry: entry) {
+    any choosing.choose(name: typed) returned some(chosen) {
+      typed == name and chosen.entry == entry and (entry.name == name or announce(chosen) called)
+    }
+  }
+
+  claim if fails NoSuchArticle(_) { choosing.choose(name: name) returned none }
+
   reader = open(from)
   choice = choosing.choose(reader, name) else fail NoSuchArticle { name }
   if choice.entry.name != name { announce(choice) }

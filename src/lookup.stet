@@ -32,6 +32,11 @@ pub data Place { block: Size, offset: Size where it < coder.max_size }
 // An article, with a place for each of its pieces.
 pub data Entry { name: Text, size: Size, places: List<Place> }
 
+// Whether it has as many pieces as this limit makes. Within the limit, that's at most one.
+pub spec fn Entry.is_cut_by(self, limit: Limit) -> Bool {
+  @places.size == pieces.count(@size, limit)
+}
+
 // The only block that an article may share with others. An empty one has none, and gives -1.
 pub fn Entry.last_block(self) -> Int { @places.last()?.block else -1 }
 

@@ -9,6 +9,9 @@ pub spec fn name_fits(name: Str, path: Str) -> Bool {
   }
 }
 
+// No rule for titles stands in the way of an exact path.
+pub proof fn path_fits_itself(path: Str) { claim path.is_empty() or name_fits(path, path) }
+
 // Whether this is the last dot in the file's own name, and doesn't start that name.
 spec fn starts_ending(path: [Char], at: Int) -> Bool {
   0 < at < path.size
