@@ -50,3 +50,53 @@ The first four are gaps that README.md or NOTES.md names.
 - Pipes, links, hard links, an archive inside its folder, other odd names, paths of 6,000 bytes or 1,500 folders, and odd options.
 - Two `pack`s or two `unpack`s at once, and a killed `pack`.
 - Long runs, periodic text, 50,000 copies of one article and 100,000 tiny ones, in blocks up to 16M.
+
+## 2027-01-08, second review, at 0f57e6a
+
+Two more bugs, both seen with the built program. The code hasn't changed since the review above, so its two still stand.
+
+### Bugs, worst first
+
+**3. If the folder is replaced by a new edition during `pack`, a good archive is replaced by an empty one, with exit code 0.** Here `lib` leads to the same 100 articles at every moment:
+
+    mkdir v1; for n in $(seq 100); do seq $n 400000 > v1/$n; done
+    cp -r v1 v2; ln -s v1 lib
+    together pack lib lib.tog
+    together pack lib lib.tog &
+    sleep .1; ln -s v2 next; mv -T next lib; rm -r v1
+    wait $!; echo $?; together check lib.tog
+
+- Right: an archive of 100 articles, since none may be left out (SPEC.md, and rule 2). Giving up with 2 and keeping the old archive would also be right.
+- Seen: in 10 runs of 10, `pack` exits with 0 and no warning, and the archive has no articles, or just a few. `check` says, for example, "no damage in 0 articles". The old archive is gone, and only the count in the report shows that anything is wrong.
+- It needs no link: `mv lib old; mv v2 lib; rm -r old` did the same in 10 runs of 10.
+- A plain `rm -r lib` during `pack` also saved an empty archive over the old one, in 5 runs of 5. Then no copy of the articles is left.
+
+**4. An article that's renamed just once during `pack` is silently left out, if a new file takes its old name.** That's how people keep last year's version:
+
+    mkdir lib; for n in $(seq 100); do seq $n 400000 > lib/$n; done
+    echo 'Timetable for 2026' > lib/timetable
+    together pack lib lib.tog &
+    sleep .1; mv lib/timetable lib/timetable-2026; echo 'Timetable for 2027' > lib/timetable
+    wait $!; echo $?; together search lib.tog timetable
+
+- Right: the archive has "Timetable for 2026", as `timetable` or as `timetable-2026`. It was in the folder throughout. NOTES.md says that a renamed article "is stored under its old name or its new one", and excepts only one that's renamed twice.
+- Seen: in 10 runs of 10, `pack` exits with 0 and no warning, and the archive has only "Timetable for 2027".
+- There the two files are of one size. They needn't be if another file is changing too. Among 10,000 articles and a log that grew every 5 ms, one such rename at a random moment lost the article in 18 runs of 100.
+- With that log, an article can also be stored twice, against rule 2. After one `mv lib/0 lib/z`, over an older `z`, the archive had the moved text under both names in 7 runs of 100.
+
+### For the owner to decide
+Each follows from what README.md or NOTES.md says.
+- **Should a private file stay private?** A file of mode 600 in a folder of mode 700 went into an archive that anyone may read (644, with the usual umask), and was unpacked as 644. Nothing warns of it.
+- **Should one growing file make `pack` hold everything in memory?** A collection of 5 GB took 31 MB. With a small log growing beside it, it took 5,150 MB.
+- **Should search read web pages and Windows text?** It says "no article matches" for `mars` in a UTF-16 file, for `cafe` in a Windows-1252 `café` or in `caf&eacute;`, for `'red planet'` in `<b>red</b> planet`, and for a word with a soft hyphen in it. README.md doesn't warn of any of these.
+
+### What else was tried, and held
+- About 600 copies of an archive of 10,000 articles, with up to three stretches of up to 64K overwritten. `check` and `search` always gave 3, and nothing printed wrong text. Where only blocks were hit, `search` left out and counted just their articles.
+- An archive that's overwritten, cut short or replaced during a search: the right answer, or 3.
+- About 2,300 collections made to strain the coder (skewed bytes, Fibonacci strings, growing prefixes, trailing zeros), at sizes around the block limit. All came back exactly.
+- An article of 5 GB, 1,100,000 articles, `-e 65535`, about 2,200 terms, and a term of 100 KB.
+- A single rename of a file or a folder to an unused name during `pack`.
+- A limit of 64 open files, a limit on file size, closed output streams, and `pack` ended by a signal.
+- Reaching the packed folder through links, `..` and /dev/fd, targets with names of 255 bytes, and a link or a user's files at `.partial-tree-of-NAME`.
+
+Unreadable files and a full disk weren't tried.
