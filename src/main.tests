@@ -422,6 +422,66 @@ test "whenever the folder changes, the archive has it as it was before or after"
   })
 }
 
+// Makes a change just before one of pack's file operations, and tries each of them. Either the new
+// archive has the folder as it was before or after, or pack says so and keeps the old one.
+fn expect_no_loss(folder: Path, change: concurrent fn()) {
+  before = articles_in(folder)
+  write_file("all", "the old archive")
+  operation = each(1..=most_operations)
+  (packed, changed) = sim.pause_at_file_operation(
+    operation,
+    1m,
+    () => run_command("pack {folder.display()} all -b 200"),
+    _ => change(),
+  )
+
+  if operation == most_operations { expect changed is none }  // So no moment was left out.
+  if packed.exit_code == 0 {
+    expect run_command("unpack all out") == CommandResult {}
+    expect articles_in("out") == before or articles_in("out") == articles_in(folder)
+    return
+  }
+
+  expect changed is not none and read_file("all") == "the old archive"
+  expect packed.exit_code == 2 and packed.stdout == ""
+  if packed == failure(2, "\"in\": no such file or folder") {
+    expect not io.exists(folder)
+  } else {
+    expect packed.stderr.starts_with("together: \"{folder.display()}")
+    expect packed.stderr.ends_with("\" changed while it was being packed\n")
+  }
+}
+
+test "a folder that's removed or swapped for a new edition isn't packed as an empty one"
+    with scenarios {
+  with_archive(() => {
+    file_details.make_symlink("in", "link")
+    file_details.make_symlink("other", "next")
+    match each(0..3) {
+      0 => expect_no_loss("in", () => io.remove_tree("in"))
+      1 => expect_no_loss("in", () => {
+        io.rename("in", "old")
+        io.rename("other", "in")
+        io.remove_tree("old")
+      })
+      else => expect_no_loss("link", () => {
+        io.rename("next", "link")
+        io.remove_tree("in")
+      })
+    }
+  })
+}
+
+test "a renamed article isn't lost when one of the same size takes its name" with scenarios {
+  with_archive(() => {
+    io.save("in/timetable", "Timetable for 2026")
+    expect_no_loss("in", () => {
+      io.rename("in/timetable", "in/timetable-2026")
+      io.save("in/timetable", "Timetable for 2027")
+    })
+  })
+}
+
 test "pack refuses a link to a new name among the articles" with scenarios {
   with_archive(() => {
     file_details.make_symlink("in/new", "link")
