@@ -7,6 +7,7 @@ import server/scenarios {
   remove_file, run_command, write_file,
 }
 import sim
+import tasks
 import ./collections
 import ./samples
 
@@ -422,10 +423,27 @@ test "whenever the folder changes, the archive has it as it was before or after"
   })
 }
 
-// Makes a change just before one of pack's file operations, and tries each of them. Either the new
-// archive has the folder as it was before or after, or pack says so and keeps the old one.
+// Either the new archive has the folder in one of its states, or pack says that it changed and
+// keeps the old one.
+fn expect_one_of(states: [List<(Text, Text)>], folder: Str, packed: CommandResult) {
+  if packed.exit_code == 0 {
+    expect run_command("unpack all out") == CommandResult {}
+    expect states.has(articles_in("out"))
+    return
+  }
+
+  expect packed.exit_code == 2 and packed.stdout == "" and read_file("all") == "the old archive"
+  if packed == failure(2, "\"in\": no such file or folder") {
+    expect not io.exists("in")
+  } else {
+    expect packed.stderr.starts_with("together: \"{folder}")
+    expect packed.stderr.ends_with("\" changed while it was being packed\n")
+  }
+}
+
+// Makes a change just before one of pack's file operations, and tries each of them.
 fn expect_no_loss(folder: Path, change: concurrent fn()) {
-  before = articles_in(folder)
+  var states: List<List<(Text, Text)>> = [articles_in(folder)]
   write_file("all", "the old archive")
   operation = each(1..=most_operations)
   (packed, changed) = sim.pause_at_file_operation(
@@ -436,20 +454,9 @@ fn expect_no_loss(folder: Path, change: concurrent fn()) {
   )
 
   if operation == most_operations { expect changed is none }  // So no moment was left out.
-  if packed.exit_code == 0 {
-    expect run_command("unpack all out") == CommandResult {}
-    expect articles_in("out") == before or articles_in("out") == articles_in(folder)
-    return
-  }
-
-  expect changed is not none and read_file("all") == "the old archive"
-  expect packed.exit_code == 2 and packed.stdout == ""
-  if packed == failure(2, "\"in\": no such file or folder") {
-    expect not io.exists(folder)
-  } else {
-    expect packed.stderr.starts_with("together: \"{folder.display()}")
-    expect packed.stderr.ends_with("\" changed while it was being packed\n")
-  }
+  if changed is none { expect packed.exit_code == 0 }
+  if io.exists(folder) { states.push(articles_in(folder)) }
+  expect_one_of(states, folder.display(), packed)
 }
 
 test "a folder that's removed or swapped for a new edition isn't packed as an empty one"
@@ -479,6 +486,78 @@ test "a renamed article isn't lost when one of the same size takes its name" wit
       io.rename("in/timetable", "in/timetable-2026")
       io.save("in/timetable", "Timetable for 2027")
     })
+  })
+}
+
+// There are only a few, so that steps often meet.
+type Spot = mars | venus | otter | vole
+
+fn Spot.path(self) -> Path {
+  if self is :mars | :venus { "in/{@name}" } else { "in/animals/{@name}" }
+}
+
+type Step =
+  | move(Spot, Spot)
+  | save(Spot)
+  | overwrite(Spot)
+  | grow(Spot)
+  | remove(Spot)
+  | new_edition
+
+// Each turn writes a text of its own, and they're all as long as mars's.
+fn Step.apply(self, turn: Size) {
+  text = "{turn}".repeat(mars.size)
+  match self {
+    :move(from, to) => if io.exists(from.path()) { io.rename(from.path(), to.path()) }
+    :save(spot) => io.save(spot.path(), text)
+    :overwrite(spot) => io.open_to_write(spot.path()).write_at(0, text)
+    :grow(spot) => io.open_to_write(spot.path()).add(text)
+    :remove(spot) => io.remove(spot.path())
+    :new_edition => {
+      io.remove_tree("in")
+      io.make_folders("in/animals")
+      io.save("in/mars", text)
+    }
+  }
+}
+
+// Each step comes this many of pack's file operations after the last.
+type Gap = Int where 1 <= it <= 16
+type Steps = List<(Gap, Step)> where it.size <= 8
+
+// Returns the folder's state after each step that came before pack ended.
+fn meddle(steps: Steps) -> List<List<(Text, Text)>> {
+  var states = List<List<(Text, Text)>>()
+  for turn, (gap, step) in steps {
+    // Both functions end at the same time, so pack can't run on before the next pause is set.
+    end = Clock.now() + 1s
+    (_, state) = sim.pause_at_file_operation(
+      gap,
+      1m,
+      () => tasks.sleep(1s),
+      _ => {
+        step.apply(turn)
+        now = articles_in("in")
+        _ = tasks.sleep(end - Clock.now())
+        now
+      },
+    )
+
+    states.push(state else break)
+  }
+
+  states
+}
+
+test "however often the folder changes, pack saves it as it was at one moment, or not at all" (
+  steps: Steps,
+) with scenarios {
+  with_archive(() => {
+    before = articles_in("in")
+    write_file("all", "the old archive")
+    (packed, later) = tasks.all(() => run_command("pack in all -b 200"), () => meddle(steps))
+    if later.is_empty() { expect packed.exit_code == 0 }
+    expect_one_of(later + [before], "in", packed)
   })
 }
 
