@@ -20,6 +20,8 @@
 14. Searching writes no file.
 15. `show` opens only an article that the name fits, and never says that there's none when one fits.
 16. Which article `show` opens doesn't depend on the block size, the grouping, the format or the cores.
+17. A new archive holds the folder just as it was at one moment. Otherwise `pack` fails, and leaves the old archive as it was.
+18. A folder that nothing changes is never said to have changed.
 
 ## Other rules that a user would notice
 - An article is a regular file anywhere below the folder, with any bytes in it. Its name is its path below that folder.
@@ -31,8 +33,8 @@
 - An article over the limit fills as many whole blocks as it can, and only the rest of it is grouped with others. An empty article is in no block.
 - If gathering by fingerprints doesn't beat alphabetical grouping, the moves start from the alphabetical one.
 - A move or a swap stays within a batch of about 16 blocks. It's tried only if fingerprints say that it would share a further 1/(12 × effort + 1) of the size limit.
-- An article that changes while `pack` runs is stored as it was at one moment. One that's renamed or moved within the folder is stored under its old name or its new one. But one that's renamed twice while the folder is being listed can be missed.
-- If the folder changes under `pack` about 20 times in a row, it gives up, names the file, exits with 2 and leaves the old archive as it was.
+- If `pack` finds that anything below the folder was added, removed, renamed, replaced or edited meanwhile, or that the folder's path no longer leads to it, it saves nothing. It says that one such file or folder "changed while it was being packed", and exits with 2. It doesn't start again.
+- That goes for links and empty folders too, and for packing to /dev/null. New permissions, a new owner or new times count as an edit. Using a pipe doesn't. Nor does making or removing a hard link outside the folder, unless the file ends up with as many links as it had.
 - `pack` replaces a file that's already at the archive's path, but refuses a path that leads inside the folder that it packs.
 - `pack` writes only to a regular file, and refuses a pipe or a device such as /dev/stdout. The exception is /dev/null, for which it just prints the report.
 - If a new archive doesn't read back, `pack` says so, exits with 2 and leaves the old file as it was.

@@ -2,15 +2,13 @@
 // reading a file twice takes no longer than finding the memory to keep it.
 import io
 import ./catalogs { Catalog }
-import ./listing { Listed }
+import ./listing { Changed, Listed, Listing }
 import ./pieces { PackLimit, Span }
 
 pub data Article { name: Text, contents: List<u8> }
 
-// An article in a folder is no longer what was listed, or what was read before.
-pub data Changed {}
-
-type Source = folder(read io.Folder) | memory([Article])
+// Only tests pack articles from memory.
+type Source = folder(read Listing) | memory([Article])
 
 pub type Collection { source: Source, pub readonly catalog: Catalog }
 
@@ -22,12 +20,19 @@ pub fn Collection.of(held: [Article], limit: PackLimit) -> Collection {
   Collection { source: :memory(held), catalog: Catalog.of(articles, limit) }
 }
 
-pub fn Collection.in_folder(
-  folder: read io.Folder,
-  take articles: List<Listed>,
-  limit: PackLimit,
-) -> Collection {
-  Collection { source: :folder(folder), catalog: Catalog.of(articles, limit) }
+pub fn Collection.in_folder(folder: read Listing, limit: PackLimit) -> Collection {
+  Collection { source: :folder(folder), catalog: Catalog.of(folder.articles(), limit) }
+}
+
+// Fails unless the folder is still as it was listed.
+pub fn Collection.confirm_unchanged(self) {
+  if @source is :folder(folder) { folder.confirm_unchanged() }
+}
+
+// The failure for an article that has changed. The empty name is the whole folder's.
+pub fn Collection.changed(self, name: Str) -> Changed {
+  :folder(folder) = @source else panic("articles in memory can't change")
+  Changed.at(folder.top, name)
 }
 
 // Whether the articles have these contents. For a folder, that's by every reading so far.
@@ -83,13 +88,12 @@ fn Collection.read_from(self, article: Size, ids: [u32], edit bytes: List<u8>) {
 
   match @source {
     :folder(folder) => read_spans(
-      folder,
+      folder.top,
       @catalog.articles[article],
       spans,
       edit bytes,
     ) catch io.Error(e) {
-      if listing.is_change(e) { fail Changed {} }
-      fail e
+      listing.fail_to_read(e)
     }
     :memory(held) => for span in spans {
       bytes.extend(held[article].contents[span.start..span.start + span.size])
@@ -106,15 +110,15 @@ fn read_spans(folder: io.Folder, article: Listed, spans: [Span], edit bytes: Lis
 
   // Opening a file takes a lock that all the cores share, but reading one whole doesn't.
   if spans is [whole] and whole.start == 0 and whole.size == article.size {
-    contents = folder.read(article.name)
-    if contents.size != article.size { fail Changed {} }
+    contents = folder.read(article.name, max_bytes: article.size)
+    if contents.size != article.size { fail Changed.at(folder, article.name) }
     bytes.extend(contents)
     return
   }
 
   file = folder.open(article.name)
-  if file.size() != article.size { fail Changed {} }
+  if file.size() != article.size { fail Changed.at(folder, article.name) }
   for span in spans {
-    bytes.extend(file.read_exact(span.start, span.size) else fail Changed {})
+    bytes.extend(file.read_exact(span.start, span.size) else fail Changed.at(folder, article.name))
   }
 }

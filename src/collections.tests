@@ -1,5 +1,4 @@
 import system { FakeDisk }
-import ./listing { Listing }
 import ./samples { articles_of }
 
 fn few_articles() -> List<Article> { articles_of(["abcdefghij", "", "klmn", "o"]) }
@@ -16,7 +15,7 @@ test "any pieces can be read, in any order" (chosen: List<Id>)
     with Fs, Disk, FileInfo, FileControl = disk() {
   ids = chosen.map(id => u32(id))
   expected = ids.flat_map(id => ["abcd", "efgh", "ij", "klmn", "o"][id].bytes)
-  top = io.Folder.open_to_read("in")
-  expect Collection.in_folder(top, Listing.of(top).articles, 4).read(ids) == expected
+  listed = Listing.of("in")
+  expect Collection.in_folder(listed, 4).read(ids) == expected
   expect Collection.of(few_articles(), 4).read(ids) == expected
 }

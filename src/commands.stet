@@ -1,5 +1,4 @@
 // What each command does with files and streams.
-import cores
 import error
 import file_changes { Writer }
 import file_details
@@ -9,7 +8,7 @@ import printf
 import system
 import ./archive
 import ./checking
-import ./collections { Article, Changed, Collection }
+import ./collections { Collection }
 import ./listing { Listing }
 import ./packing
 import ./pieces { PackLimit }
@@ -34,30 +33,10 @@ pub fn pack(folder: Path, to: Path, limit: PackLimit, effort: u16) {
   // to a name that doesn't exist yet, which is_within wouldn't.
   if io.is_within(file_details.resolve_link(to), folder) { fail ArchiveInFolder {} }
 
-  top = io.Folder.open_to_read(folder)
-  report = pack_from_folder(top, to, limit, effort) catch Changed(_) {
-    pack_from_memory(top, to, limit, effort)
-  }
-
+  listed = Listing.of(folder)
+  report = save(Collection.in_folder(listed, limit), effort, to)
+  for name in listed.skipped() { Log.line("skipped {name}, which isn't a regular file") }
   print(report.text())
-}
-
-fn pack_from_folder(top: io.Folder, to: Path, limit: PackLimit, effort: u16) -> Report {
-  Listing { articles, skipped } = take when_settled(() => Listing.of(top))
-  report = save(Collection.in_folder(top, articles, limit), effort, to)
-  warn_of(skipped)
-  report
-}
-
-// Reads each article just once. That takes far more memory, but works while articles are changing.
-fn pack_from_memory(top: io.Folder, to: Path, limit: PackLimit, effort: u16) -> Report {
-  (articles, skipped) = when_settled(() => read_all(top))
-  report = save(Collection.of(articles, limit), effort, to) catch Changed(_) {
-    panic("articles in memory can't change")
-  }
-
-  warn_of(skipped)
-  report
 }
 
 // Packing to /dev/null only measures. No other device will do, since it couldn't be read back.
@@ -67,35 +46,6 @@ fn save(collection: Collection, effort: u16, to: Path) -> Report {
   packing.save(collection, effort, to) catch io.Error { reason: :invalid, .. } {
     fail ArchiveNotAFile {}
   }
-}
-
-// Returns the articles, and the names that were skipped.
-fn read_all(top: io.Folder) -> (List<Article>, List<Text>) {
-  Listing { articles, skipped } = take Listing.of(top)
-  held = cores.map(articles, listed => {
-    Article { name: listed.name, contents: top.read(listed.name) }
-  })
-
-  (held, skipped)
-}
-
-fn warn_of(skipped: [Text]) {
-  for name in skipped { Log.line("skipped {name}, which isn't a regular file") }
-}
-
-// How many times the folder may be found to have changed, before pack gives up.
-const max_restarts = 20
-
-// Calls `attempt` again whenever something in the folder is renamed, removed or rewritten under it.
-inline fn when_settled<T: Owned>(attempt: fn() -> T fails io.Error) -> T {
-  for _ in 0..max_restarts {
-    return attempt() catch e {
-      if listing.is_change(e) { continue }
-      fail e
-    }
-  }
-
-  attempt()
 }
 
 pub fn show(from: Path, name: Str) {

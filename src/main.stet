@@ -1,10 +1,12 @@
 // The command line, and what each kind of failure prints.
 import cli
 import io
+import printf
 import settings
 import system
 import ./commands
 import ./damage { Damage }
+import ./listing { Changed }
 import ./packing
 import ./pieces { PackLimit }
 import ./search/terms
@@ -89,6 +91,7 @@ fn main() -> u8 {
       commands.ArchiveInFolder(_) =>
         report(2, "the archive can't be inside the folder that it packs")
       commands.ArchiveNotAFile(_) => report(2, "the archive has to be a regular file, or /dev/null")
+      Changed(changed) => refuse(changed.path, "changed while it was being packed")
       packing.Unfaithful(_) => report(2, "the new archive doesn't read back, so it wasn't saved")
       io.Error(e) => report(2, "{e}")
       commands.CantUnpack(e) => report(2, "can't unpack into \"{e.folder}\": {e.reason}")
@@ -100,4 +103,10 @@ fn main() -> u8 {
 
 fn report(exit_code: u8, message: Str) -> u8 {
   io.report(exit_code, "together: {system.unquoted_line(message)}")
+}
+
+// Unlike `report`, this doesn't cut a long path short, and so lose the reason after it.
+fn refuse(path: Str, reason: Str) -> u8 {
+  io.print_error("together: \"{printf.replace_control_chars(path)}\" {reason}")
+  2
 }

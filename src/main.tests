@@ -7,6 +7,7 @@ import server/scenarios {
   remove_file, run_command, write_file,
 }
 import sim
+import system
 import tasks
 import ./collections
 import ./samples
@@ -369,6 +370,11 @@ type Edit =
   | file_to_link
   | file_to_folder
   | folder_to_file
+  | fill_empty
+  | add_folder
+  | add_and_remove
+  | same_again
+  | put_time_back
 
 fn Edit.apply(self) {
   match self {
@@ -392,6 +398,18 @@ fn Edit.apply(self) {
       io.remove_tree("in/animals")
       write_file("in/animals", "none")
     }
+    :fill_empty => io.open_to_write("in/empty").add("full")
+    :add_folder => io.make_folders("in/zoo")
+    :add_and_remove => {
+      io.save("in/animals/vole", "small")
+      io.remove("in/animals/vole")
+    }
+    :same_again => io.save("in/mars", mars)
+    :put_time_back => {
+      was = io.open("in/mars").stat().modified
+      io.open_to_write("in/mars").write_at(0, mars)
+      file_details.set_times("in/mars", was, was)
+    }
   }
 }
 
@@ -402,24 +420,84 @@ fn articles_in(folder: Path) -> List<(Text, Text)> {
 
 const most_operations = 120
 
-test "whenever the folder changes, the archive has it as it was before or after" with scenarios {
+test "whenever the folder changes, pack saves it as it was before or after, or not at all"
+    with scenarios {
   with_archive(() => {
-    before = articles_in("in")
-    operation = each(1..=most_operations)
     change = each(Edit.all)
+    packed = expect_no_loss("in", () => change.apply())
+    if packed.exit_code != 0 { return }
+    is_skipped = change is :file_to_link and not io.exists("out/mars")
+    expect packed.stderr
+      == if is_skipped { "skipped mars, which isn't a regular file\n" } else { "" }
+  })
+}
+
+// Makes a change as soon as pack has a draft, which is between its two readings of the articles.
+fn pack_with_change_midway(folder: Str, change: concurrent fn()) -> CommandResult {
+  var operation = 0
+  loop {
+    operation += 1
+    write_file("shelf/all", "the old archive")
     (packed, changed) = sim.pause_at_file_operation(
       operation,
       1m,
-      () => run_command("pack in all -b 200"),
-      _ => change.apply(),
+      () => run_command("pack {folder} shelf/all -b 200"),
+      _ => {
+        has_draft = io.list_names("shelf").size > 1
+        if has_draft { change() }
+        has_draft
+      },
     )
 
-    if operation == most_operations { expect changed is none }  // So no moment was left out.
-    expect packed.exit_code == 0 and run_command("unpack all out").exit_code == 0
-    expect [before, articles_in("in")].has(articles_in("out"))
-    is_skipped = change is :file_to_link and articles_in("out") != before
-    expect packed.stderr
-      == if is_skipped { "skipped mars, which isn't a regular file\n" } else { "" }
+    if changed == false { continue }
+    expect changed == true and io.list_names("shelf") == ["all"]
+    expect (read_file_bytes("shelf/all") == "the old archive".bytes) == (packed.exit_code != 0)
+    return packed
+  }
+}
+
+fn changed_at(path: Str) -> CommandResult {
+  failure(2, "\"{path}\" changed while it was being packed")
+}
+
+table named_for(change: Edit) -> Str {
+  :rename or :move_down or :file_to_link or :file_to_folder => "in/mars"
+  :move_up or :rewrite or :rename_folder or :folder_to_file => "in/animals/otter"
+  :rename_empty                 => "in/animals/empty"
+  :add                          => "in/animals/vole"
+  :remove or :fill_empty        => "in/empty"
+  :add_folder                   => "in/zoo"
+  :add_and_remove               => "in/animals"
+  :same_again or :put_time_back => "in/mars"
+}
+
+test "pack names what has changed, and saves nothing" with scenarios {
+  with_archive(() => {
+    change = each(Edit.all)
+    expect pack_with_change_midway("in", () => change.apply()) == changed_at(named_for(change))
+  })
+}
+
+test "pack saves nothing if its path no longer leads to the folder" with scenarios {
+  with_archive(() => {
+    file_details.make_symlink("in", "link")
+    file_details.make_symlink(each("other", "nowhere", "link"), "next")
+    expect pack_with_change_midway("link", () => io.rename("next", "link")) == changed_at("link")
+  })
+}
+
+test "a folder hasn't changed if it's only read, linked to, or has new neighbors" with scenarios {
+  with_archive(() => {
+    future = system.FileTime.from_seconds(1 << 33)
+    file_details.set_times("in/mars", future, future)
+    packed = pack_with_change_midway("in", () => {
+      _ = articles_in("in")
+      file_details.make_hard_link("in/mars", "backup")
+      io.save("inn", "next door")
+    })
+
+    expect packed is CommandResult { exit_code: 0, stderr: "", .. }
+    expect io.read("shelf/all") == io.read("all")
   })
 }
 
@@ -442,7 +520,7 @@ fn expect_one_of(states: [List<(Text, Text)>], folder: Str, packed: CommandResul
 }
 
 // Makes a change just before one of pack's file operations, and tries each of them.
-fn expect_no_loss(folder: Path, change: concurrent fn()) {
+fn expect_no_loss(folder: Path, change: concurrent fn()) -> CommandResult {
   var states: List<List<(Text, Text)>> = [articles_in(folder)]
   write_file("all", "the old archive")
   operation = each(1..=most_operations)
@@ -457,6 +535,7 @@ fn expect_no_loss(folder: Path, change: concurrent fn()) {
   if changed is none { expect packed.exit_code == 0 }
   if io.exists(folder) { states.push(articles_in(folder)) }
   expect_one_of(states, folder.display(), packed)
+  packed
 }
 
 test "a folder that's removed or swapped for a new edition isn't packed as an empty one"
@@ -464,7 +543,7 @@ test "a folder that's removed or swapped for a new edition isn't packed as an em
   with_archive(() => {
     file_details.make_symlink("in", "link")
     file_details.make_symlink("other", "next")
-    match each(0..3) {
+    _ = match each(0..3) {
       0 => expect_no_loss("in", () => io.remove_tree("in"))
       1 => expect_no_loss("in", () => {
         io.rename("in", "old")
@@ -482,7 +561,7 @@ test "a folder that's removed or swapped for a new edition isn't packed as an em
 test "a renamed article isn't lost when one of the same size takes its name" with scenarios {
   with_archive(() => {
     io.save("in/timetable", "Timetable for 2026")
-    expect_no_loss("in", () => {
+    _ = expect_no_loss("in", () => {
       io.rename("in/timetable", "in/timetable-2026")
       io.save("in/timetable", "Timetable for 2027")
     })

@@ -3,7 +3,7 @@ import cores
 import io
 import system { Disk }
 import ./archive { Finished }
-import ./collections { Changed, Collection }
+import ./collections { Collection }
 import ./drafts
 import ./frames { Sink, Source }
 import ./grouping/fingerprints { Index, PrintTable, Prints }
@@ -66,6 +66,7 @@ pub fn pack(collection: Collection, effort: u16) -> (List<u8>, Report) {
   })
 
   planned.verify(:memory(file))
+  collection.confirm_unchanged()
   (file, last_report)
 }
 
@@ -123,6 +124,10 @@ fn Packer.save(self, to: Path) -> Report {
   claim before Packer.write(_, _) { verifying.reads_back never called }
   claim never uses files except [files.read, drafts.save, Packer.write]
 
+  // Nor does it take that name until the folder is found unchanged, after the last reading.
+  claim before Disk.publish(_, _, _) { last Collection.confirm_unchanged returned _ }
+  claim before Packer.write(_, _) { Collection.confirm_unchanged never called }
+
   var saved: Report? = none
 
   // allow(unused-provider): the provider only has to see std make the draft.
@@ -133,7 +138,10 @@ fn Packer.save(self, to: Path) -> Report {
       file = sink.into_file()
       saved = report
     },
-    draft => @verify(:draft(draft)),
+    draft => {
+      @verify(:draft(draft))
+      @collection.confirm_unchanged()
+    },
   )
 
   saved else panic("a save calls its function")
@@ -173,7 +181,7 @@ fn Packer.write(self, take sink: Sink) -> (Sink, Report) {
   }
 
   // These are the blocks that the survey measured, unless an article changed and kept its checksum.
-  if @gathered is not none and totals.before != @alphabetical { fail Changed {} }
+  if @gathered is not none and totals.before != @alphabetical { fail @collection.changed("") }
 
   filled = writer.finish(Table.of(@collection.catalog))
   table_size = filled.size() - totals.after.file_size
@@ -253,7 +261,7 @@ fn Packer.pack_batch(self, batch: Batch, prints: [Prints]) -> Packed {
 
   bytes = @collection.read(batch.blocks.flatten())
   groups = @collection.catalog.pieces_in(batch.blocks, bytes)
-  if groups.any(members => members.any(piece => @has_changed(piece))) { fail Changed {} }
+  for members in groups { @compare_with_survey(members) }
 
   var layout = Layout.of(groups, @collection.catalog.limit)
   prove every id: u32 {
@@ -275,8 +283,14 @@ fn Packer.pack_batch(self, batch: Batch, prints: [Prints]) -> Packed {
   Packed { batch: proof_only(batch), blocks: archive.finished_blocks(layout), totals }
 }
 
-fn Packer.has_changed(self, piece: Piece) -> Bool {
-  pieces.checksum(piece.bytes) != @checksums[piece.id]
+// This notices edits that leave a file's stamp as it was, as those through a mapping can.
+fn Packer.compare_with_survey(self, members: [Piece]) {
+  catalog = @collection.catalog
+  for piece in members {
+    if pieces.checksum(piece.bytes) != @checksums[piece.id] {
+      fail @collection.changed(catalog.articles[catalog.spans[piece.id].article].name)
+    }
+  }
 }
 
 // Trying a change costs as much as packing two blocks, so it has to promise a fair share of one.

@@ -1,7 +1,7 @@
 import io
 import system { FakeDisk }
 import ./coder/coder
-import ./listing { Listing }
+import ./listing { Changed, Listing }
 import ./collections { Article }
 import ./pieces { Limit }
 import ./samples { articles_of, interleaved, passage }
@@ -90,23 +90,23 @@ fn short_and_long() -> List<Article> {
 
 test "a folder packs to the same bytes as its articles in memory"
     with Fs, Disk, FileInfo, FileControl = disk_with(short_and_long()) {
-  top = io.Folder.open_to_read("in")
+  listed = Listing.of("in")
   articles = short_and_long()
   limit = each(7, 100, 1000)
-  report = save(Collection.in_folder(top, Listing.of(top).articles, limit), 4, "all")
+  report = save(Collection.in_folder(listed, limit), 4, "all")
   expect (io.read("all"), report) == pack(Collection.of(articles, limit), 4)
 }
 
 test "an article that changes between its two readings is noticed"
     with Fs, Disk, FileInfo, FileControl = disk_with(short_and_long()) {
-  top = io.Folder.open_to_read("in")
-  collection = Collection.in_folder(top, Listing.of(top).articles, 100)
+  listed = Listing.of("in")
+  collection = Collection.in_folder(listed, 100)
   packer = Packer.new(collection, 4)
   article = collection.catalog.articles[each(0, 1)]
   path: Path = "in/{article.name}"
   io.save(path, passage(2, article.size + each(-1, 0, 1)))
   if each(false, true) { io.remove(path) }
-  expect packer.write(:memory([])) fails Changed(_)
+  expect packer.write(:memory([])) fails Changed { path: "in/{article.name}" }
 }
 
 test "an archive that doesn't read back from the disk isn't saved"

@@ -29,11 +29,16 @@ for cores in 1 3; do
   cmp all again
 done
 
-# An article that's replaced over and over meanwhile is stored as it was at one moment.
-(for version in $(seq 200); do seq "$version" > draft && mv draft in/article-1.txt; done) &
+# If an article is replaced over and over meanwhile, pack names it and keeps the old archive.
+(for version in $(seq 20000); do
+  [ ! -e stop ] || break
+  seq "$version" > draft && mv draft in/article-1.txt
+done) &
 until [ "$(head -n 1 in/article-1.txt)" = 1 ]; do :; done
-"$PROGRAM" pack in changing > /dev/null
+status=0
+"$PROGRAM" pack in again 2> said || status=$?
+touch stop
 wait
-"$PROGRAM" check changing
-"$PROGRAM" show changing article-1.txt > shown
-seq "$(tail -n 1 shown)" | cmp - shown
+[ "$status" = 2 ]
+[ "$(cat said)" = 'together: "in/article-1.txt" changed while it was being packed' ]
+cmp all again

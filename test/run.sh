@@ -40,6 +40,13 @@ diff -r in out
 "$PROGRAM" unpack none still-nothing
 diff -r nothing still-nothing
 
+# These files all claim to fill a page, which doesn't mean that they've changed.
+settings=/sys/module/printk/parameters
+if cat "$settings"/* > /dev/null 2>&1; then
+  "$PROGRAM" pack "$settings" kernel > /dev/null
+  [ "$("$PROGRAM" show kernel time)" = "$(cat "$settings/time")" ]
+fi
+
 "$PROGRAM" pack in /dev/null | grep -q 'smaller than alphabetical'
 
 # A stream can't be read back, and the report or a warning would end up in the archive.
