@@ -17,27 +17,18 @@ pub type Listing { path: Path, pub readonly top: io.Folder, seen: List<Seen> }
 
 data Seen { name: Text, stamp: Stamp }
 
-// How many names a core looks up before it asks for more work.
-const batch_size = 256
+// How many names, or folders to list, a core takes before it asks for more work.
+const names_per_batch = 256
+const folders_per_batch = 8
 
 pub fn Listing.of(path: Path) -> Listing {
   top = io.Folder.open_to_read(path)
-  var seen = List<Seen>()
-  names = names_below(top)
-  seen.reserve_exact(names.size)
-  for part in take cores.map(names.chunks(batch_size).list(), batch => look_up(top, batch)) {
-    seen.append(part)
-  }
-
+  seen = walk(top) catch e { fail_to_read(e) }
   Listing { path, top, seen }
 }
 
-fn look_up(top: io.Folder, names: [Text]) -> List<Seen> {
-  names.map(name => Seen { name, stamp: Stamp.of(top, name) })
-}
-
 pub fn Listing.articles(self) -> List<Listed> {
-  cores.map(@seen.chunks(batch_size).list(), batch => articles_among(@top, batch)).flatten()
+  cores.map(@seen.chunks(names_per_batch).list(), batch => articles_among(@top, batch)).flatten()
 }
 
 fn articles_among(top: io.Folder, batch: [Seen]) -> List<Listed> {
@@ -63,9 +54,8 @@ pub fn Listing.skipped(self) -> List<Text> {
 
 // Fails unless everything is still as it was listed, and so has been all the time in between.
 pub fn Listing.confirm_unchanged(self) {
-  // A walk can miss a file that's being moved. Either this one finds it, or it has moved again,
-  // which shows in a folder's stamp. So the stamps have to come second.
-  if (@added_or_removed() else @touched()) is some(name) { fail Changed.at(@top, name) }
+  now = walk(@top) catch e { fail_to_read(e) }
+  if difference(@seen, now) is some(name) { fail Changed.at(@top, name) }
 
   // The folder was reached by this path, so the path has changed if it can't be followed now.
   reached = io.stat(@path) catch io.Error { reason: :denied | :invalid, .. } { none }
@@ -74,27 +64,28 @@ pub fn Listing.confirm_unchanged(self) {
   }
 }
 
-fn Listing.added_or_removed(self) -> Text? {
-  names = names_below(@top)
-  for at, seen in @seen {
-    name = names.get(at) else return seen.name
-    if name != seen.name {
-      return if name < seen.name { name } else { seen.name }
+// Names something that was added or removed. Failing that, it names the last whose stamp differs,
+// which is a file sooner than the folder that it's in.
+fn difference(before: [Seen], now: [Seen]) -> Text? {
+  claim (result is none)
+    == (before.size == now.size and every at, was in before {
+      was.name == now[at].name and was.stamp.matches(now[at].stamp)
+    })
+
+  // What's the same as it was is never said to have changed.
+  claim if before == now { result is none }
+
+  var touched: Text? = none
+  for at, was in before {
+    seen = now.get(at) else return was.name
+    if seen.name != was.name {
+      return if seen.name < was.name { seen.name } else { was.name }
     }
+
+    if not was.stamp.matches(seen.stamp) { touched = was.name }
   }
 
-  copy try names.get(@seen.size)
-}
-
-// Returns the last name whose stamp has changed. That's a file, sooner than the folder it's in.
-fn Listing.touched(self) -> Text? {
-  found = cores.map(@seen.chunks(batch_size).list(), batch => {
-    batch
-      .last_where(seen => not seen.stamp.matches(Stamp.of(@top, seen.name)))
-      .map(seen => copy seen.name)
-  })
-
-  copy try found.last_where(name => name is not none)
+  if now.size > before.size { now[before.size].name } else { touched }
 }
 
 pub fn Changed.at(top: io.Folder, name: Str) -> Changed { Changed { path: top.name_of(name) } }
@@ -122,10 +113,9 @@ type Stamp {
   is_size_doubtful: Bool,
 }
 
-fn Stamp.of(top: io.Folder, name: Str) -> Stamp {
-  found = file_details.metadata_in(top, name) catch e { fail_to_read(e) }
+fn Stamp.of(folder: io.Folder, name: Str) -> Stamp {
   unix.Metadata { kind, device, inode, size, modified, changed, links, blocks, block_size, .. } =
-    found else fail Changed.at(top, name)
+    file_details.metadata_in(folder, name) else fail folder.error(name, :missing)
   is_size_doubtful = size == 0 or (blocks == 0 and size <= block_size)
   Stamp { kind, identity: (device, inode), size, modified, changed, links, is_size_doubtful }
 }
@@ -142,29 +132,62 @@ fn Stamp.matches(self, now: Stamp) -> Bool {
   }
 }
 
-// Returns the path of everything, in order, from the empty one of the folder itself.
-fn names_below(top: io.Folder) -> List<Text> {
-  var names: List<Text> = [""], waiting: List<Text> = [""]
-  while waiting.pop() is some(path) {
-    entries = (if path.is_empty() {
-      entries_of(top)
-    } else {
-      entries_of(top.subfolder(path))
-    }) catch e {
-      fail_to_read(e)
-    }
-
-    for entry in entries {
-      name = if path.is_empty() { entry.text() } else { "{path}/{entry.text()}" }
-      kind = if entry.kind is :unknown { Stamp.of(top, name).kind } else { entry.kind }
-      if kind is :folder { waiting.push(name) }
-      names.push(name)
-    }
+// Returns everything in the order of its path, from the empty one of the folder itself. A walk can
+// miss a file that's being moved. But each folder is stamped before it's read, so that shows later.
+fn walk(top: io.Folder) -> List<Seen> {
+  var all: List<Seen> = [Seen { name: "", stamp: Stamp.of(top, "") }], done = 0
+  while done < all.size {
+    folders = all[done..].filter(seen => seen.stamp.kind is :folder)
+    done = all.size
+    add_level(top, folders, edit all)
   }
 
-  parallel.sort_owned(edit names, (one, other) => one < other)
-  names.dedup()
-  names
+  parallel.sort_owned(edit all, (one, other) => one.name < other.name)
+
+  // A name can be read twice if it's replaced meanwhile.
+  all.dedup_by(seen => seen.name[..])
+  all
+}
+
+// Adds what's directly in these folders.
+fn add_level(top: io.Folder, folders: [Seen], edit all: List<Seen>) {
+  var unstamped = List<Text>()
+  parts = cores.map(folders.chunks(folders_per_batch).list(), batch => Contents.of(top, batch))
+  all.reserve(parts.sum(part => part.seen.size + part.unstamped.size))
+  for part in take parts {
+    all.append(part.seen)
+    unstamped.append(part.unstamped)
+  }
+
+  rest = cores.map(unstamped.chunks(names_per_batch).list(), batch => {
+    batch.map(name => Seen { name, stamp: Stamp.of(top, name) })
+  })
+
+  for part in take rest { all.append(part) }
+}
+
+// A name is quickest to stamp while its folder is open. But most of a large folder's are left, for
+// all the cores to share.
+data Contents { seen: List<Seen> = [], unstamped: List<Text> = [] }
+
+fn Contents.of(top: io.Folder, folders: [Seen]) -> Contents {
+  var found = Contents {}
+  for Seen { name, .. } in folders {
+    if name.is_empty() { found.add(top, "") } else { found.add(top.subfolder(name), "{name}/") }
+  }
+
+  found
+}
+
+fn Contents.add(edit self, folder: io.Folder, prefix: Str) {
+  for at, entry in entries_of(folder) {
+    name = entry.text()
+    if at < names_per_batch {
+      @seen.push(Seen { name: prefix + name, stamp: Stamp.of(folder, name) })
+    } else {
+      @unstamped.push(prefix + name)
+    }
+  }
 }
 
 fn entries_of(folder: io.Folder) -> List<unix.Entry> {
