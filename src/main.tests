@@ -640,6 +640,71 @@ test "however often the folder changes, pack saves it as it was at one moment, o
   })
 }
 
+fn refused_name(path: Str) -> CommandResult {
+  failure(
+    2,
+    "\"{path}\" can't be packed, since part of its path starts with .partial-tree-of-: remove or rename it",
+  )
+}
+
+test "pack refuses what an interrupted unpack leaves, and saves nothing" with scenarios {
+  with_archive(() => {
+    write_file("all", decoded(wide_archive))
+    (path, text) = each(("in/.partial-tree-of-x/a", "hi\n"), ("in/sky/deep/.Partial-Tree-of-b", ""))
+    write_file(path, text)
+    for to in ["all", "new", "/dev/null"] {
+      expect run_command("pack in {to}") == refused_name(path)
+    }
+
+    expect run_command("show all mars") == CommandResult { stdout: "Mars is small!\n" }
+    expect not io.exists("new")
+  })
+}
+
+test "names that only look like those are packed and unpacked" with scenarios {
+  with_archive(() => {
+    write_file("trees/.partial-tree", "Oak\n")
+    write_file("trees/partial-tree-of-life", "Elm\n")
+    write_file("trees/x.partial-tree-of-y/a", "Ash\n")
+    io.make_folders("trees/.partial-tree-of-nothing")
+    expect run_command("pack trees all") == printed([
+      "3 articles, 12 bytes, in blocks of at most 65,536 bytes",
+      "  grouping            blocks   archive bytes",
+      "  alphabetical             1             168",
+      "  by fingerprints          1             168",
+      "  after moves              1             168",
+      "moves and swaps: 0 tried, 0 kept",
+      "0 bytes (0.0%) smaller than alphabetical",
+    ])
+    expect run_command("unpack all out") == CommandResult {}
+    expect articles_in("out") == articles_in("trees")
+  })
+}
+
+// This is of the second version, and has the articles ".partial-tree-of-old/a" and "Mars".
+const partial_archive = "VE9HRVRIUjJ4AAAAAAAAAAMAAAAAAAAAAEhhbGYgb2YgYU1hcnMgaXMgcnVzdHku"
+  + "ClbvrL0fABYucGFydGlhbC10cmVlLW9mLW9sZC9hCQRNYXJzDwAkBzfIhUACFi5w"
+  + "YXJ0aWFsLXRyZWUtb2Ytb2xkL2ElzpQOGAAAAAAAAAA1AAAAAAAAAFsAAAAAAAAA"
+  + "eAAAAAAAAAA="
+
+fn not_unpacked(name: Str) -> Text {
+  "together: left out \"{name}\", since part of its path starts with .partial-tree-of-\n"
+}
+
+test "unpack leaves such an article out of an earlier archive, and keeps the others"
+    with scenarios {
+  with_archive(() => {
+    write_file("old", decoded(partial_archive))
+    expect run_command("unpack old out")
+      == CommandResult { exit_code: 2, stderr: not_unpacked(".partial-tree-of-old/a") }
+    expect io.list_names("out") == ["Mars"] and read_file("out/Mars") == "Mars is rusty.\n"
+    expect run_command("pack out again").stdout.starts_with("1 article, 15 bytes")
+    expect run_command("show old .partial-tree-of-old/a") == CommandResult { stdout: "Half of a" }
+    expect run_command("check old") == printed(["no damage in 2 articles"])
+    expect run_command("search old half") == printed(["1\t.partial-tree-of-old/a\tHalf of a"])
+  })
+}
+
 test "pack refuses a link to a new name among the articles" with scenarios {
   with_archive(() => {
     file_details.make_symlink("in/new", "link")
