@@ -2,6 +2,7 @@
 import codec
 import file_details
 import io
+import printf
 import server/scenarios {
   CommandResult, check_all_or_nothing, check_concurrent, main_host, read_file, read_file_bytes,
   remove_file, run_command, write_file,
@@ -702,6 +703,56 @@ test "unpack leaves such an article out of an earlier archive, and keeps the oth
     expect run_command("show old .partial-tree-of-old/a") == CommandResult { stdout: "Half of a" }
     expect run_command("check old") == printed(["no damage in 2 articles"])
     expect run_command("search old half") == printed(["1\t.partial-tree-of-old/a\tHalf of a"])
+  })
+}
+
+table Scrap | text: Str {
+  partial   | ".partial-"
+  tree      | "tree-of"
+  dash      | "-"
+  whole     | ".partial-tree-of-"
+  capitals  | ".PARTIAL-Tree-oF-"
+  dotless   | ".part\u{131}al-tree-of-"
+  folder    | "x/"
+  dots      | ".."
+  git       | ".git"
+  drive     | "C:\\"
+  control   | "\n\u{1b}"
+  unseen    | " \u{200c}"
+}
+
+type Scraps = List<Scrap> where it.size <= 6
+
+test "whatever the names, pack refuses just those that unpack would leave out" (drawn: List<Scraps>)
+    with scenarios {
+  var names = List.filled_by(drawn.size, at => drawn[at].map(scrap => scrap.text).join("") + "{at}")
+  names.sort()
+  reserved = names.filter(name => "/{name.lower_ascii()}".contains("/.partial-tree-of-"))
+  shown = reserved.map(name => printf.replace_control_chars(name))
+  articles = names.map(name => collections.Article { name, contents: name.bytes })
+  with_archive(() => {
+    io.make_folders("odd")
+    for name in names { write_file("odd/{name}", name) }
+    packed = run_command("pack odd all")
+    if shown.first() is some(name) {
+      expect packed == refused_name("odd/{name}")
+
+      // An earlier version would have saved it.
+      write_file(
+        "all",
+        samples.write_archive(articles, samples.in_order(samples.cut_all(articles, 200), 200)),
+      )
+    } else {
+      expect packed.exit_code == 0
+    }
+
+    expect run_command("unpack all out") == CommandResult {
+      exit_code: packed.exit_code,
+      stderr: shown.map(name => not_unpacked(name)).join(""),
+    }
+
+    expect articles_in("out")
+      == names.filter(name => not reserved.has(name)).map(name => (copy name, copy name))
   })
 }
 
