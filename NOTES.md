@@ -22,6 +22,7 @@
 16. Which article `show` opens doesn't depend on the block size, the grouping, the format or the cores.
 17. A new archive holds the folder just as it was at one moment. Otherwise `pack` fails, and leaves the old archive as it was.
 18. A folder that nothing changes is never said to have changed.
+19. `pack` never saves an archive that `unpack` refuses for an article's name.
 
 ## Other rules that a user would notice
 - An article is a regular file anywhere below the folder, with any bytes in it. Its name is its path below that folder.
@@ -39,6 +40,8 @@
 - `pack` writes only to a regular file, and refuses a pipe or a device such as /dev/stdout. The exception is /dev/null, for which it just prints the report.
 - If a new archive doesn't read back, `pack` says so, exits with 2 and leaves the old file as it was.
 - `unpack` refuses a folder that exists, and leaves nothing if it fails. If it's interrupted, it leaves a hidden folder, `.partial-tree-of-NAME`, until it's run again.
+- `pack` refuses, with 2 and saving nothing, if any part of an article's path starts with `.partial-tree-of-`, in any ASCII case. It names the first such path, and says to remove or rename it. A link or an empty folder of that name is no article, so it doesn't count.
+- From an archive that has such articles, `unpack` writes and keeps all the others. It then names each one that it left out, in `list`'s order, and exits with 2. It doesn't read a block that only they are in.
 - A damaged block spoils only its own articles. `show` prints a long article block by block, so it may print the start of one before it reports damage.
 - `show` checks a block's whole checksum, but unpacks it only as far as the article goes. So only `check` and `unpack` notice a block that's been forged past that point, with a checksum to match.
 - The size limit is for blocks. A page of the lookup table has up to 256 names, whatever the limit.

@@ -13,6 +13,7 @@ import ./listing { Listing }
 import ./packing
 import ./pieces { PackLimit }
 import ./reports { Report }
+import ./reserved { is_reserved }
 import ./search/searching { Results }
 import ./search/terms { Terms }
 import ./search/words
@@ -23,18 +24,31 @@ pub data NoMatch {}
 pub data LeftOut {}
 pub data ArchiveInFolder {}
 pub data ArchiveNotAFile {}
+pub data ReservedName { path: Text }
+pub data PartlyUnpacked { left_out: List<Text> }
 pub data CantUnpack { folder: Text, reason: Text }
 
 pub fn pack(folder: Path, to: Path, limit: PackLimit, effort: u16) {
   // Every archive is saved by packing.save, which first reads it back from the finished file.
   claim never uses files except [files.read, packing.save, Writer.add, Writer.rewrite]
 
+  // It saves no article that unpack would leave out.
+  claim before packing.save(saved, _, _) {
+    every article in saved.catalog.articles { not is_reserved(article.name) }
+  }
+
   // It could replace an article, and the next run would take it for one. A save follows a link even
   // to a name that doesn't exist yet, which is_within wouldn't.
   if io.is_within(file_details.resolve_link(to), folder) { fail ArchiveInFolder {} }
 
   listed = Listing.of(folder)
-  report = save(Collection.in_folder(listed, limit), effort, to)
+  collection = Collection.in_folder(listed, limit)
+  if collection.catalog.articles.first_where(article => is_reserved(article.name))
+      is some(refused) {
+    fail ReservedName { path: listed.top.name_of(refused.name) }
+  }
+
+  report = save(collection, effort, to)
   for name in listed.skipped() { Log.line("skipped {name}, which isn't a regular file") }
   print(report.text())
 }
@@ -141,11 +155,15 @@ pub fn unpack(from: Path, folder: Path) {
   entries = reader.entries_by_block()
   file_trees.save_tree_with(folder, tree_options, (edit tree) => {
     for entry in entries {
+      if is_reserved(entry.name) { continue }
       tree.add_file(entry.name, add => reader.read_next(entry, add))
     }
   }) catch error.Error(e) {
     fail CantUnpack { folder: "{folder}", reason: "{e}" }
   }
+
+  left_out = entries.filter(entry => is_reserved(entry.name)).map(entry => copy entry.name)
+  if not left_out.is_empty() { fail PartlyUnpacked { left_out: left_out.sorted() } }
 }
 
 pub fn check(from: Path) {

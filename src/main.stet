@@ -9,6 +9,7 @@ import ./damage { Damage }
 import ./listing { Changed }
 import ./packing
 import ./pieces { PackLimit }
+import ./reserved
 import ./search/terms
 
 // Packs similar articles together in small blocks, so that any one of them opens quickly.
@@ -82,6 +83,8 @@ fn run_arguments() -> u8 {
 
 fn is_operand(argument: Str) -> Bool { not argument.is_empty() and not argument.starts_with("-") }
 
+const since_reserved = "since part of its path starts with {reserved.prefix}"
+
 fn main() -> u8 {
   run_arguments() catch failure {
     match failure {
@@ -91,7 +94,13 @@ fn main() -> u8 {
       commands.ArchiveInFolder(_) =>
         report(2, "the archive can't be inside the folder that it packs")
       commands.ArchiveNotAFile(_) => report(2, "the archive has to be a regular file, or /dev/null")
-      Changed(changed) => refuse(changed.path, "changed while it was being packed")
+      Changed(changed) =>
+        report_whole(2, ["{quoted(changed.path)} changed while it was being packed"])
+      commands.ReservedName(refused) => report_whole(2, [
+        "{quoted(refused.path)} can't be packed, {since_reserved}: remove or rename it",
+      ])
+      commands.PartlyUnpacked(partly) =>
+        report_whole(2, partly.left_out.map(name => "left out {quoted(name)}, {since_reserved}"))
       packing.Unfaithful(_) => report(2, "the new archive doesn't read back, so it wasn't saved")
       io.Error(e) => report(2, "{e}")
       commands.CantUnpack(e) => report(2, "can't unpack into \"{e.folder}\": {e.reason}")
@@ -106,7 +115,9 @@ fn report(exit_code: u8, message: Str) -> u8 {
 }
 
 // Unlike `report`, this doesn't cut a long path short, and so lose the reason after it.
-fn refuse(path: Str, reason: Str) -> u8 {
-  io.print_error("together: \"{printf.replace_control_chars(path)}\" {reason}")
-  2
+fn report_whole(exit_code: u8, messages: [Text]) -> u8 {
+  for message in messages { io.print_error("together: {message}") }
+  exit_code
 }
+
+fn quoted(path: Str) -> Text { "\"{printf.replace_control_chars(path)}\"" }
