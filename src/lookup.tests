@@ -1,3 +1,4 @@
+import random
 import ./samples { write_table }
 
 // Makes entries of these sizes, whose places depend on the seed.
@@ -47,4 +48,12 @@ test "a block's number has to be below the count of pieces" {
   names = write_names([Listed { name: "a", size: 3 }])
   page = names + directory.write_places([Place { block: 1, offset: 0 }])
   expect directory.read_page(:second, page) fails :bad_table
+}
+
+test "a page of over 64K packs to the bytes that it always has" {
+  var rng = random.new(1)
+  folder = List.filled_by(300, _ => u8('0' + rng.below(2))).utf8_lossy()
+  articles =
+    List.filled_by(articles_per_page, at => Listed { name: "{folder}/{at.zero_pad(3)}", size: 1 })
+  expect pieces.checksum(write_names(articles)) == 3729200023
 }

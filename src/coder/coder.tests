@@ -1,3 +1,4 @@
+import crc
 import random
 import ./format { bucketed, extra_bits, first_in }
 import ./v1/packer
@@ -164,6 +165,26 @@ test "blocks that are tiny, random, all alike, or repeated from far back" {
   expect pack(noise).size == noise.size + 1
   expect pack(noise + noise).size < noise.size + 300
   expect pack(List.filled(100_000, u8(7))).size < 40
+}
+
+// With few symbols, every five bytes have been seen lately, which hides the copy as distance does.
+test "a copy in a large block takes next to no room, whatever it's made of" (seed: u32) {
+  set_time_limit(120s)
+  var rng = random.new(seed)
+  symbols = 2 << rng.below(8)
+  start = List.filled_by(65_536 + rng.below(30_000), _ => u8(rng.below(symbols)))
+  from = rng.below(start.size - 1000)
+  block = start + start[from..from + 1000 + rng.below(start.size - from - 999)]
+  packed = pack(block)
+  expect packed.size <= packed_size(start) + packed_size(start) / 1000 + 32
+  expect unpack(packed, block.size) == block
+}
+
+// Only a search for far repeats would find this one.
+test "a block of 64K packs to the bytes that it always has" {
+  var rng = random.new(1)
+  half = List.filled_by(32_768, _ => u8(rng.below(2)))
+  expect crc.crc32(0, pack(half + half)) == 2364441357
 }
 
 test "a number is its bucket's first plus its extra bits" (number: u32) {
