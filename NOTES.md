@@ -44,6 +44,7 @@
 - From an archive that has such articles, `unpack` writes and keeps all the others. It then names each one that it left out, in `list`'s order, and exits with 2. It doesn't read a block that only they are in.
 - A damaged block spoils only its own articles. `show` prints a long article block by block, so it may print the start of one before it reports damage.
 - `show` checks a block's whole checksum, but unpacks it only as far as the article goes. So only `check` and `unpack` notice a block that's been forged past that point, with a checksum to match.
+- With a size limit of up to 64K, the archive's bytes don't depend on the search for far repeats. Only larger blocks get that search, and the lookup table never does.
 - The size limit is for blocks. A page of the lookup table has up to 256 names, whatever the limit.
 - `list` replaces control characters in names, and bytes that aren't UTF-8.
 - A word starts with a Unicode letter or number, and runs on over letters, numbers and marks. Anything else separates words, even `_`. Each invalid byte is one character, and a separator.

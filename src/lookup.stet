@@ -181,7 +181,8 @@ fn write_names(articles: [Listed]) -> List<u8> {
     leb128.put(edit names, u64(article.size))
   }
 
-  cursor.put_length_prefixed(edit output, coder.pack(names))
+  // Long names can make a page large even among small blocks, whose archives have to stay the same.
+  cursor.put_length_prefixed(edit output, coder.pack(names, :near))
   output
 }
 

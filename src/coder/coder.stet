@@ -4,7 +4,7 @@ import /src/damage { Damage }
 import /src/frames { Version }
 import ./decoding
 import ./encoding { Encoding }
-import ./repeats
+import ./repeats { Reach }
 import ./v1/coder as first_coder
 
 pub const max_size = repeats.max_size
@@ -12,26 +12,26 @@ pub const max_size = repeats.max_size
 // A block this small isn't worth coding, since a header and the streams take as much.
 const too_small = 12
 
-pub fn pack(block: [u8]) -> List<u8> {
+pub fn pack(block: [u8], reach: Reach = :far) -> List<u8> {
   require block.size <= max_size
   claim 1 <= result.size <= block.size + 1
-  claim result.size == packed_size(block)
+  claim result.size == packed_size(block, reach)
   tested claim unpack(result, block.size) == block
 
-  encoding_for(block)?.write() else concat([[0], block])
+  encoding_for(block, reach)?.write() else concat([[0], block])
 }
 
 // Returns the size of what pack would, in less time.
-pub fn packed_size(block: [u8]) -> Size {
+pub fn packed_size(block: [u8], reach: Reach = :far) -> Size {
   require block.size <= max_size
 
-  encoding_for(block)?.size() else (block.size + 1)
+  encoding_for(block, reach)?.size() else (block.size + 1)
 }
 
 // Returns none if the block wouldn't shrink.
-fn encoding_for(block: [u8]) -> Encoding? {
+fn encoding_for(block: [u8], reach: Reach) -> Encoding? {
   if block.size <= too_small { return none }
-  chosen = Encoding.of(block)
+  chosen = Encoding.of(block, reach)
   if chosen.size() <= block.size { chosen } else { none }
 }
 

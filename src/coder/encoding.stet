@@ -2,15 +2,15 @@
 import cursor/low_bits
 import ./format { Header, bucketed, literal_streams, long_count }
 import ./huffman { Code, Counts, symbol_count }
-import ./repeats { Repeat, min_length }
+import ./repeats { Reach, Repeat, min_length }
 
 // Everything that has to be decided about a block. Its packed size follows, without writing it.
 pub type Encoding { found: List<Repeat>, literals: List<u8>, header: Header, head: List<u8> }
 
-pub simd fn Encoding.of(block: [u8]) -> Encoding {
+pub simd fn Encoding.of(block: [u8], reach: Reach) -> Encoding {
   require block.size <= repeats.max_size
 
-  found = repeats.find(block)
+  found = repeats.find(block, reach)
   var literals = List.filled(block.size + 16, u8(0)), literal_count = 0
   var tokens = [u32(0); symbol_count], long_counts = [u32(0); symbol_count]
   var distances = [u32(0); symbol_count], at = 0, last_distance = u32(1)

@@ -1,6 +1,7 @@
 // Finds the parts of a block that repeat something earlier in it. Packing spends most of its time
 // here.
 import masks
+import ./far
 import ./links { Links }
 
 pub const max_size = links.max_size
@@ -23,20 +24,49 @@ pub fn Repeat.end(self) -> Size { Int(@start) + Int(@length) }
 // Where a stretch's search has got to, and where its next candidate goes.
 data Search { at: u32 = 0, end: u32 = 0, next: u32 = 0 }
 
+// Whether to look for far repeats too.
+pub type Reach = near | far
+
+// Links reach across a block of up to this size, so it's never searched for far repeats.
+const max_near_size = 1 << 16
+
 // Returns repeats in order. None of them starts before the last has ended.
-pub fn find(block: [u8]) -> List<Repeat> {
+pub fn find(block: [u8], reach: Reach = :far) -> List<Repeat> {
   require block.size <= max_size
 
   var padded = List<u8>()
   padded.reserve(block.size + links.margin)
   padded.extend(block)
   padded.grow_by(links.margin, 0)
+  near = find_near(padded)
+  if reach is :near or block.size <= max_near_size { return near }
+  merged(padded, near, far.find(padded))
+}
+
+fn merged(padded: [u8], near: [Repeat], long: [Repeat]) -> List<Repeat> {
+  var found = List<Repeat>(), rest = near
+  found.reserve(near.size + long.size)
+  for repeat in long {
+    count = rest.partition_point(other => other.start <= repeat.start)
+    settle(padded, rest[..count], edit found)
+    settle(padded, [repeat], edit found)
+    rest = rest[count..]
+  }
+
+  settle(padded, rest, edit found)
+  found
+}
+
+fn find_near(padded: [u8]) -> List<Repeat> {
+  require links.margin <= padded.size <= max_size + links.margin
+
+  size = padded.size - links.margin
   linked = Links.of(padded)
   var found = List<Repeat>()
-  found.reserve(block.size / 8)
-  stretch_count = min(block.size.ceil_div(stretch_size), search_count)
+  found.reserve(size / 8)
+  stretch_count = min(size.ceil_div(stretch_size), search_count)
   var candidates = List.filled(stretch_count * most_per_stretch, Repeat {}), start = 0
-  while start < block.size {
+  while start < size {
     ends = search(padded, linked.earlier, linked.marks, start, edit candidates)
     for stretch in 0..stretch_count {
       settle(padded, candidates[stretch * most_per_stretch..ends[stretch]], edit found)
@@ -135,7 +165,7 @@ inline fn same_bytes(padded: [u8], source: Size, at: Size) -> Size {
 }
 
 // Counts them as far as the block's end, given that the first `known` are the same.
-inline fn common_length(padded: [u8], source: Size, at: Size, known: Size) -> Size {
+pub inline fn common_length(padded: [u8], source: Size, at: Size, known: Size) -> Size {
   most = max(padded.size - links.margin - at, 0)
   var length = known
   while length < most {

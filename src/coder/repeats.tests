@@ -37,3 +37,11 @@ test "repeats cross the edges of stretches" {
   expect_true_repeats(block)
   expect find(block + block).last()?.length == u32(block.size)
 }
+
+test "far repeats and near ones fit together" {
+  set_time_limit(120s)
+  block = List.filled_by(300, at => passage(at * at % 101, 1 + at * at % 997)).join("")
+  expect block.size > max_near_size and find(block) != find(block, :near)
+  zeros = List.filled(each(0, 64, 200), u8(0))
+  expect_true_repeats(zeros + block.bytes + zeros)
+}
