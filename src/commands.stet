@@ -16,7 +16,6 @@ import ./reports { Report }
 import ./reserved { is_reserved }
 import ./search/searching { Results }
 import ./search/terms { Terms }
-import ./search/words
 import ./show/choosing { Choice }
 
 pub data NoSuchArticle { name: Text }
@@ -63,7 +62,7 @@ fn save(collection: Collection, effort: u16, to: Path) -> Report {
 }
 
 pub fn show(from: Path, name: Str) {
-  claim never panics except [words.decomposed_char]
+  claim never panics
 
   // It reads just the article that was chosen, and first says which unless its path is the name.
   claim archive.Reader.read.calls.size <= 1
@@ -101,7 +100,7 @@ pub fn list(from: Path) {
 
 // A limit of 0 prints every match.
 pub fn search(from: Path, typed: [Text], limit: Size, names_only: Bool) {
-  claim never panics except [words.decomposed_char]
+  claim never panics
   claim never uses files except [files.read]
 
   // If articles are left out, it says how many, and doesn't end as if all was well.

@@ -46,7 +46,7 @@ pub inline fn each_folded(c: Char, edit scratch: List<Int>, visit: fn(Int)) {
   scratch.clear()
   unicode.push_nfd_codes(edit scratch, c)
   for code in scratch {
-    if code is not 0x300..=0x36f { visit(Int(unicode.fold_char(decomposed_char(code)))) }
+    if code is not 0x300..=0x36f { visit(without_case(code)) }
   }
 }
 
@@ -81,9 +81,15 @@ fn decomposition(c: Char) -> List<Int> {
   codes
 }
 
-// The library doesn't claim that it decomposes characters into characters, so a test tries them
-// all.
-pub fn decomposed_char(code: Int) -> Char { Char.of(u32(code)) else panic("it's a character") }
+// Only a character has a case. The library doesn't claim that it decomposes characters into
+// characters, so nothing here relies on that.
+fn without_case(code: Int) -> Int {
+  claim result == folded_code(code)
+
+  number = u32.of(code) else return code
+  c = Char.of(number) else return code
+  Int(unicode.fold_char(c))
+}
 
 // Stands for the end of a word, and any separators after it. No word has it.
 pub const gap = Int(' ')
