@@ -1,7 +1,7 @@
 # Notes
 
 ## Open questions
-- Should an article's exact path always open that article? Read literally, the ticket on titles has `mars.txt` open `Mars.txt` if there are both, and `café` open `cafe`. No name would then show the other one, against rules 1 and 9. So for now the exact path wins, and nothing is said of others that fit.
+- Is it right to refuse when rules 17 and 18 can't be told apart? Some network disks, and FAT under Linux, may renumber a file that nothing has changed, which looks just like replacing it. For now `pack` says that it changed, since that loses nothing.
 
 ## Rules that must always hold
 1. Every article comes back exactly as it went in.
@@ -12,7 +12,7 @@
 6. The archive is never larger than grouping the articles alphabetically would make it.
 7. A damaged archive is reported as damaged, and isn't shown as wrong text. A new archive that's mixed with another is damaged, and all that's printed from it is from just one of them.
 8. A new archive is saved only if every article reads back from it.
-9. Every archive that an earlier version wrote still gives its articles back exactly.
+9. Every archive that an earlier version wrote still gives its articles back exactly, by `show` if `unpack` can't write their names.
 10. The same articles and options give the same archive, on any number of cores.
 11. No more of an archive's size is traded for speed.
 12. A search finds every article that matches and no other. Its output doesn't depend on the block size, the grouping, the format or the cores.
@@ -26,7 +26,7 @@
 
 ## Other rules that a user would notice
 - An article is a regular file anywhere below the folder, with any bytes in it. Its name is its path below that folder.
-- Names are ordered by their UTF-8 bytes, so `Zebra` comes before `ant`.
+- Names are ordered by their UTF-8 bytes, so `Zebra` comes before `ant`. But an invalid byte sorts as the private-use character U+10FE00 plus its value. So `\x80` comes after `é` and every other character in ordinary use, and before `\xff`.
 - SPEC.md's "real packed total" is the size of the archive file, with its lookup table.
 - Only names and contents are stored. Times, permissions and empty folders aren't.
 - `pack` skips links, pipes and devices with a warning, and still exits with 0. Hidden files are articles.
@@ -44,7 +44,7 @@
 - From an archive that has such articles, `unpack` writes and keeps all the others. It then names each one that it left out, in `list`'s order, and exits with 2. It doesn't read a block that only they are in.
 - A damaged block spoils only its own articles. `show` prints a long article block by block, so it may print the start of one before it reports damage.
 - `show` checks a block's whole checksum, but unpacks it only as far as the article goes. So only `check` and `unpack` notice a block that's been forged past that point, with a checksum to match.
-- With a size limit of up to 64K, the archive's bytes don't depend on the search for far repeats. Only larger blocks get that search, and the lookup table never does.
+- The lookup table is never searched for far repeats, however large a page is.
 - The size limit is for blocks. A page of the lookup table has up to 256 names, whatever the limit.
 - `list` replaces control characters in names, and bytes that aren't UTF-8.
 - A word starts with a Unicode letter or number, and runs on over letters, numbers and marks. Anything else separates words, even `_`. Each invalid byte is one character, and a separator.
@@ -59,5 +59,5 @@
 - A search holds no article's text, but may hold the lookup table, even with tiny blocks. It searches each article on one core.
 - A name fits an article if it's the article's path, but for case and accents, whole folders left off the front, and the ending left off. The ending runs from the last dot in the file's own name, unless that dot starts it. An empty name fits nothing.
 - `show` compares every character of a name as `search` compares those of a word, so `≠` is `=` with an accent. No space or punctuation is dropped, and an invalid byte equals only itself.
-- `show` opens the article whose path is exactly the name. Failing that, it opens the shortest path in bytes that the name fits, with ties in `list`'s order, and first says which on standard error, with how many fit if several do.
+- `show` always opens the article whose path is exactly the name, and says nothing of others that fit. Failing that, it opens the shortest path in bytes that the name fits, with ties in `list`'s order, and first says which on standard error, with how many fit if several do.
 - An exact path needs one page of the lookup table. Any other name needs them all, so damage in any page gives 3, even if an article on another fits. If the chosen article's block is damaged, no other is shown in its place.
