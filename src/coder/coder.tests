@@ -176,8 +176,11 @@ test "a copy in a large block takes next to no room, whatever it's made of" (see
   from = rng.below(start.size - 1000)
   block = start + start[from..from + 1000 + rng.below(start.size - from - 999)]
   packed = pack(block)
-  expect packed.size <= packed_size(start) + packed_size(start) / 1000 + 32
   expect unpack(packed, block.size) == block
+
+  // With no repeat at all, random bytes would be stored as they are, and so need no header.
+  without_copy = packed_size(start + List.filled(1000, u8(0)))
+  expect packed.size <= without_copy + without_copy / 1000 + 32
 }
 
 // Only a search for far repeats would find this one.
