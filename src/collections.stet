@@ -26,6 +26,8 @@ pub fn Collection.in_folder(folder: read Listing, limit: PackLimit) -> Collectio
 
 // Fails unless the folder is still as it was listed.
 pub fn Collection.confirm_unchanged(self) {
+  claim if succeeds and @source is :folder(_) { Listing.confirm_unchanged returned _ }
+
   if @source is :folder(folder) { folder.confirm_unchanged() }
 }
 

@@ -54,6 +54,10 @@ pub fn Listing.skipped(self) -> List<Text> {
 
 // Fails unless everything is still as it was listed, and so has been all the time in between.
 pub fn Listing.confirm_unchanged(self) {
+  claim if succeeds {
+    any walk returned again { difference(@seen, again) returned none }
+  }
+
   now = walk(@top) catch e { fail_to_read(e) }
   if difference(@seen, now) is some(name) { fail Changed.at(@top, name) }
 
