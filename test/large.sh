@@ -35,8 +35,20 @@ done
   seq "$version" > draft && mv draft in/article-1.txt
 done) &
 until [ "$(head -n 1 in/article-1.txt)" = 1 ]; do :; done
-status=0
-"$PROGRAM" pack in again 2> said || status=$?
+
+# A busy machine can stall the writer for a whole run, which then has to store one version whole.
+for attempt in $(seq 20); do
+  cp all again
+  status=0
+  "$PROGRAM" pack in again > /dev/null 2> said || status=$?
+  if grep -q article-1.txt said; then break; fi
+  if [ "$status" = 0 ]; then
+    "$PROGRAM" show again article-1.txt > shown
+    seq "$(tail -n 1 shown)" | cmp - shown
+  else
+    [ "$(cat said)" = 'together: "in" changed while it was being packed' ]
+  fi
+done
 touch stop
 wait
 [ "$status" = 2 ]
