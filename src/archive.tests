@@ -1,15 +1,7 @@
 import crc
 import ./checking
 import ./collections { Article }
-import ./pieces { Limit }
-import ./samples { articles_of, reads_back, write_archive }
-
-type SmallLimit = Int where 1 <= it <= 40
-
-fn archive_of(articles: [Article], limit: Limit) -> List<u8> {
-  all = samples.cut_all(articles, limit)
-  write_archive(articles, samples.in_order(all, limit))
-}
+import ./samples { SmallLimit, archive_of, articles_of, reads_back, write_archive }
 
 fn contents_of(file: [u8], name: Str) -> List<u8>? {
   reader = Reader.open(:memory(file))
@@ -192,10 +184,7 @@ fn editions(articles: [Article], revision: Revision, at: Size) -> (List<u8>, Lis
     :lengthened => next[at].contents.push('!')
     :renamed => next[at].name += "x"
     :added => next.push(Article { name: "new", contents: articles[at].contents })
-    :regrouped => {
-      backward = samples.cut_all(articles, 16).reversed()
-      return (first, write_archive(articles, samples.in_order(backward, 16)))
-    }
+    :regrouped => return (first, samples.backward_archive_of(articles, 16))
     :other_limit => return (first, archive_of(articles, 15))
   }
 

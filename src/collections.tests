@@ -1,18 +1,11 @@
-import system { FakeDisk }
-import ./samples { articles_of }
+import ./samples { articles_of, disk_with }
 
 fn few_articles() -> List<Article> { articles_of(["abcdefghij", "", "klmn", "o"]) }
-
-fn disk() -> FakeDisk {
-  var made = FakeDisk.new()
-  for article in few_articles() { made.files["in/{article.name}"] = article.contents }
-  made
-}
 
 type Id = u32 where it < 5
 
 test "any pieces can be read, in any order" (chosen: List<Id>)
-    with Fs, Disk, FileInfo, FileControl = disk() {
+    with Fs, Disk, FileInfo, FileControl = disk_with(few_articles()) {
   ids = chosen.map(id => u32(id))
   expected = ids.flat_map(id => ["abcd", "efgh", "ij", "klmn", "o"][id].bytes)
   listed = Listing.of("in")

@@ -1,11 +1,8 @@
-import ./samples { write_frames }
+import ./samples { read_frames, write_frames }
 
-fn read_all(file: [u8]) -> List<List<u8>> {
-  reader = Reader.open(:memory(file))
-  List.filled_by(reader.count, number => reader.frame(number))
+test "frames read back" (frames: List<List<u8>>) {
+  expect read_frames(write_frames(frames)) == frames
 }
-
-test "frames read back" (frames: List<List<u8>>) { expect read_all(write_frames(frames)) == frames }
 
 test "the format, worked by hand" {
   file = write_frames([[7, 8]])
@@ -20,23 +17,23 @@ test "the format, worked by hand" {
 test "any flipped bit, missing end or added byte is noticed" {
   file = write_frames([[1, 2, 3], [], [4]])
   for at in 0..file.size {
-    expect read_all(file[..at]) fails Damage(:not_an_archive | :cut_short)
+    expect read_frames(file[..at]) fails Damage(:not_an_archive | :cut_short)
     for bit in 0..8 {
       var damaged = copy file
       damaged[at] ^= u8(1) << bit
-      expect read_all(damaged) fails Damage(_)
+      expect read_frames(damaged) fails Damage(_)
     }
   }
 
-  expect read_all(file + [0]) fails Damage(:extra_bytes)
+  expect read_frames(file + [0]) fails Damage(:extra_bytes)
 }
 
 test "two frames that have changed places are noticed" {
   var file = write_frames([[1], [2]])
   file.swap(32, 33)
-  expect read_all(file) fails Damage(:bad_checksum)
+  expect read_frames(file) fails Damage(:bad_checksum)
 
   // Their checksums go with them.
   for at in 42..46 { file.swap(at, at + overhead) }
-  expect read_all(file) fails Damage(:bad_checksum)
+  expect read_frames(file) fails Damage(:bad_checksum)
 }

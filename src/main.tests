@@ -71,8 +71,7 @@ test "a forged name can't lead out of the folder" with scenarios {
       contents: [1],
     },
   ]
-  all = samples.cut_all(articles, 10)
-  forged = samples.write_archive(articles, samples.in_order(all, 10))
+  forged = samples.archive_of(articles, 10)
   with_archive(() => {
     write_file("all", forged)
     expect run_command("unpack all out").exit_code == 2 and read_file_bytes("planted") is none
@@ -738,10 +737,7 @@ test "whatever the names, pack refuses just those that unpack would leave out" (
       expect packed == refused_name("odd/{name}")
 
       // An earlier version would have saved it.
-      write_file(
-        "all",
-        samples.write_archive(articles, samples.in_order(samples.cut_all(articles, 200), 200)),
-      )
+      write_file("all", samples.archive_of(articles, 200))
     } else {
       expect packed.exit_code == 0
     }
@@ -967,7 +963,7 @@ test "show names a path just as list does, however long or odd it is" with scena
   path = "{"long/".repeat(300)}\"\\\t\n\u{1b}[31m\u{85}\u{200b}\u{2028}\u{202e}\u{10feff}/x"
   articles = [collections.Article { name: path, contents: [] }]
   with_archive(() => {
-    write_file("all", samples.write_archive(articles, samples.in_order([], 10)))
+    write_file("all", samples.archive_of(articles, 10))
     listed = run_command("list all").stdout
     expect run_command("show all x").stderr == listed.replace("0\t\t", "showing ")
   })

@@ -1,10 +1,9 @@
 import io
-import system { FakeDisk }
 import ./coder/coder
 import ./listing { Changed, Listing }
 import ./collections { Article }
 import ./pieces { Limit }
-import ./samples { articles_of, interleaved, passage }
+import ./samples { articles_of, disk_with, interleaved, passage }
 
 // Checks the rules on the file itself, and not on the layout that it came from.
 fn expect_rules_hold(articles: [Article], limit: Limit) -> Report {
@@ -76,12 +75,6 @@ test "the rules hold across several batches" {
   expect plans.alphabetical(Collection.of(articles, 16_000).catalog).size > 1
   report = expect_rules_hold(articles, 16_000)
   expect report.gathered.file_size < report.alphabetical.file_size
-}
-
-fn disk_with(articles: [Article]) -> FakeDisk {
-  var disk = FakeDisk.new()
-  for article in articles { disk.files["in/{article.name}"] = article.contents }
-  disk
 }
 
 fn short_and_long() -> List<Article> {

@@ -1,5 +1,6 @@
 // Articles, and plain versions of the steps that pack takes a batch at a time, for the other tests.
 import random
+import system { FakeDisk }
 import ./archive { Reader }
 import ./catalogs { Catalog }
 import ./collections { Article, Collection }
@@ -10,6 +11,9 @@ import ./layouts { Layout }
 import ./listing { Listed }
 import ./lookup { Entry, Table }
 import ./pieces { Limit, Piece }
+
+// Most articles are cut into pieces under such a limit.
+pub type SmallLimit = Int where 1 <= it <= 40
 
 // Makes an article of each text, with names that are in the same order.
 pub fn articles_of(texts: [Text]) -> List<Article> {
@@ -37,6 +41,13 @@ pub fn interleaved(topics: Size, each_topic: Size) -> List<Article> {
 // Makes 17 articles that each fill a block of the default size, which is one more than a batch.
 pub fn letters() -> List<Article> {
   articles_of("abcdefghijklmnopq".char_list().map(letter => "{letter}".repeat(65_536)))
+}
+
+// Returns a disk that has the articles in the folder "in".
+pub fn disk_with(articles: [Article]) -> FakeDisk {
+  var disk = FakeDisk.new()
+  for article in articles { disk.files["in/{article.name}"] = article.contents }
+  disk
 }
 
 pub fn index_of(all: [Piece]) -> Index { Index.of(fingerprints.sheets_of(all)) }
@@ -93,6 +104,16 @@ pub fn write_archive(articles: [Article], layout: Layout) -> List<u8> {
   for block in archive.finished_blocks(layout) { writer.add(block) }
   collection = Collection.of(articles, layout.limit)
   writer.finish(Table.of(collection.catalog)).into_bytes()
+}
+
+// Returns an archive whose blocks are filled alphabetically.
+pub fn archive_of(articles: [Article], limit: Limit) -> List<u8> {
+  write_archive(articles, in_order(cut_all(articles, limit), limit))
+}
+
+// The same, but they're filled from the last piece to the first, which makes another grouping.
+pub fn backward_archive_of(articles: [Article], limit: Limit) -> List<u8> {
+  write_archive(articles, in_order(cut_all(articles, limit).reversed(), limit))
 }
 
 // Returns articles that fill three pages, and an archive that has them in 35 blocks. Those make

@@ -2,15 +2,11 @@ import ./coder/coder
 import ./collections { Article, Collection }
 import ./lookup { Entry, Place }
 import ./pieces { Limit }
-import ./samples { articles_of }
+import ./samples { archive_of, articles_of }
 
 fn is_archive_of(file: [u8], articles: [Article], limit: Limit = 4) -> Bool {
   checksums = samples.cut_all(articles, limit).map(piece => pieces.checksum(piece.bytes))
   reads_back(:memory(file), Collection.of(articles, limit).catalog, checksums)
-}
-
-fn archive_of(articles: [Article], limit: Limit = 4) -> List<u8> {
-  samples.write_archive(articles, samples.in_order(samples.cut_all(articles, limit), limit))
 }
 
 // Writes an archive of two articles of two bytes, at any places in any blocks.
@@ -29,7 +25,7 @@ test "a sound archive reads back" (texts: List<Text>) {
 }
 
 test "an article that's changed, renamed, missing or extra is noticed" {
-  file = archive_of(articles_of(["ab", "cdefg"]))
+  file = archive_of(articles_of(["ab", "cdefg"]), 4)
   expect not is_archive_of(file, articles_of(["ab", "cdefh"]))
   expect not is_archive_of(file, articles_of(["ab", "cdef"]))
   expect not is_archive_of(file, articles_of(["ab"]))
@@ -44,7 +40,7 @@ test "an article that's changed, renamed, missing or extra is noticed" {
 
 test "a slip in any byte of the file is noticed" {
   articles = articles_of(["ab", "", "cdefg"])
-  file = archive_of(articles)
+  file = archive_of(articles, 4)
   for at in 0..file.size {
     var damaged = copy file
     damaged[at] ^= u8(1) << (at % 8)

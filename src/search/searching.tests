@@ -3,25 +3,21 @@ import /src/coder/coder
 import /src/collections { Article }
 import /src/damage { Damage }
 import /src/lookup { Place }
-import /src/pieces { Limit }
-import /src/samples
+import /src/samples { SmallLimit, archive_of, articles_of }
 import ./model { Few, Term, Token }
-
-fn archive_of(articles: [Article], limit: Limit) -> List<u8> {
-  samples.write_archive(articles, samples.in_order(samples.cut_all(articles, limit), limit))
-}
 
 fn lines(file: [u8], typed: [Text]) -> List<Text> {
   search(Reader.open(:memory(file)), Terms.of(typed)).hits.map(hit => hit.line())
 }
 
-fn articles_of(rows: [(Str, Str)]) -> List<Article> {
+// Each row is a name and a text.
+fn named_articles(rows: [(Str, Str)]) -> List<Article> {
   all = rows.map(((name, text)) => Article { name, contents: text.bytes })
   all.sorted_by(article => article.name[..])
 }
 
 test "each term may be in the name or the text, but no match runs out of either" {
-  articles = articles_of([("a/red", "planet deep"), ("b", "sea"), ("c/red planet", "")])
+  articles = named_articles([("a/red", "planet deep"), ("b", "sea"), ("c/red planet", "")])
   file = archive_of(articles, each(1, 100))
   expect lines(file, ["red", "planet"]) == ["0\tc/red planet\t", "1\ta/red\tplanet deep"]
   expect lines(file, ["red planet"]) == ["0\tc/red planet\t"]
@@ -31,7 +27,7 @@ test "each term may be in the name or the text, but no match runs out of either"
 
 test "matching names come first, the shortest in bytes first, and ties are in list's order" {
   invalid = system.decode_file_name(['x', 0xff])
-  articles = articles_of([
+  articles = named_articles([
     ("B", "x"),
     ("a", "x"),
     ("c", "x x"),
@@ -46,12 +42,12 @@ test "matching names come first, the shortest in bytes first, and ties are in li
 
 test "a match may begin many blocks before it ends" {
   text = "one\ntwo a{"\u{301}".repeat(500)}{"—".repeat(500)}b{"c".repeat(500)}"
-  file = archive_of(articles_of([("long", text)]), each(1, 7, 100, 10_000))
+  file = archive_of(named_articles([("long", text)]), each(1, 7, 100, 10_000))
   expect lines(file, ["a b*"]) == ["1\tlong\ttwo a{"\u{301}".repeat(75)}"]
 }
 
 test "no article is lost between pages or batches" {
-  articles = samples.articles_of(List.filled_by(600, at => "{" ".repeat(at * 17)}x {at}"))
+  articles = articles_of(List.filled_by(600, at => "{" ".repeat(at * 17)}x {at}"))
   file = archive_of(articles, each(4096, 1 << 20))
   reader = Reader.open(:memory(file))
   expect batches_of(reader.entries_by_block(), reader.directory.limit).size > 1
@@ -59,7 +55,6 @@ test "no article is lost between pages or batches" {
     == List.filled_by(600, at => "1\t{at.zero_pad(4)}\t{" ".repeat(min(at * 17, 30))}x {at}")
 }
 
-type SmallLimit = Int where 1 <= it <= 40
 type ShortText = List<Token> where it.size <= 30
 type FewArticles = List<(Few<Token>, ShortText)> where it.size <= 8
 
@@ -81,10 +76,9 @@ test "it prints what the model does, with any block size and grouping" (
   typed = ([first] + others).map(term => term.text())
   articles = generated(rows)
   expected = model.search(typed, articles)
-  backward = samples.in_order(samples.cut_all(articles, limit).reversed(), limit)
   expect lines(archive_of(articles, limit), typed) == expected
   expect lines(archive_of(articles, 65_536), typed) == expected
-  expect lines(samples.write_archive(articles, backward), typed) == expected
+  expect lines(samples.backward_archive_of(articles, limit), typed) == expected
 
   named = search_names(Reader.open(:memory(archive_of(articles, limit))), Terms.of(typed))
   expect named.hits.map(hit => hit.shown_name()) == model.search_names(typed, articles)
@@ -129,14 +123,14 @@ test "damaged blocks leave out just their own articles, and each is counted once
 }
 
 test "articles that are left out are counted in every batch" {
-  articles = samples.articles_of(List.filled(3, " ".repeat(archive.batch_size)) + ["x"])
+  articles = articles_of(List.filled(3, " ".repeat(archive.batch_size)) + ["x"])
   file = spoiled(archive_of(articles, archive.batch_size), [0, 2])
   results = search(Reader.open(:memory(file)), Terms.of(["0*"]))
   expect results.left_out == 2 and results.hits.map(hit => copy hit.name) == ["0001", "0003"]
 }
 
 test "a block that can't be unpacked is damaged, though its checksum is right" {
-  articles = articles_of([("a", "x"), ("b", "x x"), ("c", "x x x")])
+  articles = named_articles([("a", "x"), ("b", "x x"), ("c", "x x x")])
   var parts = samples.read_frames(archive_of(articles, 5))
   parts[0] = each(List<u8>(), [4, 0xff], coder.pack("over the limit"))
   expect_rest(samples.write_frames(parts), [0], ["x"], articles)

@@ -1,7 +1,6 @@
 import /src/collections { Article }
 import /src/damage { Damage }
-import /src/pieces { Limit }
-import /src/samples
+import /src/samples { SmallLimit }
 import ./model { Tokens }
 
 // Each article's text is its path.
@@ -9,10 +8,7 @@ fn articles_at(paths: [Text]) -> List<Article> {
   paths.sorted().map(name => Article { name, contents: name.bytes })
 }
 
-fn archive_of(paths: [Text], limit: Limit = 1000) -> List<u8> {
-  articles = articles_at(paths)
-  samples.write_archive(articles, samples.in_order(samples.cut_all(articles, limit), limit))
-}
+fn archive_with(paths: [Text]) -> List<u8> { samples.archive_of(articles_at(paths), 1000) }
 
 // Returns the text that a name opens, and how many articles it's the first of.
 fn opened(file: [u8], name: Str) -> (Text, Size)? {
@@ -25,21 +21,21 @@ fn opened(file: [u8], name: Str) -> (Text, Size)? {
 
 test "the shortest path in bytes opens, and ties go in list's order" {
   invalid = system.decode_file_name([0xff, '/', 'x'])
-  expect opened(archive_of(["aa/x", "b/x.y", "z/X"]), "x") == ("z/X", 3)
-  expect opened(archive_of(["a/x", "Z/X", "b/x"]), "x") == ("Z/X", 3)
-  expect opened(archive_of(["éé/x", "zzz/x"]), "x") == ("zzz/x", 2)
-  expect opened(archive_of(["aa/x", invalid]), "x") == (invalid, 2)
+  expect opened(archive_with(["aa/x", "b/x.y", "z/X"]), "x") == ("z/X", 3)
+  expect opened(archive_with(["a/x", "Z/X", "b/x"]), "x") == ("Z/X", 3)
+  expect opened(archive_with(["éé/x", "zzz/x"]), "x") == ("zzz/x", 2)
+  expect opened(archive_with(["aa/x", invalid]), "x") == (invalid, 2)
 }
 
 test "an exact path opens its own article, even if a shorter or an earlier one fits" {
   paths: List<Text> = ["Mars.txt", "mars.txt", "a/mars.txt", "cafe", "café", "cafe\u{301}"]
-  file = archive_of(paths)
+  file = archive_with(paths)
   for path in paths { expect opened(file, path) == (path, 1) }
   expect opened(file, "MARS.txt") == ("Mars.txt", 3) and opened(file, "Café") == ("cafe", 3)
 }
 
 test "an empty name opens nothing, even in a forged archive, and nor does an empty archive" {
-  expect opened(archive_of(["", "a"]), "") is none and opened(archive_of([]), "a") is none
+  expect opened(archive_with(["", "a"]), "") is none and opened(archive_with([]), "a") is none
 }
 
 // These fill three pages.
@@ -48,16 +44,16 @@ fn many_paths() -> List<Text> { List.filled_by(513, at => "{at.zero_pad(3)}/Inde
 test "articles that fit are found and counted on every page" {
   var paths = many_paths()
   at = each(0, 255, 256, 511, 512)
-  expect opened(archive_of(paths), "{at.zero_pad(3)}/index") == (paths[at], 1)
-  expect opened(archive_of(paths), "index") == (paths[0], 513)
+  expect opened(archive_with(paths), "{at.zero_pad(3)}/index") == (paths[at], 1)
+  expect opened(archive_with(paths), "index") == (paths[0], 513)
 
   paths[at] = paths[at].trim_suffix("l")
-  expect opened(archive_of(paths), "index") == (paths[at], 513)
+  expect opened(archive_with(paths), "index") == (paths[at], 513)
 }
 
 test "a title needs every page to be sound, and an exact path only its own" {
   page = each(0..3)
-  file = archive_of(many_paths())
+  file = archive_with(many_paths())
   damaged = samples.flip_in_frame(file, Reader.open(:memory(file)).block_count + page)
   for name in ["index", "000/index", "nothing"] {
     expect opened(damaged, name) fails Damage(:bad_checksum)
@@ -68,12 +64,11 @@ test "a title needs every page to be sound, and an exact path only its own" {
 }
 
 test "names that are out of order are damage, though their checksum is right" {
-  var parts = samples.read_frames(archive_of(["a/x", "b/x", "c/x"]))
+  var parts = samples.read_frames(archive_with(["a/x", "b/x", "c/x"]))
   parts[1] = parts[1].replace("b/x", each("c/x", "d/x"))
   expect opened(samples.write_frames(parts), "x") fails Damage(:bad_table)
 }
 
-type SmallLimit = Int where 1 <= it <= 40
 type FewPaths = List<Tokens> where it.size <= 6
 
 test "it opens what the model does, with any block size and grouping" (
@@ -82,8 +77,11 @@ test "it opens what the model does, with any block size and grouping" (
 ) {
   paths = Set.of(rows.map(tokens => model.text_of(tokens))).keys().sorted()
   articles = articles_at(paths)
-  backward = samples.in_order(samples.cut_all(articles, limit).reversed(), limit)
-  files = [archive_of(paths), archive_of(paths, limit), samples.write_archive(articles, backward)]
+  files = [
+    archive_with(paths),
+    samples.archive_of(articles, limit),
+    samples.backward_archive_of(articles, limit),
+  ]
   for short in paths.flat_map(path => model.shortenings(path)) {
     for name in [short, short.upper_ascii(), "a{short}"] {
       expect files.all(file => opened(file, name) == model.choose(name, paths))
