@@ -12,28 +12,13 @@ import system
 import tasks
 import ./collections
 import ./samples
-
-const otter =
-  "The otter lives by rivers, and the otter eats the fish that live in rivers.\n".repeat(3)
-
-const mars = "Mars is the fourth planet.\n"
-
-// Runs a scene on a machine that has the folder "in" and its archive, "all".
-fn with_archive(scene: fn()) {
-  files: [(Str, [u8])] = [
-    ("in/animals/otter", otter),
-    ("in/empty", ""),
-    ("in/mars", mars),
-    ("other/mars", "red"),
-  ]
-  scenarios.run(main, autostart: false, files: files, () => {
-    expect run_command("pack in all -b 200").exit_code == 0
-    scene()
-  })
+import ./scenes/stage {
+  articles_in, failure, mars, otter, pack_with_meddling, printed, with_archive,
 }
 
-fn failure(exit_code: Int, message: Str) -> CommandResult {
-  CommandResult { exit_code, stderr: "together: {message}\n" }
+// Runs a scene on a machine that has the program and these files.
+pub fn with_files(files: [(Str, [u8])], scene: fn()) {
+  scenarios.run(main, autostart: false, files: files, scene)
 }
 
 test "show prints an article exactly" with scenarios {
@@ -175,23 +160,9 @@ fn spoil_draft(number: Size) -> Bool {
 
 test "pack exits with 2 and keeps the old file if a block doesn't read back" with scenarios {
   with_archive(() => {
-    // This stops at the first moment when the draft is whole, which is before it's read back.
-    var operation = 0
-    loop {
-      operation += 1
-      write_file("all", "the old archive")
-      (packed, spoiled) = sim.pause_at_file_operation(
-        operation,
-        1m,
-        () => run_command("pack in all -b 200"),
-        _ => spoil_draft(1),
-      )
-
-      if spoiled == false { continue }
-      expect packed == failure(2, "the new archive doesn't read back, so it wasn't saved")
-      expect read_file("all") == "the old archive"
-      break
-    }
+    // The first moment when the draft is whole is before it's read back.
+    expect pack_with_meddling("in", () => spoil_draft(1))
+      == failure(2, "the new archive doesn't read back, so it wasn't saved")
   })
 }
 
@@ -341,22 +312,6 @@ test "show does the same with and without the general parser" with scenarios {
   })
 }
 
-test "an article that's renamed while pack runs isn't left out" with scenarios {
-  with_archive(() => {
-    _ = sim.pause_at_file_operation(
-      each(1..=20),
-      1m,
-      () => run_command("pack in all"),
-      _ => {
-        remove_file("in/mars")
-        write_file("in/planet", mars)
-      },
-    )
-
-    expect run_command("check all").stdout == "no damage in 3 articles\n"
-  })
-}
-
 // What another program may do to the folder of articles.
 type Edit =
   | rename
@@ -413,11 +368,6 @@ fn Edit.apply(self) {
   }
 }
 
-fn articles_in(folder: Path) -> List<(Text, Text)> {
-  files = io.walk(folder, _ => true).filter(entry => entry.stat.kind is :file)
-  files.map(entry => (copy entry.name, io.read_text(entry.path)))
-}
-
 const most_operations = 120
 
 test "whenever the folder changes, pack saves it as it was before or after, or not at all"
@@ -434,26 +384,11 @@ test "whenever the folder changes, pack saves it as it was before or after, or n
 
 // Makes a change as soon as pack has a draft, which is between its two readings of the articles.
 fn pack_with_change_midway(folder: Str, change: concurrent fn()) -> CommandResult {
-  var operation = 0
-  loop {
-    operation += 1
-    write_file("shelf/all", "the old archive")
-    (packed, changed) = sim.pause_at_file_operation(
-      operation,
-      1m,
-      () => run_command("pack {folder} shelf/all -b 200"),
-      _ => {
-        has_draft = io.list_names("shelf").size > 1
-        if has_draft { change() }
-        has_draft
-      },
-    )
-
-    if changed == false { continue }
-    expect changed == true and io.list_names("shelf") == ["all"]
-    expect (read_file_bytes("shelf/all") == "the old archive".bytes) == (packed.exit_code != 0)
-    return packed
-  }
+  pack_with_meddling(folder, () => {
+    has_draft = io.list_names("shelf").size > 1
+    if has_draft { change() }
+    has_draft
+  })
 }
 
 fn changed_at(path: Str) -> CommandResult {
@@ -774,13 +709,11 @@ fn with_planets(block_size: Size, scene: fn()) {
     ("in/x1", "deep"),
     ("in/x2", " sea"),
   ]
-  scenarios.run(main, autostart: false, files: files, () => {
+  with_files(files, () => {
     expect run_command("pack in all -b {block_size}").exit_code == 0
     scene()
   })
 }
-
-fn printed(lines: [Str]) -> CommandResult { CommandResult { stdout: "{lines.join("\n")}\n" } }
 
 test "search prints a count, a name and an excerpt, whatever the block size" with scenarios {
   with_planets(each(1, 12, 65_536), () => {
@@ -935,7 +868,7 @@ test "show opens an article by its title, and says which, whatever the block siz
     ("in/sky/sun.txt", "The Sun is a star.\n"),
     ("in/places/St. Lucia.txt", island),
   ]
-  scenarios.run(main, autostart: false, files: files, () => {
+  with_files(files, () => {
     expect run_command("pack in all -b {each(1, 48, 65_536)}").exit_code == 0
     expect run_command("show all cafe") == showing("food/Café.html", cafe)
     expect run_command("show all mars")
