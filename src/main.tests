@@ -1,17 +1,17 @@
 // These tests run the real main on a simulated machine.
-import codec
 import file_details
 import io
 import printf
-import server/scenarios {
-  CommandResult, check_all_or_nothing, check_concurrent, main_host, read_file, read_file_bytes,
-  remove_file, run_command, write_file,
-}
 import sim
 import system
 import tasks
+import server/scenarios {
+  CommandResult, check_all_or_nothing, check_concurrent, main_host, read_file, read_file_bytes,
+  run_command, write_file,
+}
 import ./collections
 import ./samples
+import ./scenes/earlier
 import ./scenes/stage {
   articles_in, failure, mars, otter, pack_with_meddling, printed, with_archive,
 }
@@ -88,14 +88,9 @@ test "pack refuses a wrong size, a missing folder, and to write among the articl
   })
 }
 
-// This is of the second version, and has the articles "ceres" and "venus".
-const venus_archive = "VE9HRVRIUjJkAAAAAAAAAAQAAAAAAAAAAENlcmVzIGlzIHNtYWxsLgpn1ahZAFZlbnVzIGlz"
-  + "IHdpbmR5IQoVCVItDwAFY2VyZXMQBXZlbnVzEAABKwbLryECBWNlcmVzAxRkYxgAAAAAAAAA"
-  + "LQAAAAAAAABCAAAAAAAAAFgAAAAAAAAAZAAAAAAAAAA="
-
 test "pack refuses blocks of more than 16M, and touches no file" with scenarios {
   with_archive(() => {
-    write_file("all", decoded(venus_archive))
+    write_file("all", earlier.venus())
     names = io.list_names(".")
     option = each("-b 16777217", "-b 16385K", "-b 17M", "--block-size 1G", "-b 2G")
     for to in ["all", "new"] {
@@ -103,7 +98,7 @@ test "pack refuses blocks of more than 16M, and touches no file" with scenarios 
       expect refused.exit_code == 2 and refused.stdout == "" and refused.stderr.contains("16M")
     }
 
-    expect io.read("all") == decoded(venus_archive) and io.list_names(".") == names
+    expect io.read("all") == earlier.venus() and io.list_names(".") == names
     expect run_command("show all venus") == CommandResult { stdout: "Venus is windy!\n" }
   })
 }
@@ -217,89 +212,6 @@ test "a command that runs during a pack acts as if it ran before or after" with 
       each("show all mars", "search all mars", "pack in all"),
     )
   )
-}
-
-// The first version of the program wrote this, by `pack in all -b 200`.
-const first_archive = "VE9HRVRIUjEwAAAAAAAAAEUAAAAAAAAAbAAAAAAAAADIAAAAAAAAAAQBAAAAAAAAyAEDDWFu"
-  + "aW1hbHMvb3R0ZXJhOhwQHgANYW5pbWFscy9vdHRlcuQBBWVtcHR5AARtYXJzGwAEEAeMf5bN"
-  + "yAGQBg80oAZg8PBABksGYGMARBAGUAZBNAAFYfDw8PDw8PDwYAVgBlfw8PAQYAIgACLw8PAg"
-  + "uxOPxMQdnYXjRUZn1gprJ/T3NNXgK8ohN40E0b5iWyaeAe3IKVEAZSBmaXNoIHRoYXQgbGl2"
-  + "ZSBpbiByaXZlcnMuCk1hcnMgaXMgdGhlIGZvdXJ0aCBwbGFuZXQuCnNfhMY="
-
-// The second version wrote this, by the same command.
-const second_archive = "VE9HRVRIUjLgAAAAAAAAAAQAAAAAAAAAyAEyCAcGBgMEoxoWHofeYGkk6zHdLb2W82k1wZOG"
-  + "6cHVgKJGgCfN4fcC/87TohYH9AEu8J63WwgP1CwQUHkAYCDTVG4Lyk4RnpNiBi3MukUAZSBm"
-  + "aXNoIHRoYXQgbGl2ZSBpbiByaXZlcnMuCk1hcnMgaXMgdGhlIGZvdXJ0aCBwbGFuZXQuChgC"
-  + "nwMeAA1hbmltYWxzL290dGVy5AEFZW1wdHkABG1hcnMbAAQQB4FkogTIAQMNYW5pbWFscy9v"
-  + "dHRlcjKM8SUYAAAAAAAAAGgAAAAAAAAApAAAAAAAAADLAAAAAAAAAOAAAAAAAAAA"
-
-// And they wrote these by `pack in all -b 1G`.
-const first_1g_archive = "VE9HRVRIUjEoAAAAAAAAAEAAAAAAAAAAawAAAAAAAADUAAAAAAAAAICAgIAEAg1hbmltYWxz"
-  + "L290dGVybhHcXh4ADWFuaW1hbHMvb3R0ZXLkAQVlbXB0eQAEbWFycxsAAAAAkAMAAAbPF+H/"
-  + "AZAGDzSgBlDw0AZlsGQARgZQBFEAVQZANFYQBg8PDw8PDw8PVgBlgAYPDw8ANgAjIvDw8CB7"
-  + "VjRSHcW6Bo4Xbl09Vkg9we+vwhj7sshgFg4FVqeRlp+KbeIBm1h7nBl3kapMC6PNt84="
-
-const second_1g_archive = "VE9HRVRIUjK7AAAAAAAAAAMAAAAAAAAA/wFGCwoJCAQFozwsHofuoWvaSKbHdG7pls4ZeTXB"
-  + "k4bZahB5QFEjwLPm+LkA18x1e4W+YM9p0gFG6F7HI060+hENylFQgGV+Ij8FUEemsExCnINI"
-  + "OhMH/1aMGAbE7m3dHgANYW5pbWFscy9vdHRlcuQBBWVtcHR5AARtYXJzGwAAAACQAwAABs8X"
-  + "4YCAgIAEAg1hbmltYWxzL290dGVyVOu3XRgAAAAAAAAAeAAAAAAAAACjAAAAAAAAALsAAAAA"
-  + "AAAA"
-
-fn decoded(base64: Str) -> List<u8> { codec.from_base64(base64) else panic("it's base64") }
-
-test "an archive of an earlier version still opens" with scenarios {
-  with_archive(() => {
-    file = decoded(each(first_archive, second_archive))
-    write_file("old", file)
-    for command in ["show _ animals/otter", "show _ mars", "show _ venus", "list _", "check _"] {
-      expect run_command(command.replace("_", "old")) == run_command(command.replace("_", "all"))
-    }
-
-    write_file("old", each(file[..file.size - 1].list(), file + [0]))
-    expect run_command("check old").exit_code == 3
-  })
-}
-
-test "a new archive that's joined to one of an earlier version is damaged" with scenarios {
-  with_archive(() => {
-    earlier = decoded(each(first_archive, second_archive))
-    new = io.read("all")
-    for at in 0..=min(earlier.size, new.size) {
-      for mix in [earlier[..at] + new[at..], new[..at] + earlier[at..]] {
-        write_file("mix", mix)
-        expect run_command("check mix").exit_code
-          == if mix == earlier or mix == new { 0 } else { 3 }
-      }
-    }
-  })
-}
-
-test "an earlier archive with a limit of 1G still opens" with scenarios {
-  with_archive(() => {
-    write_file("old", decoded(each(first_1g_archive, second_1g_archive)))
-    expect run_command("check old") == CommandResult { stdout: "no damage in 3 articles\n" }
-    expect run_command("show old mars") == CommandResult { stdout: mars }
-    expect run_command("unpack old out") == CommandResult {}
-    expect articles_in("out") == articles_in("in")
-  })
-}
-
-// This is of the second version, with a limit of over 64M and a block for each of two articles.
-const wide_archive = "VE9HRVRIUjJrAAAAAAAAAAQAAAAAAAAAAE1hcnMgaXMgc21hbGwhCiMEYwcAUGx1dG8gaXMg"
-  + "YnJpZ2h0LgpVTlF0DgAEbWFycw8FcGx1dG8RAAAAIAAAAAASNio+4YaAIAIEbWFycxMDYDAY"
-  + "AAAAAAAAACwAAAAAAAAAQgAAAAAAAABdAAAAAAAAAGsAAAAAAAAA"
-
-test "damage is still noticed in an earlier archive with a large limit" with scenarios {
-  with_archive(() => {
-    write_file("wide", decoded(wide_archive))
-    expect run_command("check wide") == CommandResult { stdout: "no damage in 2 articles\n" }
-    expect run_command("show wide pluto") == CommandResult { stdout: "Pluto is bright.\n" }
-
-    write_file("spoilt", decoded(wide_archive).replace("Pluto is", "Pluto iz"))
-    expect run_command("check spoilt")
-      == failure(3, "can't read the archive: it's damaged: a checksum is wrong")
-    expect run_command("show spoilt mars") == CommandResult { stdout: "Mars is small!\n" }
-  })
 }
 
 test "show does the same with and without the general parser" with scenarios {
@@ -584,7 +496,7 @@ fn refused_name(path: Str) -> CommandResult {
 
 test "pack refuses what an interrupted unpack leaves, and saves nothing" with scenarios {
   with_archive(() => {
-    write_file("all", decoded(wide_archive))
+    write_file("all", earlier.wide())
     (path, text) = each(("in/.partial-tree-of-x/a", "hi\n"), ("in/sky/deep/.Partial-Tree-of-b", ""))
     write_file(path, text)
     for to in ["all", "new", "/dev/null"] {
@@ -616,12 +528,6 @@ test "names that only look like those are packed and unpacked" with scenarios {
   })
 }
 
-// This is of the second version, and has the articles ".partial-tree-of-old/a" and "Mars".
-const partial_archive = "VE9HRVRIUjJ4AAAAAAAAAAMAAAAAAAAAAEhhbGYgb2YgYU1hcnMgaXMgcnVzdHku"
-  + "ClbvrL0fABYucGFydGlhbC10cmVlLW9mLW9sZC9hCQRNYXJzDwAkBzfIhUACFi5w"
-  + "YXJ0aWFsLXRyZWUtb2Ytb2xkL2ElzpQOGAAAAAAAAAA1AAAAAAAAAFsAAAAAAAAA"
-  + "eAAAAAAAAAA="
-
 fn not_unpacked(name: Str) -> Text {
   "together: left out \"{name}\", since part of its path starts with .partial-tree-of-\n"
 }
@@ -629,7 +535,7 @@ fn not_unpacked(name: Str) -> Text {
 test "unpack leaves such an article out of an earlier archive, and keeps the others"
     with scenarios {
   with_archive(() => {
-    write_file("old", decoded(partial_archive))
+    write_file("old", earlier.partial())
     expect run_command("unpack old out")
       == CommandResult { exit_code: 2, stderr: not_unpacked(".partial-tree-of-old/a") }
     expect io.list_names("out") == ["Mars"] and read_file("out/Mars") == "Mars is rusty.\n"
@@ -766,7 +672,7 @@ test "search gives the same in every format" with scenarios {
   with_archive(() => {
     write_file(
       "old",
-      decoded(each(first_archive, second_archive, first_1g_archive, second_1g_archive)),
+      each(earlier.first(), earlier.second(), earlier.first_1g(), earlier.second_1g()),
     )
     for file in ["all", "old"] {
       expect run_command("search {file} 'the f*'") == printed([
@@ -795,7 +701,7 @@ fn left_out(articles: Str) -> Text {
 
 test "search goes on past a damaged block, and says so" with scenarios {
   with_archive(() => {
-    write_file("spoilt", decoded(wide_archive).replace("Pluto is", "Pluto iz"))
+    write_file("spoilt", earlier.wide_spoilt())
     damaged = CommandResult { exit_code: 3, stderr: left_out("1 article") }
     expect run_command("search spoilt is")
       == CommandResult { ..damaged, stdout: "1\tmars\tMars is small!\n" }
@@ -837,7 +743,7 @@ test "search prints nothing if the damage is outside the blocks" with scenarios 
 test "search notices a flipped bit anywhere, in every format, and prints no wrong line"
     with scenarios {
   with_archive(() => {
-    file = each(io.read("all"), decoded(first_archive), decoded(second_archive))
+    file = each(io.read("all"), earlier.first(), earlier.second())
     sound = run_command("search all 'e*'").stdout.lines().map(line => copy line)
     for at in 0..file.size {
       var damaged = copy file
@@ -906,7 +812,7 @@ test "show takes a title in every format" with scenarios {
   with_archive(() => {
     write_file(
       "old",
-      decoded(each(first_archive, second_archive, first_1g_archive, second_1g_archive)),
+      each(earlier.first(), earlier.second(), earlier.first_1g(), earlier.second_1g()),
     )
     for file in ["all", "old"] {
       expect run_command("show {file} Otter") == showing("animals/otter", otter)
@@ -918,7 +824,7 @@ test "show takes a title in every format" with scenarios {
 test "if a title's article is damaged, show says so and opens no other" with scenarios {
   with_archive(() => {
     damaged = failure(3, "can't read the archive: it's damaged: a checksum is wrong")
-    write_file("spoilt", decoded(wide_archive).replace("Pluto is", "Pluto iz"))
+    write_file("spoilt", earlier.wide_spoilt())
     expect run_command("show spoilt PLUTO")
       == CommandResult { ..damaged, stderr: "showing pluto\n{damaged.stderr}" }
 
