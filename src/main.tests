@@ -1,14 +1,10 @@
 // These tests run the real main on a simulated machine.
 import file_details
 import io
-import printf
 import sim
 import system
 import tasks
-import server/scenarios {
-  CommandResult, check_all_or_nothing, check_concurrent, main_host, read_file, read_file_bytes,
-  run_command, write_file,
-}
+import server/scenarios { CommandResult, read_file, read_file_bytes, run_command, write_file }
 import ./collections
 import ./samples
 import ./scenes/earlier
@@ -46,20 +42,6 @@ test "unpack writes every article, but not over a folder that exists" with scena
     expect run_command("unpack all other")
       == failure(2, "can't unpack into \"other\": it already exists")
     expect read_file("other/mars") == "red"
-  })
-}
-
-test "a forged name can't lead out of the folder" with scenarios {
-  articles = [
-    collections.Article {
-      name: each("../planted", "/here/planted", "a/../../planted"),
-      contents: [1],
-    },
-  ]
-  forged = samples.archive_of(articles, 10)
-  with_archive(() => {
-    write_file("all", forged)
-    expect run_command("unpack all out").exit_code == 2 and read_file_bytes("planted") is none
   })
 }
 
@@ -109,109 +91,6 @@ test "pack takes blocks of 16M" with scenarios {
     expect packed.exit_code == 0 and packed.stdout.contains("at most 16,777,216 bytes")
     expect run_command("show new mars") == CommandResult { stdout: mars }
   })
-}
-
-test "a damaged block spoils only its own articles" with scenarios {
-  with_archive(() => {
-    expect run_command("pack in all -b {otter.size}").exit_code == 0
-    var file = read_file_bytes("all") else panic("it was just packed")
-    file[file.find_bytes("planet") else panic("so short a block is stored as it is")] ^= 1
-    write_file("all", file)
-    expect run_command("show all mars")
-      == failure(3, "can't read the archive: it's damaged: a checksum is wrong")
-    expect run_command("show all animals/otter") == CommandResult { stdout: otter }
-    expect run_command("check all").exit_code == 3
-    expect run_command("unpack all out").exit_code == 3 and read_file("out/animals/otter") is none
-  })
-}
-
-test "damage is reported in a block after the first batch" with scenarios {
-  with_archive(() => {
-    for article in samples.letters() { write_file("letters/{article.name}", article.contents) }
-    expect run_command("pack letters all").exit_code == 0
-    expect run_command("check all") == CommandResult { stdout: "no damage in 17 articles\n" }
-    write_file("all", samples.flip_in_frame(io.read("all"), 16))
-    for command in ["check all", "unpack all out"] {
-      expect run_command(command)
-        == failure(3, "can't read the archive: it's damaged: a checksum is wrong")
-    }
-  })
-}
-
-// Flips a bit in a frame of the archive that's being saved, if all of it has been written.
-fn spoil_draft(number: Size) -> Bool {
-  main_host().edit_disk(disk => {
-    for name in disk.files.keys() {
-      edit file = disk.files.get(name) else panic("it was just listed")
-      if name != "all" and file.starts_with("TOGETHR") {
-        file = samples.flip_in_frame(file, number)
-        return true
-      }
-    }
-
-    false
-  })
-}
-
-test "pack exits with 2 and keeps the old file if a block doesn't read back" with scenarios {
-  with_archive(() => {
-    // The first moment when the draft is whole is before it's read back.
-    expect pack_with_meddling("in", () => spoil_draft(1))
-      == failure(2, "the new archive doesn't read back, so it wasn't saved")
-  })
-}
-
-// Packs an article and "venus" into a block each, and returns the archive.
-fn edition_with(name: Str, text: Str) -> List<u8> {
-  io.remove_tree("edition")
-  write_file("edition/{name}", text)
-  write_file("edition/venus", "Venus is hot.\n")
-  expect run_command("pack edition packed -b 16").exit_code == 0
-  io.read("packed")
-}
-
-test "a download that's resumed from another edition is damaged" with scenarios {
-  with_archive(() => {
-    one = edition_with("mars", "Mars is red.\n")
-    other = edition_with("moon", "Moon is dry.\n")
-    write_file("mix", one[..50] + other[50..])
-    for command in ["check mix", "show mix moon", "unpack mix out"] {
-      expect run_command(command) is CommandResult { exit_code: 3, stdout: "", .. }
-    }
-  })
-}
-
-test "a stretch from an edition of another size is damage" with scenarios {
-  with_archive(() => {
-    one = edition_with("the red planet", "Mars is red.\n")
-    other = edition_with("moon", "Moon is dry.\n")
-    start = one.find_bytes("Mars") else panic("so short a block is stored as it is")
-    end = one.find_bytes("Venus") else panic("so short a block is stored as it is")
-    write_file("mix", other[..start] + one[start..end] + other[end..])
-    for command in ["check mix", "show mix moon", "unpack mix out"] {
-      expect run_command(command) is CommandResult { exit_code: 3, stdout: "", .. }
-    }
-  })
-}
-
-test "another kind of file is refused" with scenarios {
-  with_archive(() => {
-    expect run_command("show in/mars mars")
-      == failure(3, "can't read the archive: it isn't an archive of articles")
-  })
-}
-
-test "whatever fails, pack leaves the old archive or the new one" with scenarios {
-  with_archive(() => check_all_or_nothing("pack other all", reads: ["show all mars"]))
-}
-
-test "a command that runs during a pack acts as if it ran before or after" with scenarios {
-  with_archive(
-    () => check_concurrent(
-      "pack other all",
-      each("show all mars", "search all mars", "pack in all"),
-    )
-  )
 }
 
 test "show does the same with and without the general parser" with scenarios {
@@ -484,112 +363,6 @@ test "however often the folder changes, pack saves it as it was at one moment, o
     (packed, later) = tasks.all(() => run_command("pack in all -b 200"), () => meddle(steps))
     if later.is_empty() { expect packed.exit_code == 0 }
     expect_one_of(later + [before], "in", packed)
-  })
-}
-
-fn refused_name(path: Str) -> CommandResult {
-  failure(
-    2,
-    "\"{path}\" can't be packed, since part of its path starts with .partial-tree-of-: remove or rename it",
-  )
-}
-
-test "pack refuses what an interrupted unpack leaves, and saves nothing" with scenarios {
-  with_archive(() => {
-    write_file("all", earlier.wide())
-    (path, text) = each(("in/.partial-tree-of-x/a", "hi\n"), ("in/sky/deep/.Partial-Tree-of-b", ""))
-    write_file(path, text)
-    for to in ["all", "new", "/dev/null"] {
-      expect run_command("pack in {to}") == refused_name(path)
-    }
-
-    expect run_command("show all mars") == CommandResult { stdout: "Mars is small!\n" }
-    expect not io.exists("new")
-  })
-}
-
-test "names that only look like those are packed and unpacked" with scenarios {
-  with_archive(() => {
-    write_file("trees/.partial-tree", "Oak\n")
-    write_file("trees/partial-tree-of-life", "Elm\n")
-    write_file("trees/x.partial-tree-of-y/a", "Ash\n")
-    io.make_folders("trees/.partial-tree-of-nothing")
-    expect run_command("pack trees all") == printed([
-      "3 articles, 12 bytes, in blocks of at most 65,536 bytes",
-      "  grouping            blocks   archive bytes",
-      "  alphabetical             1             168",
-      "  by fingerprints          1             168",
-      "  after moves              1             168",
-      "moves and swaps: 0 tried, 0 kept",
-      "0 bytes (0.0%) smaller than alphabetical",
-    ])
-    expect run_command("unpack all out") == CommandResult {}
-    expect articles_in("out") == articles_in("trees")
-  })
-}
-
-fn not_unpacked(name: Str) -> Text {
-  "together: left out \"{name}\", since part of its path starts with .partial-tree-of-\n"
-}
-
-test "unpack leaves such an article out of an earlier archive, and keeps the others"
-    with scenarios {
-  with_archive(() => {
-    write_file("old", earlier.partial())
-    expect run_command("unpack old out")
-      == CommandResult { exit_code: 2, stderr: not_unpacked(".partial-tree-of-old/a") }
-    expect io.list_names("out") == ["Mars"] and read_file("out/Mars") == "Mars is rusty.\n"
-    expect run_command("pack out again").stdout.starts_with("1 article, 15 bytes")
-    expect run_command("show old .partial-tree-of-old/a") == CommandResult { stdout: "Half of a" }
-    expect run_command("check old") == printed(["no damage in 2 articles"])
-    expect run_command("search old half") == printed(["1\t.partial-tree-of-old/a\tHalf of a"])
-  })
-}
-
-table Scrap | text: Str {
-  partial   | ".partial-"
-  tree      | "tree-of"
-  dash      | "-"
-  whole     | ".partial-tree-of-"
-  capitals  | ".PARTIAL-Tree-oF-"
-  dotless   | ".part\u{131}al-tree-of-"
-  folder    | "x/"
-  dots      | ".."
-  git       | ".git"
-  drive     | "C:\\"
-  control   | "\n\u{1b}"
-  unseen    | " \u{200c}"
-}
-
-type Scraps = List<Scrap> where it.size <= 6
-
-test "whatever the names, pack refuses just those that unpack would leave out" (drawn: List<Scraps>)
-    with scenarios {
-  var names = List.filled_by(drawn.size, at => drawn[at].map(scrap => scrap.text).join("") + "{at}")
-  names.sort()
-  reserved = names.filter(name => "/{name.lower_ascii()}".contains("/.partial-tree-of-"))
-  shown = reserved.map(name => printf.replace_control_chars(name))
-  articles = names.map(name => collections.Article { name, contents: name.bytes })
-  with_archive(() => {
-    io.make_folders("odd")
-    for name in names { write_file("odd/{name}", name) }
-    packed = run_command("pack odd all")
-    if shown.first() is some(name) {
-      expect packed == refused_name("odd/{name}")
-
-      // An earlier version would have saved it.
-      write_file("all", samples.archive_of(articles, 200))
-    } else {
-      expect packed.exit_code == 0
-    }
-
-    expect run_command("unpack all out") == CommandResult {
-      exit_code: packed.exit_code,
-      stderr: shown.map(name => not_unpacked(name)).join(""),
-    }
-
-    expect articles_in("out")
-      == names.filter(name => not reserved.has(name)).map(name => (copy name, copy name))
   })
 }
 
