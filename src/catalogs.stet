@@ -1,6 +1,8 @@
 // What's known of a collection without reading it: its articles, and the pieces that they make.
-import ./listing { Listed }
 import ./pieces { Limit, Piece, Span, is_cut }
+
+// An article that hasn't been read yet.
+pub data Listed { name: Text, size: Size }
 
 pub type Catalog {
   pub readonly articles: List<Listed>,

@@ -1,8 +1,8 @@
 // The articles that are being packed. Pieces are read when they're needed, a batch at a time, and
 // reading a file twice takes no longer than finding the memory to keep it.
 import io
-import ./catalogs { Catalog }
-import ./listing { Changed, Listed, Listing }
+import ./catalogs { Catalog, Listed }
+import ./listing { Changed, Listing }
 import ./pieces { PackLimit, Span }
 
 pub data Article { name: Text, contents: List<u8> }

@@ -5,9 +5,7 @@ import io
 import parallel
 import system { FileKind, FileTime }
 import unix { FileInfo }
-
-// An article that hasn't been read yet.
-pub data Listed { name: Text, size: Size }
+import ./catalogs { Listed }
 
 // A file or a folder is no longer what was listed, or what was read before.
 pub data Changed { path: Text }

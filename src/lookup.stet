@@ -18,11 +18,10 @@ import cursor
 import leb128
 import parallel
 import cursor/low_bits
-import ./catalogs { Catalog }
+import ./catalogs { Catalog, Listed }
 import ./coder/coder
 import ./damage { Damage }
 import ./frames { Version }
-import ./listing { Listed }
 import ./pieces { Limit }
 
 pub const articles_per_page = 256

@@ -2,13 +2,12 @@
 import random
 import system { FakeDisk }
 import ./archive { Reader }
-import ./catalogs { Catalog }
+import ./catalogs { Catalog, Listed }
 import ./collections { Article, Collection }
 import ./damage { Damage }
 import ./frames
 import ./grouping/fingerprints { Index, PrintTable, Prints }
 import ./layouts { Layout }
-import ./listing { Listed }
 import ./lookup { Entry, Table }
 import ./pieces { Limit, Piece }
 

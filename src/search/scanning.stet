@@ -1,5 +1,6 @@
 // Finds terms in a name or a text that arrives in pieces. It keeps none of the text, not even the
 // current word, so its memory doesn't depend on how long they are.
+import /src/folding
 import ./terms { Terms, root }
 import ./words
 
@@ -93,7 +94,7 @@ inline fn Scanner.read(edit self, c: Char, size: Size) {
   @scanned += size
   if @attempts.is_empty() { return }
   if @in_word {
-    words.each_folded(
+    folding.each_folded(
       c,
       edit @scratch,
       code => advance(edit @attempts, edit @findings, @terms, code),

@@ -38,7 +38,7 @@ test "every character folds, and no word folds to nothing or has a gap in it" {
   for number in 0..=0x10ffff {
     c = Char.of(u32(number)) else continue
     var count = 0
-    each_folded(c, edit scratch, code => {
+    folding.each_folded(c, edit scratch, code => {
       count += 1
       expect Char.of(u32(code)) is not none
       if code == gap { expect not is_in_word(c, true) }

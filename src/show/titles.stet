@@ -1,5 +1,5 @@
 // A name as people type it, and which paths it fits.
-import /src/search/words
+import /src/folding
 
 // Whether the name is the path, but for case and accents, folders at the front, and the ending.
 pub spec fn name_fits(name: Str, path: Str) -> Bool {
@@ -27,7 +27,7 @@ spec fn is_tail(typed: [Int], path: [Char]) -> Bool {
   }
 }
 
-spec fn folded(chars: [Char]) -> [Int] { chars.flat_map(c => words.folded_char(c)) }
+spec fn folded(chars: [Char]) -> [Int] { chars.flat_map(c => folding.folded_char(c)) }
 
 pub type Title { pub readonly name: Text, codes: List<Int> }
   claim not @name.is_empty() and @codes == folded(@name.char_list())
@@ -38,7 +38,7 @@ pub fn Title.of(name: Str) -> Title? {
 
   if name.is_empty() { return none }
   var codes = List<Int>(), scratch = List<Int>()
-  for c in name.char_list() { words.push_folded(edit codes, c, edit scratch) }
+  for c in name.char_list() { folding.push_folded(edit codes, c, edit scratch) }
   Title { name, codes }
 }
 
@@ -70,7 +70,7 @@ fn Title.fits_end_of(self, path: [Char]) -> Bool {
 
     if c == '/' and left.is_empty() { return true }
     codes.clear()
-    words.push_folded(edit codes, c, edit scratch)
+    folding.push_folded(edit codes, c, edit scratch)
     prove every start in 0..=at {
       folded(path[start..]) == folded(path[start..at]) + codes + folded(path[at + 1..])
     }
