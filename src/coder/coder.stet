@@ -52,16 +52,6 @@ pub fn unpack(packed: [u8], limit: Size, wanted: Size = max_size) -> List<u8> fa
   decoding.Coded.read(input.rest, size).decode(min(wanted, size))
 }
 
-// If a whole block can be unpacked, then so can any start of it, and that has the same bytes.
-// Only tests call this. It makes the two calls so that its claim can compare them.
-pub fn start_is_the_same(packed: [u8], limit: Size, wanted: Size) -> Bool {
-  claim result
-
-  whole = unpack(packed, limit) catch Damage(_) { return true }
-  start = unpack(packed, limit, wanted) catch Damage(_) { return false }
-  whole.starts_with(start) and start.size >= min(wanted, whole.size)
-}
-
 // The same, for a block from an archive of any version.
 pub fn unpack_from(version: Version, packed: [u8], limit: Size, wanted: Size = max_size) -> List<u8>
     fails Damage {
@@ -71,4 +61,14 @@ pub fn unpack_from(version: Version, packed: [u8], limit: Size, wanted: Size = m
     :first => first_coder.unpack(packed, limit)
     :second | :third => unpack(packed, limit, wanted)
   }
+}
+
+// If a whole block can be unpacked, then so can any start of it, and that has the same bytes.
+// Only tests call this. It makes the two calls so that its claim can compare them.
+pub fn start_is_the_same(packed: [u8], limit: Size, wanted: Size) -> Bool {
+  claim result
+
+  whole = unpack(packed, limit) catch Damage(_) { return true }
+  start = unpack(packed, limit, wanted) catch Damage(_) { return false }
+  whole.starts_with(start) and start.size >= min(wanted, whole.size)
 }

@@ -214,7 +214,9 @@ test "a forged block is refused or stays within the limit" (edits: List<(u8, u8)
   expect block.size <= 1000 and block == plain_unpack(packed)
 }
 
-const real_text: [u8] = embed "v1/packer.tests"
+// Made-up text repeats itself too evenly to compare two packers on. This is a page of source code,
+// which is only a sample: it's never compiled, and needn't follow the code that it was copied from.
+const real_text: [u8] = embed "real_text.txt"
 
 test "real text packs nearly as small as the first version's slow search made it" {
   expect_round_trip(real_text)

@@ -1,4 +1,4 @@
-// A slow, plain search that's written from the ticket's words, and texts to try it on. It shares no
+// A slow, plain search by the rules in README.md and NOTES.md, and texts to try it on. It shares no
 // code with the real one.
 import printf
 import system

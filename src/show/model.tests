@@ -1,5 +1,5 @@
-// Slow, plain rules for titles that are written from the ticket's words, and names to try them on.
-// They share no code with the real ones.
+// Slow, plain rules for titles, as README.md and NOTES.md give them, and names to try them on. They
+// share no code with the real ones.
 import system
 import unicode
 
