@@ -39,7 +39,7 @@ pub spec fn Finished.points_into(self, all: [Piece]) -> Bool {
 pub fn finished_blocks(layout: Layout) -> List<Finished> {
   claim every block in result { block.points_into(layout.pieces) }
 
-  // The cost that the search lowers is what the blocks really take up in the file.
+  // The cost that moves and swaps lower is what the blocks really take up in the file.
   claim result.sum(block => block.cost()) == layout.exact_cost()
   claim every id: Size {
     result.sum(block => block.copies(id)) == layout.pieces.count(piece => piece.id == id)

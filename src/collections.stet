@@ -8,38 +8,38 @@ import ./pieces { PackLimit, Span }
 pub data Article { name: Text, contents: List<u8> }
 
 // Only tests pack articles from memory.
-type Source = folder(read Listing) | memory([Article])
+type Origin = folder(read Listing) | memory([Article])
 
-pub type Collection { source: Source, pub readonly catalog: Catalog }
+pub type Collection { origin: Origin, pub readonly catalog: Catalog }
 
 pub fn Collection.of(held: [Article], limit: PackLimit) -> Collection {
   claim result.holds(held.map(article => article.contents)) and result.catalog.limit == limit
   claim result.catalog.articles.map(listed => listed.name) == held.map(article => article.name)
 
   articles = held.map(article => Listed { name: article.name, size: article.contents.size })
-  Collection { source: :memory(held), catalog: Catalog.of(articles, limit) }
+  Collection { origin: :memory(held), catalog: Catalog.of(articles, limit) }
 }
 
 pub fn Collection.in_folder(folder: read Listing, limit: PackLimit) -> Collection {
-  Collection { source: :folder(folder), catalog: Catalog.of(folder.articles(), limit) }
+  Collection { origin: :folder(folder), catalog: Catalog.of(folder.articles(), limit) }
 }
 
 // Fails unless the folder is still as it was listed.
 pub fn Collection.confirm_unchanged(self) {
-  claim if succeeds and @source is :folder(_) { Listing.confirm_unchanged returned _ }
+  claim if succeeds and @origin is :folder(_) { Listing.confirm_unchanged returned _ }
 
-  if @source is :folder(folder) { folder.confirm_unchanged() }
+  if @origin is :folder(folder) { folder.confirm_unchanged() }
 }
 
 // The failure for an article that has changed. The empty name is the whole folder's.
 pub fn Collection.changed(self, name: Str) -> Changed {
-  :folder(folder) = @source else panic("articles in memory can't change")
+  :folder(folder) = @origin else panic("articles in memory can't change")
   Changed.at(folder.top, name)
 }
 
 // Whether the articles have these contents. For a folder, that's by every reading so far.
 pub spec fn Collection.holds(self, texts: [List<u8>]) -> Bool {
-  @catalog.describes(texts) and match @source {
+  @catalog.describes(texts) and match @origin {
     :folder(_) => every at, text in texts { file_holds(@catalog.articles[at].name, text) }
     :memory(held) => texts == held.map(article => article.contents)
   }
@@ -88,7 +88,7 @@ fn Collection.read_from(self, article: Size, ids: [u32], edit bytes: List<u8>) {
     }
   }
 
-  match @source {
+  match @origin {
     :folder(folder) => read_spans(
       folder.top,
       @catalog.articles[article],

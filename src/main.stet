@@ -17,7 +17,7 @@ type Command =
   | pack(folder: cli.File, archive: cli.File, PackOptions)  // pack every file below a folder
   | show(archive: cli.File, name: Text)  // print one article, by its path or its title
   | list(archive: cli.File)  // print each article's size, blocks and name
-  | search(archive: cli.File, terms: Terms, SearchOptions)  // find articles by their words
+  | search(archive: cli.File, terms: TypedTerms, SearchOptions)  // find articles by their words
   | unpack(archive: cli.File, folder: cli.File)  // write every article to a new folder
   | check(archive: cli.File)  // read every article, to look for damage
 
@@ -26,7 +26,7 @@ data PackOptions {
   effort: u16 = 16,  // how many moves and swaps to try for each block
 }
 
-type Terms = List<Text> where it.size > 0
+type TypedTerms = List<Text> where it.size > 0
 
 data SearchOptions {
   limit: Size = 20,  // how many articles to print, or 0 for all

@@ -136,8 +136,8 @@ test "unpacking undoes packing" (parts: List<Part>) {
 // Each byte is half as likely as the one before, so that codes grow as long as they may.
 fn skewed(edit rng: random.Rng) -> u8 { u8(u32(1 + rng.below(1 << 20)).trailing_zeros()) }
 
-// The search takes 2,048 bytes at a time, in rounds of eight, which small blocks never reach.
-test "unpacking undoes packing, across the search's stretches and rounds" (seed: u32) {
+// Repeats are looked for 2,048 bytes at a time, in rounds of eight, which small blocks never fill.
+test "unpacking undoes packing, across stretches and rounds" (seed: u32) {
   set_time_limit(120s)
   var rng = random.new(seed), block: List<u8> = [0]
   size = 2048 * (1 + rng.below(18)) + rng.below(5) - 2
@@ -183,7 +183,7 @@ test "a copy in a large block takes next to no room, whatever it's made of" (see
   expect packed.size <= without_copy + without_copy / 1000 + 32
 }
 
-// Only a search for far repeats would find this one.
+// Only looking for far repeats would find this one.
 test "a block of 64K packs to the bytes that it always has" {
   var rng = random.new(1)
   half = List.filled_by(32_768, _ => u8(rng.below(2)))
@@ -218,7 +218,7 @@ test "a forged block is refused or stays within the limit" (edits: List<(u8, u8)
 // which is only a sample: it's never compiled, and needn't follow the code that it was copied from.
 const real_text: [u8] = embed "real_text.txt"
 
-test "real text packs nearly as small as the first version's slow search made it" {
+test "real text packs nearly as small as the first version's slow packer made it" {
   expect_round_trip(real_text)
   expect 100 * pack(real_text).size <= 105 * packer.pack(real_text).size
 }

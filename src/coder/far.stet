@@ -1,4 +1,4 @@
-// Finds long repeats at any distance, where links reach only the latest positions. The block is
+// Finds long repeats at any distance, where links lead only to the latest positions. The block is
 // cut into chunks, and every position is looked up among the chunks before it.
 import ./links
 import ./repeats { Repeat, common_length }

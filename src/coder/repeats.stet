@@ -7,9 +7,9 @@ import ./links { Links }
 pub const max_size = links.max_size
 pub const min_length = 5
 
-// Each step of a search waits on memory, and the next step can't start until it ends. So several
-// stretches of the block are searched in turn, a step at a time, and the processor overlaps them.
-const search_count = 8
+// Each step through a block waits on memory, and the next can't start until it ends. So several
+// stretches of the block take turns, a step at a time, and the processor overlaps them.
+const stretches_at_once = 8
 const stretch_size = 2048
 const most_per_stretch = stretch_size / min_length + 2
 
@@ -21,13 +21,13 @@ pub data Repeat { start: u32 = 0, length: u32 = 0, distance: u32 = 0 }
 
 pub fn Repeat.end(self) -> Size { Int(@start) + Int(@length) }
 
-// Where a stretch's search has got to, and where its next candidate goes.
-data Search { at: u32 = 0, end: u32 = 0, next: u32 = 0 }
+// How far a stretch has been looked through, and where its next candidate goes.
+data Finder { at: u32 = 0, end: u32 = 0, next: u32 = 0 }
 
 // Whether to look for far repeats too.
 pub type Reach = near | far
 
-// Links reach across a block of up to this size, so it's never searched for far repeats.
+// Links span a block of up to this size, so far repeats are never looked for in one.
 const max_near_size = 1 << 16
 
 // Returns repeats in order. None of them starts before the last has ended.
@@ -64,15 +64,15 @@ fn find_near(padded: [u8]) -> List<Repeat> {
   linked = Links.of(padded)
   var found = List<Repeat>()
   found.reserve(size / 8)
-  stretch_count = min(size.ceil_div(stretch_size), search_count)
+  stretch_count = min(size.ceil_div(stretch_size), stretches_at_once)
   var candidates = List.filled(stretch_count * most_per_stretch, Repeat {}), start = 0
   while start < size {
-    ends = search(padded, linked.earlier, linked.marks, start, edit candidates)
+    ends = find_candidates(padded, linked.earlier, linked.marks, start, edit candidates)
     for stretch in 0..stretch_count {
       settle(padded, candidates[stretch * most_per_stretch..ends[stretch]], edit found)
     }
 
-    start = max(start + search_count * stretch_size, found.last()?.end() else 0)
+    start = max(start + stretches_at_once * stretch_size, found.last()?.end() else 0)
   }
 
   found
@@ -80,39 +80,39 @@ fn find_near(padded: [u8]) -> List<Repeat> {
 
 // Finds candidates in the stretches from `start` on. Each stretch has its own part of `candidates`,
 // and this returns how far each part was filled.
-simd fn search(
+simd fn find_candidates(
   padded: [u8],
   earlier: [u32],
   marks: [u8],
   start: Size,
   edit candidates: [Repeat],
-) -> [u32; search_count] {
+) -> [u32; stretches_at_once] {
   require earlier.size + links.group_size == padded.size, padded.size <= max_size + links.margin
 
   size = padded.size - links.margin
-  var searches = [Search {}; search_count], ends = [u32(0); search_count]
-  for stretch in 0..search_count {
+  var finders = [Finder {}; stretches_at_once], ends = [u32(0); stretches_at_once]
+  for stretch in 0..stretches_at_once {
     at = start + stretch * stretch_size
     end = min(at + stretch_size, size)
-    searches[stretch] = Search { at: u32(at), end: u32(end), next: u32(stretch * most_per_stretch) }
+    finders[stretch] = Finder { at: u32(at), end: u32(end), next: u32(stretch * most_per_stretch) }
   }
 
-  var active = search_count
+  var active = stretches_at_once
   while active > 0 {
     for turn in reverse 0..active {
-      from = Int(searches[turn].at)
-      next = searches[turn].next
-      if from >= searches[turn].end {
+      from = Int(finders[turn].at)
+      next = finders[turn].next
+      if from >= finders[turn].end {
         ends[next / most_per_stretch] = next
         active -= 1
-        searches[turn] = searches[active]
+        finders[turn] = finders[active]
         continue
       }
 
       at = next_marked(marks, from)
       nearest = earlier[at]
       if nearest == 0 {
-        searches[turn].at = u32(at)
+        finders[turn].at = u32(at)
         continue
       }
 
@@ -138,8 +138,8 @@ simd fn search(
         distance: u32(chosen - source),
       }
 
-      searches[turn].next = next + u32(length >= min_length)
-      searches[turn].at = u32(chosen + max(length, 1))
+      finders[turn].next = next + u32(length >= min_length)
+      finders[turn].at = u32(chosen + max(length, 1))
     }
   }
 
@@ -179,27 +179,27 @@ pub inline fn common_length(padded: [u8], source: Size, at: Size, known: Size) -
 
 // Grows each candidate backward, over literals and over any repeats that it makes needless.
 fn settle(padded: [u8], candidates: [Repeat], edit found: List<Repeat>) {
-  var last = span_of_last(found)
+  var last = extent_of_last(found)
   for candidate in candidates {
     end = candidate.end()
     if end - last.end < min_length { continue }
-    reach = common_start(padded, candidate.start, candidate.distance)
-    while reach < last.start + min_length - 1 {
+    earliest = common_start(padded, candidate.start, candidate.distance)
+    while earliest < last.start + min_length - 1 {
       found.pop()
-      last = span_of_last(found)
+      last = extent_of_last(found)
     }
 
-    last = Span { start: max(reach, last.end), end }
+    last = Extent { start: max(earliest, last.end), end }
     found.push(Repeat { ..candidate, start: u32(last.start), length: u32(end - last.start) })
   }
 }
 
-data Span { start: Int, end: Int }
+data Extent { start: Int, end: Int }
 
 // If there's no repeat yet, this starts too early for any candidate to replace it.
-fn span_of_last(found: [Repeat]) -> Span {
-  last = found.last() else return Span { start: -min_length, end: 0 }
-  Span { start: last.start, end: last.end() }
+fn extent_of_last(found: [Repeat]) -> Extent {
+  last = found.last() else return Extent { start: -min_length, end: 0 }
+  Extent { start: last.start, end: last.end() }
 }
 
 // Returns the first position from which the bytes up to `at` repeat those `distance` before.

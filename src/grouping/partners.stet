@@ -6,7 +6,7 @@ const max_partners = 16
 
 // A piece meets only this many of a common fingerprint's holders, which are those around itself.
 // That keeps the work linear when every article has the same footer.
-const reach = 24
+const most_met = 24
 
 pub data Pair { piece: u32 = 0, partner: u32 = 0 }
 
@@ -52,7 +52,7 @@ fn find(take index: Index, prints: [Prints]) -> List<Partner> {
     var affinities = List.filled(prints.size, u32(0)), met = List<u64>()
     for at in 0..chunk.size by max_partners {
       piece = u32((first + at) / max_partners)
-      met.grow_to(min(reach * prints[piece].size, prints.size) + 1, 0)
+      met.grow_to(min(most_met * prints[piece].size, prints.size) + 1, 0)
       count = meet(index, piece, prints[piece], edit affinities, edit met)
       numbers.sort_u64s(edit met[..count])
       for rank in 0..min(count, max_partners) {
@@ -76,7 +76,7 @@ fn meet(index: Index, piece: u32, prints: [u32], edit affinities: [u32], edit me
 
     holders = index.holders_of(print)
     weight = weight_for(holders.size)
-    for holder in within_reach(holders, piece) {
+    for holder in holders_around(holders, piece) {
       met[count] = holder
       count += Int(affinities[holder] == 0)
       affinities[holder] += weight
@@ -88,9 +88,9 @@ fn meet(index: Index, piece: u32, prints: [u32], edit affinities: [u32], edit me
   count
 }
 
-inline fn within_reach(holders: [u32], piece: u32) -> [u32] {
-  if holders.size <= reach { return holders }
+inline fn holders_around(holders: [u32], piece: u32) -> [u32] {
+  if holders.size <= most_met { return holders }
   own = holders.partition_point(holder => holder < piece)
-  first = (own - reach / 2).clamp(0, holders.size - reach)
-  holders[first..first + reach]
+  first = (own - most_met / 2).clamp(0, holders.size - most_met)
+  holders[first..first + most_met]
 }

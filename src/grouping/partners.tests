@@ -34,7 +34,7 @@ test "among many pieces that are all alike, each has partners of its own" {
   for piece in 0..500 {
     found = partners_of(piece, pairs)
     expect found.size == max_partners
-    expect found.all(partner => (partner - piece).abs() <= reach)
+    expect found.all(partner => (partner - piece).abs() <= most_met)
   }
 }
 

@@ -11,7 +11,7 @@ test "swaps sort out blocks that are full of strangers" {
   expect refine(edit layout, prints, 100) == Trials {}
 }
 
-test "the search stops at its budget" {
+test "refining stops at its budget" {
   budget = each(0, 1, 2)
   articles = interleaved(4, 4)
   all = samples.cut_all(articles, 1600)

@@ -1,11 +1,11 @@
-// The first version's search for repeats, which the tests keep as a plain one to compare with.
+// The first version's finder of repeats, which the tests keep as a plain one to compare with.
 
 // Positions are kept in 32 bits.
 pub const max_size = 1 << 30
 pub const min_length = 4
 
 // How many earlier positions are compared, and a length that's good enough to stop at.
-const search_depth = 16
+const most_compared = 16
 const long_enough = 128
 
 // The `length` bytes at `start` are the same as those `distance` bytes before. The two may overlap.
@@ -69,7 +69,7 @@ inline fn best_at(block: [u8], links: [i32], at: Size, last_distance: Size) -> C
   }
 
   var earlier = Int(links[at])
-  for _ in 0..search_depth {
+  for _ in 0..most_compared {
     if earlier < 0 or best.length >= long_enough or at + best.length == block.size { break }
 
     // A longer repeat has to match in the four bytes that end just past the best one.
