@@ -275,25 +275,27 @@ pub fn Reader.read_next<E>(edit self, entry: Entry, add: fn([u8]) fails E) {
   })
 }
 
-// About how many bytes of blocks a core unpacks before it asks for more work.
-pub const batch_size = 1 << 20
+// A portion is the work that a core takes before it asks for more. It unpacks to about this size.
+pub const portion_size = 1 << 20
 
-// Divides the blocks' numbers into batches, for reading them all on several cores.
-pub fn Reader.batches(self) -> List<List<Size>> {
+// Divides the blocks' numbers into portions, for reading them all on several cores.
+pub fn Reader.portions(self) -> List<List<Size>> {
   claim every block in 0..@block_count {
-    any batch in result { batch.has(block) }
+    any portion in result { portion.has(block) }
   }
 
-  claim every batch in result {
-    every block in batch { block < @block_count }
+  claim every portion in result {
+    every block in portion { block < @block_count }
   }
 
   numbers = List<Size>.filled_by(@block_count, number => number)
-  per_batch = batch_size.ceil_div(@directory.limit)
-  batches = numbers.chunks(per_batch).list().map(batch => copy batch)
-  prove every block in 0..@block_count { batches[block / per_batch][block % per_batch] == block }
+  per_portion = portion_size.ceil_div(@directory.limit)
+  portions = numbers.chunks(per_portion).list().map(portion => copy portion)
+  prove every block in 0..@block_count {
+    portions[block / per_portion][block % per_portion] == block
+  }
 
-  batches
+  portions
 }
 
 // Unpacks a block, or at least its first `wanted` bytes.

@@ -8,7 +8,7 @@ import ./lookup
 pub fn check(reader: Reader) -> Size {
   // No block or page is skipped.
   claim if succeeds {
-    every blocks in reader.batches() { check_batch(batch: blocks) returned _ }
+    every blocks in reader.portions() { check_portion(portion: blocks) returned _ }
   }
 
   claim if succeeds {
@@ -29,16 +29,16 @@ pub fn check(reader: Reader) -> Size {
     },
   )
 
-  _ = cores.map(reader.batches(), batch => check_batch(reader, batch, needed))
+  _ = cores.map(reader.portions(), portion => check_portion(reader, portion, needed))
   article_count
 }
 
-fn check_batch(reader: Reader, batch: [Size], needed: [Size]) {
+fn check_portion(reader: Reader, portion: [Size], needed: [Size]) {
   claim if succeeds {
-    every block in batch { Reader.unpack(number: block) returned _ }
+    every block in portion { Reader.unpack(number: block) returned _ }
   }
 
-  for block in batch {
+  for block in portion {
     if reader.unpack(block).size < needed[block] { fail Damage.bad_table }
   }
 }

@@ -52,7 +52,7 @@ BadByte is Fs {
   forward rename, remove
 }
 
-test "an archive isn't saved if a block after the first batch doesn't read back" {
+test "an archive isn't saved if a block after the first portion doesn't read back" {
   for article in samples.letters() { Fs.write_file("letters/{article.name}", article.contents) }
   pack("letters", "sound", 65_536, 16)
   sound = io.read("sound")

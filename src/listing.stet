@@ -16,8 +16,8 @@ pub type Listing { path: Path, pub readonly top: io.Folder, seen: List<Seen> }
 data Seen { name: Text, stamp: Stamp }
 
 // How many names, or folders to list, a core takes before it asks for more work.
-const names_per_batch = 256
-const folders_per_batch = 8
+const names_per_portion = 256
+const folders_per_portion = 8
 
 pub fn Listing.of(path: Path) -> Listing {
   top = io.Folder.open_to_read(path)
@@ -26,12 +26,14 @@ pub fn Listing.of(path: Path) -> Listing {
 }
 
 pub fn Listing.articles(self) -> List<Listed> {
-  cores.map(@seen.chunks(names_per_batch).list(), batch => articles_among(@top, batch)).flatten()
+  cores
+    .map(@seen.chunks(names_per_portion).list(), portion => articles_among(@top, portion))
+    .flatten()
 }
 
-fn articles_among(top: io.Folder, batch: [Seen]) -> List<Listed> {
+fn articles_among(top: io.Folder, portion: [Seen]) -> List<Listed> {
   var articles = List<Listed>()
-  for Seen { name, stamp } in batch {
+  for Seen { name, stamp } in portion {
     if stamp.kind is not :file { continue }
     size = if stamp.is_size_doubtful {
       top.read(name).size catch e { fail_to_read(e) }
@@ -154,15 +156,16 @@ fn walk(top: io.Folder) -> List<Seen> {
 // Adds what's directly in these folders.
 fn add_level(top: io.Folder, folders: [Seen], edit all: List<Seen>) {
   var unstamped = List<Text>()
-  parts = cores.map(folders.chunks(folders_per_batch).list(), batch => Contents.of(top, batch))
+  parts =
+    cores.map(folders.chunks(folders_per_portion).list(), portion => Contents.of(top, portion))
   all.reserve(parts.sum(part => part.seen.size + part.unstamped.size))
   for part in take parts {
     all.append(part.seen)
     unstamped.append(part.unstamped)
   }
 
-  rest = cores.map(unstamped.chunks(names_per_batch).list(), batch => {
-    batch.map(name => Seen { name, stamp: Stamp.of(top, name) })
+  rest = cores.map(unstamped.chunks(names_per_portion).list(), portion => {
+    portion.map(name => Seen { name, stamp: Stamp.of(top, name) })
   })
 
   for part in take rest { all.append(part) }
@@ -184,7 +187,7 @@ fn Contents.of(top: io.Folder, folders: [Seen]) -> Contents {
 fn Contents.add(edit self, folder: io.Folder, prefix: Str) {
   for at, entry in entries_of(folder) {
     name = entry.text()
-    if at < names_per_batch {
+    if at < names_per_portion {
       @seen.push(Seen { name: prefix + name, stamp: Stamp.of(folder, name) })
     } else {
       @unstamped.push(prefix + name)

@@ -37,7 +37,7 @@ pub fn interleaved(topics: Size, each_topic: Size) -> List<Article> {
   )
 }
 
-// Makes 17 articles that each fill a block of the default size, which is one more than a batch.
+// Makes 17 articles that each fill a block of the default size, which is one more than a portion.
 pub fn letters() -> List<Article> {
   articles_of("abcdefghijklmnopq".char_list().map(letter => "{letter}".repeat(65_536)))
 }
@@ -116,7 +116,7 @@ pub fn backward_archive_of(articles: [Article], limit: Limit) -> List<u8> {
 }
 
 // Returns articles that fill three pages, and an archive that has them in 35 blocks. Those make
-// three batches with a limit of 64K, and a batch each with 1M.
+// three portions with a limit of 64K, and a portion each with 1M.
 pub fn many_blocks(limit: Limit) -> (List<Article>, List<u8>) {
   articles = articles_of(List.filled_by(35 * 15, at => "{at}"))
   homes = List<Size>.filled_by(articles.size, at => at / 15)

@@ -19,7 +19,7 @@ pub fn reads_back(take source: Source, catalog: Catalog, checksums: [u32]) -> Bo
 fn compare(reader: Reader, catalog: Catalog, checksums: [u32]) {
   // No block or page is skipped.
   claim if succeeds {
-    every blocks in reader.batches() { compare_batch(batch: blocks) returned _ }
+    every blocks in reader.portions() { compare_portion(portion: blocks) returned _ }
   }
 
   claim if succeeds {
@@ -41,15 +41,15 @@ fn compare(reader: Reader, catalog: Catalog, checksums: [u32]) {
     },
   )
 
-  _ = cores.map(reader.batches(), batch => compare_batch(reader, batch, by_block, checksums))
+  _ = cores.map(reader.portions(), portion => compare_portion(reader, portion, by_block, checksums))
 }
 
-fn compare_batch(reader: Reader, batch: [Size], by_block: [List<Stored>], checksums: [u32]) {
+fn compare_portion(reader: Reader, portion: [Size], by_block: [List<Stored>], checksums: [u32]) {
   claim if succeeds {
-    every block in batch { compare_block(number: block) returned _ }
+    every block in portion { compare_block(number: block) returned _ }
   }
 
-  for number in batch { compare_block(reader, number, by_block[number], checksums) }
+  for number in portion { compare_block(reader, number, by_block[number], checksums) }
 }
 
 // What the table says of a piece, besides its block.

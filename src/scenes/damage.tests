@@ -26,7 +26,7 @@ test "a damaged block spoils only its own articles" with scenarios {
   })
 }
 
-test "damage is reported in a block after the first batch" with scenarios {
+test "damage is reported in a block after the first portion" with scenarios {
   with_archive(() => {
     for article in samples.letters() { write_file("letters/{article.name}", article.contents) }
     expect run_command("pack letters all").exit_code == 0

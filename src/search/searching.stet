@@ -62,23 +62,23 @@ pub fn search(reader: Reader, terms: Terms) -> Results {
 }
 
 fn search_entries(reader: Reader, terms: Terms, entries: [Entry]) -> Results {
-  // No batch is skipped, and none of their damage is forgotten.
+  // No portion is skipped, and none of their damage is forgotten.
   claim if succeeds {
-    every articles in batches_of(entries, reader.directory.limit) {
-      search_batch(batch: articles) returned _
+    every articles in portions_of(entries, reader.directory.limit) {
+      search_portion(portion: articles) returned _
     }
   }
 
   claim if succeeds {
-    every search_batch returned part { part.left_out <= result.left_out }
+    every search_portion returned part { part.left_out <= result.left_out }
   }
 
-  batches = batches_of(entries, reader.directory.limit)
-  parts = cores.map(batches, batch => search_batch(reader, terms, batch))
-  prove batches.sum(batch => batch.size) == entries.size
-  prove every at, part in parts { part.left_out <= batches[at].size }
+  portions = portions_of(entries, reader.directory.limit)
+  parts = cores.map(portions, portion => search_portion(reader, terms, portion))
+  prove portions.sum(portion => portion.size) == entries.size
+  prove every at, part in parts { part.left_out <= portions[at].size }
   prove every done in 0..=parts.size {
-    parts[..done].sum(part => part.left_out) <= batches[..done].sum(batch => batch.size)
+    parts[..done].sum(part => part.left_out) <= portions[..done].sum(portion => portion.size)
   }
 
   joined(parts)
@@ -100,36 +100,36 @@ fn joined(take parts: List<Results>) -> Results {
 
 // Divides the articles among the cores. Those that share a block stay together, so that it's
 // unpacked just once, unless they're long enough for that to make little difference.
-fn batches_of(entries: [Entry], limit: Size) -> List<[Entry]> {
-  claim result.flat_map(batch => batch) == entries
+fn portions_of(entries: [Entry], limit: Size) -> List<[Entry]> {
+  claim result.flat_map(portion => portion) == entries
 
-  var batches = List<[Entry]>(), start = 0, room: Int = archive.batch_size
+  var portions = List<[Entry]>(), start = 0, room: Int = archive.portion_size
   for at, entry in entries {
     if room <= 0 and (entry.size > limit or entry.last_block() != entries[at - 1].last_block()) {
-      batches.push(entries[start..at])
+      portions.push(entries[start..at])
       start = at
-      room = archive.batch_size
+      room = archive.portion_size
     }
 
     room = max(room - entry.size, 0)
   }
 
-  batches.push(entries[start..])
-  batches
+  portions.push(entries[start..])
+  portions
 }
 
-fn search_batch(reader: Reader, terms: Terms, batch: [Entry]) -> Results {
-  claim if succeeds { result.hits.size + result.left_out <= batch.size }
+fn search_portion(reader: Reader, terms: Terms, portion: [Entry]) -> Results {
+  claim if succeeds { result.hits.size + result.left_out <= portion.size }
 
   // No article is skipped, and one that can't be read doesn't go unnoticed.
   claim if succeeds {
-    every article in batch { search_article(entry: article) called }
+    every article in portion { search_article(entry: article) called }
   }
 
   claim if succeeds and search_article failed _ { result.left_out > 0 }
 
   var texts = Texts.new(reader), results = Results {}
-  for entry in batch {
+  for entry in portion {
     found = search_article(edit texts, terms, entry) catch InDamagedBlock(_) {
       results.left_out += 1
       continue

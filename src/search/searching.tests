@@ -46,11 +46,11 @@ test "a match may begin many blocks before it ends" {
   expect lines(file, ["a b*"]) == ["1\tlong\ttwo a{"\u{301}".repeat(75)}"]
 }
 
-test "no article is lost between pages or batches" {
+test "no article is lost between pages or portions" {
   articles = articles_of(List.filled_by(600, at => "{" ".repeat(at * 17)}x {at}"))
   file = archive_of(articles, each(4096, 1 << 20))
   reader = Reader.open(:memory(file))
-  expect batches_of(reader.entries_by_block(), reader.directory.limit).size > 1
+  expect portions_of(reader.entries_by_block(), reader.directory.limit).size > 1
   expect lines(file, ["x"])
     == List.filled_by(600, at => "1\t{at.zero_pad(4)}\t{" ".repeat(min(at * 17, 30))}x {at}")
 }
@@ -122,9 +122,9 @@ test "damaged blocks leave out just their own articles, and each is counted once
   expect_rest(spoiled(file, damaged), damaged, [term.text()], articles)
 }
 
-test "articles that are left out are counted in every batch" {
-  articles = articles_of(List.filled(3, " ".repeat(archive.batch_size)) + ["x"])
-  file = spoiled(archive_of(articles, archive.batch_size), [0, 2])
+test "articles that are left out are counted in every portion" {
+  articles = articles_of(List.filled(3, " ".repeat(archive.portion_size)) + ["x"])
+  file = spoiled(archive_of(articles, archive.portion_size), [0, 2])
   results = search(Reader.open(:memory(file)), Terms.of(["0*"]))
   expect results.left_out == 2 and results.hits.map(hit => copy hit.name) == ["0001", "0003"]
 }
