@@ -217,6 +217,26 @@ pub inline fn Reader.each_entry(self, page: Size, visit: fn(Str, Size, [Place]) 
   if is_first { fail Damage.bad_table }
 }
 
+// The same, but the page is damaged unless its names are in order, and before the next page's.
+pub inline fn Reader.each_entry_in_order(
+  self,
+  page: Size,
+  visit: fn(Str, Size, [Place]) fails Damage,
+) {
+  var is_first = true, last_name = List<u8>()
+  @each_entry(page, (name, size, places) => {
+    if not is_first and name.bytes <= last_name { fail Damage.bad_table }
+    is_first = false
+    last_name.clear()
+    last_name.extend(name)
+    visit(name, size, places)
+  })
+
+  if page + 1 < @directory.page_count() and @directory.first_name(page + 1) <= last_name {
+    fail Damage.bad_table
+  }
+}
+
 // Returns every article's entry, in the order of their names.
 pub fn Reader.entries(self) -> List<Entry> {
   var entries = List<Entry>()
@@ -224,7 +244,7 @@ pub fn Reader.entries(self) -> List<Entry> {
   entries
 }
 
-// The same, for one page. Its names have to come before the next page's.
+// The same, for one page.
 pub fn Reader.entries_on(self, page: Size) -> List<Entry> {
   require page < @directory.page_count()
   claim if succeeds {
@@ -232,11 +252,7 @@ pub fn Reader.entries_on(self, page: Size) -> List<Entry> {
   }
 
   var entries = List<Entry>()
-  @each_entry(page, (name, size, places) => entries.push(Entry { name, size, places }))
-  overlaps_next = page + 1 < @directory.page_count()
-    and entries.last() is some(last)
-    and @directory.first_name(page + 1) <= last.name.bytes
-  if overlaps_next or not lookup.is_in_order(entries) { fail Damage.bad_table }
+  @each_entry_in_order(page, (name, size, places) => entries.push(Entry { name, size, places }))
   entries
 }
 

@@ -1,4 +1,5 @@
 import crc
+import cursor
 import ./checking
 import ./collections { Article }
 import ./samples { SmallLimit, archive_of, articles_of, reads_back, write_archive }
@@ -164,6 +165,38 @@ test "check notices pages that are out of order" {
   file = samples.write_frames([one.frame(0), other.frame(0), one.frame(1) + other.frame(1)[2..]])
   expect Reader.open(:memory(file)).directory.page_count() == 2
   expect checked(file) is none and plainly_checked(file) is none
+}
+
+// Writes a table of empty articles, with any names in any order.
+fn with_pages(pages: [[Str]]) -> List<u8> {
+  var parts = List<List<u8>>(), directory: List<u8> = [4, 0]
+  for names in pages {
+    var listed = List<u8>(), page = List<u8>()
+    for name in names {
+      cursor.put_length_prefixed(edit listed, name)
+      listed.push(0)
+    }
+
+    cursor.put_length_prefixed(edit page, coder.pack(listed))
+    parts.push(page)
+    cursor.put_length_prefixed(edit directory, names[0])
+  }
+
+  samples.write_frames(parts + [directory])
+}
+
+test "a table is sound just if each name comes after the last, wherever its pages end" {
+  choices = ["", "a", "ab", "é"]
+  (one, two, three) = (each(0..4), each(0..4), each(0..4))
+  names = [choices[one], choices[two], choices[three]]
+  expected: Size? = if one < two < three { 3 } else { none }
+  for file in [
+    with_pages([names[..]]),
+    with_pages([names[..1], names[1..]]),
+    with_pages([names[..2], names[2..]]),
+  ] {
+    expect checked(file) == expected and plainly_checked(file) == expected
+  }
 }
 
 // How one edition of a collection may differ from the next.

@@ -51,20 +51,13 @@ fn check_page(reader: Reader, page: Size) -> (Size, List<Need>) {
   proved require page < reader.directory.page_count()
   claim never panics
 
-  var count = 0, needs = List<Need>(), last_name = ""
-  reader.each_entry(page, (name, size, places) => {
-    if count > 0 and name <= last_name { fail Damage.bad_table }
+  var count = 0, needs = List<Need>()
+  reader.each_entry_in_order(page, (name, size, places) => {
     count += 1
-    last_name = name
     lookup.each_piece(size, places, reader.directory.limit, (place, part) => {
       needs.push(Need { block: place.block, size: place.offset + part })
     })
   })
-
-  is_last = page + 1 == reader.directory.page_count()
-  if not is_last and reader.directory.first_name(page + 1) <= last_name.bytes {
-    fail Damage.bad_table
-  }
 
   (count, needs)
 }

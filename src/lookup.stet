@@ -161,7 +161,8 @@ fn Directory.reads_back(self, page: Size, bytes: [u8], entries: [Entry]) -> Bool
     and ((@read_page(:third, bytes) == entries) catch _ { false })
 }
 
-pub fn is_in_order(entries: [Entry]) -> Bool {
+// This checks what a new page is given, and not what a reader finds.
+fn is_in_order(entries: [Entry]) -> Bool {
   every at in 1..entries.size { entries[at - 1].name < entries[at].name }
 }
 
