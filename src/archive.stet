@@ -170,10 +170,7 @@ pub type Reader {
   first_page: Size,
   first_block: Size,
   pub readonly block_count: Size,
-  last_shared: UnpackedBlock? = none,
 }
-
-data UnpackedBlock { number: Size, bytes: List<u8> }
 
 pub fn Reader.open(take source: frames.Source) -> Reader {
   file = frames.Reader.open(source)
@@ -264,30 +261,14 @@ pub fn Reader.entries_by_block(self) -> List<Entry> {
 }
 
 // Passes an article to `add` a piece at a time, so that a long one needn't fit in memory. Each
-// block's checksum is checked, but it's unpacked only as far as the article goes.
+// block's checksum is checked, but it's unpacked only as far as the article goes. To read many
+// articles, use texts.Texts.
 pub fn Reader.read<E>(self, entry: Entry, add: fn([u8]) fails E) {
   // It unpacks one block for each piece, and no others.
   claim Reader.unpack.calls.size <= entry.places.size except [add]
 
   lookup.each_piece(entry.size, entry.places, @directory.limit, (place, size) => {
     add(piece_of(@unpack(place.block, place.offset + size), place, size))
-  })
-}
-
-// The same, for reading many articles. It keeps the last shared block for the next one.
-pub fn Reader.read_next<E>(edit self, entry: Entry, add: fn([u8]) fails E) {
-  limit = @directory.limit
-  lookup.each_piece(entry.size, entry.places, limit, (place, size) => {
-    if @last_shared is some(block) and block.number == place.block {
-      add(piece_of(block.bytes, place, size))
-      return
-    }
-
-    bytes = @unpack(place.block)
-    add(piece_of(bytes, place, size))
-
-    // No other article can need a block that one piece fills.
-    if size < limit { @last_shared = UnpackedBlock { number: place.block, bytes } }
   })
 }
 
@@ -323,12 +304,23 @@ pub fn Reader.unpack(self, number: Size, wanted: Size = coder.max_size) -> List<
   coder.unpack_from(@file.version, @file.frame(@first_block + number), @directory.limit, wanted)
 }
 
-// Unpacks a whole block, or returns none if it's damaged. It fails if the damage is plainly outside
-// the block, as when its number or its offsets can't be right.
-pub fn Reader.unpack_if_sound(self, number: Size) -> List<u8>? {
+pub type Unpacked = sound(List<u8>) | damaged(Damage)
+
+// Unpacks a whole block, or returns how it's damaged. It fails if the damage is plainly outside the
+// block, as when its number or its offsets can't be right.
+pub fn Reader.unpack_if_sound(self, number: Size) -> Unpacked {
+  claim if succeeds and result is :sound(block) { block.size <= @directory.limit }
+
   if number >= @block_count { fail Damage.bad_table }
-  packed = @file.frame(@first_block + number) catch Damage(:bad_checksum) { return none }
-  coder.unpack_from(@file.version, packed, @directory.limit) catch Damage(_) { none }
+  packed = @file.frame(@first_block + number) catch Damage(:bad_checksum) {
+    return :damaged(:bad_checksum)
+  }
+
+  block = coder.unpack_from(@file.version, packed, @directory.limit) catch Damage(damage) {
+    return :damaged(damage)
+  }
+
+  :sound(block)
 }
 
 pub fn piece_of(block: [u8], place: Place, size: Size) -> [u8] {

@@ -3,6 +3,7 @@ import cursor
 import ./checking
 import ./collections { Article }
 import ./samples { SmallLimit, archive_of, articles_of, reads_back, write_archive }
+import ./texts { Texts }
 
 fn contents_of(file: [u8], name: Str) -> List<u8>? {
   reader = Reader.open(:memory(file))
@@ -19,10 +20,11 @@ fn checked(file: [u8]) -> Size? {
 
 fn plainly_checked(file: [u8]) -> Size? {
   {
-    var reader = Reader.open(:memory(file))
+    reader = Reader.open(:memory(file))
     entries = reader.entries_by_block()
+    var texts = Texts.new(reader)
     for entry in entries {
-      reader.read_next(entry, _ => {})
+      texts.read_whole(entry, _ => {})
     }
 
     some(entries.size)

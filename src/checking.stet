@@ -52,7 +52,7 @@ fn check_page(reader: Reader, page: Size) -> (Size, List<Need>) {
   claim never panics
 
   var count = 0, needs = List<Need>()
-  reader.each_entry_in_order(page, (name, size, places) => {
+  reader.each_entry_in_order(page, (_, size, places) => {
     count += 1
     lookup.each_piece(size, places, reader.directory.limit, (place, part) => {
       needs.push(Need { block: place.block, size: place.offset + part })

@@ -17,6 +17,7 @@ import ./reserved { is_reserved }
 import ./search/searching { Results }
 import ./search/terms { Terms }
 import ./show/choosing { Choice }
+import ./texts { Texts }
 
 pub data NoSuchArticle { name: Text }
 pub data NoMatch {}
@@ -150,12 +151,13 @@ const tree_options = system.TreeOptions {
 pub fn unpack(from: Path, folder: Path) {
   claim never panics
 
-  var reader = open(from)
+  reader = open(from)
   entries = reader.entries_by_block()
+  var texts = Texts.new(reader)
   file_trees.save_tree_with(folder, tree_options, (edit tree) => {
     for entry in entries {
       if is_reserved(entry.name) { continue }
-      tree.add_file(entry.name, add => reader.read_next(entry, add))
+      tree.add_file(entry.name, add => texts.read_whole(entry, add))
     }
   }) catch error.Error(e) {
     fail CantUnpack { folder: "{folder}", reason: "{e}" }

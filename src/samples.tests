@@ -10,6 +10,7 @@ import ./grouping/fingerprints { Index, PrintTable, Prints }
 import ./layouts { Layout }
 import ./lookup { Entry, Table }
 import ./pieces { Limit, Piece }
+import ./texts { Texts }
 
 // Most articles are cut into pieces under such a limit.
 pub type SmallLimit = Int where 1 <= it <= 40
@@ -140,12 +141,13 @@ pub fn flip_in_frame(take file: List<u8>, number: Size) -> List<u8> {
 // names.
 pub fn reads_back(file: [u8], articles: [Article]) -> Bool {
   {
-    var reader = Reader.open(:memory(file))
+    reader = Reader.open(:memory(file))
     entries = reader.entries_by_block()
+    var texts = Texts.new(reader)
     for entry in entries {
       at = articles.partition_point(article => article.name < entry.name)
       var contents = List<u8>()
-      reader.read_next(entry, piece => contents.extend(piece))
+      texts.read_whole(entry, piece => contents.extend(piece))
       if articles.get(at) != (Article { name: entry.name, contents }) { return false }
     }
 

@@ -4,10 +4,10 @@ import printf
 import system
 import /src/archive { Reader }
 import /src/lookup { Entry }
+import /src/texts { InDamagedBlock, Texts }
 import ./excerpts
 import ./scanning { Findings, Scanner }
 import ./terms { Terms }
-import ./texts { InDamagedBlock, Texts }
 
 // An article that matches.
 pub data Hit { name: Text, is_by_name: Bool, count: Size = 0, excerpt: Text = "" }
