@@ -29,11 +29,11 @@ pub data PartlyUnpacked { left_out: List<Text> }
 pub data CantUnpack { folder: Text, reason: Text }
 
 pub fn pack(folder: Path, to: Path, limit: PackLimit, effort: u16) {
-  // Every archive is saved by packing.save, which first reads it back from the finished file.
-  claim never uses files except [files.read, packing.save, Writer.add, Writer.rewrite]
+  // Every archive is saved by pack_to_file, which first reads it back from the finished file.
+  claim never uses files except [files.read, packing.pack_to_file, Writer.add, Writer.rewrite]
 
   // It saves no article that unpack would leave out.
-  claim before packing.save(saved, _, _) {
+  claim before packing.pack_to_file(saved, _, _) {
     every article in saved.catalog.articles { not is_reserved(article.name) }
   }
 
@@ -48,18 +48,22 @@ pub fn pack(folder: Path, to: Path, limit: PackLimit, effort: u16) {
     fail ReservedName { path: listed.top.name_of(refused.name) }
   }
 
-  report = save(collection, effort, to)
+  report = if is_null_device(to) {
+    packing.pack_to_memory(collection, effort).1
+  } else {
+    packing.pack_to_file(collection, effort, to) catch io.Error { reason: :invalid, .. } {
+      fail ArchiveNotAFile {}
+    }
+  }
+
   for name in listed.skipped() { Log.line("skipped {name}, which isn't a regular file") }
   print(report.text())
 }
 
 // Packing to /dev/null only measures. No other device will do, since it couldn't be read back.
-fn save(collection: Collection, effort: u16, to: Path) -> Report {
-  real_path = io.real_path(to) catch io.Error { reason: :missing, .. } { "" }
-  if real_path == "/dev/null" { return packing.pack(collection, effort).1 }
-  packing.save(collection, effort, to) catch io.Error { reason: :invalid, .. } {
-    fail ArchiveNotAFile {}
-  }
+fn is_null_device(path: Path) -> Bool {
+  real_path = io.real_path(path) catch io.Error { reason: :missing, .. } { "" }
+  real_path == "/dev/null"
 }
 
 pub fn show(from: Path, name: Str) {

@@ -22,8 +22,8 @@ pub data Unfaithful {}
 
 // Saves the archive, a batch at a time. `effort` is how many moves and swaps may be tried for each
 // block.
-pub fn save(collection: Collection, effort: u16, to: Path) -> Report {
-  claim never uses files except [files.read, Packer.save]
+pub fn pack_to_file(collection: Collection, effort: u16, to: Path) -> Report {
+  claim never uses files except [files.read, Packer.write_file]
   claim if succeeds { result.is_no_worse() }
 
   // It's compared with the size that an alphabetical archive would really have.
@@ -38,11 +38,11 @@ pub fn save(collection: Collection, effort: u16, to: Path) -> Report {
   }
 
   var planned = Packer.new(collection, effort)
-  planned.try_plans(packer => packer.save(to))
+  planned.try_plans(packer => packer.write_file(to))
 }
 
-// Returns the archive's bytes, once its articles have been read back from them.
-pub fn pack(collection: Collection, effort: u16) -> (List<u8>, Report) {
+// The same steps and checks, for /dev/null and the tests. It returns the archive's bytes.
+pub fn pack_to_memory(collection: Collection, effort: u16) -> (List<u8>, Report) {
   claim if succeeds {
     result.0.size == result.1.written.file_size and result.1.is_no_worse()
   }
@@ -65,8 +65,7 @@ pub fn pack(collection: Collection, effort: u16) -> (List<u8>, Report) {
     report
   })
 
-  planned.verify(:memory(file))
-  collection.confirm_unchanged()
+  planned.approve(:memory(file))
   (file, last_report)
 }
 
@@ -106,7 +105,7 @@ inline fn Packer.try_plans<E>(
   }
 }
 
-fn Packer.save(self, to: Path) -> Report {
+fn Packer.write_file(self, to: Path) -> Report {
   claim if succeeds {
     result.is_no_worse()
       and result.alphabetical.file_size
@@ -138,20 +137,19 @@ fn Packer.save(self, to: Path) -> Report {
       file = sink.into_file()
       saved = report
     },
-    draft => {
-      @verify(:draft(draft))
-      @collection.confirm_unchanged()
-    },
+    draft => @approve(:draft(draft)),
   )
 
   saved else panic("a save calls its function")
 }
 
-fn Packer.verify(self, take source: Source) {
+// Fails unless the finished archive reads back, and the folder is still as it was.
+fn Packer.approve(self, take source: Source) {
   // It reads no article.
   claim io.Folder.read never called and io.Folder.open never called
 
   if not verifying.reads_back(source, @collection.catalog, @checksums) { fail Unfaithful {} }
+  @collection.confirm_unchanged()
 }
 
 fn Packer.write(self, take sink: Sink) -> (Sink, Report) {

@@ -7,7 +7,7 @@ import ./samples { articles_of, disk_with, interleaved, passage }
 
 // Checks the rules on the file itself, and not on the layout that it came from.
 fn expect_rules_hold(articles: [Article], limit: Limit) -> Report {
-  (file, report) = pack(Collection.of(articles, limit), 4)
+  (file, report) = pack_to_memory(Collection.of(articles, limit), 4)
   all = samples.cut_all(articles, limit)
   alphabetical = samples.in_order(all, limit)
   expect report.alphabetical.file_size == samples.write_archive(articles, alphabetical).size
@@ -86,8 +86,8 @@ test "a folder packs to the same bytes as its articles in memory"
   listed = Listing.of("in")
   articles = short_and_long()
   limit = each(7, 100, 1000)
-  report = save(Collection.in_folder(listed, limit), 4, "all")
-  expect (io.read("all"), report) == pack(Collection.of(articles, limit), 4)
+  report = pack_to_file(Collection.in_folder(listed, limit), 4, "all")
+  expect (io.read("all"), report) == pack_to_memory(Collection.of(articles, limit), 4)
 }
 
 test "an article that changes between its two readings is noticed"
@@ -107,6 +107,6 @@ test "an archive that doesn't read back from the disk isn't saved"
   io.save("all", "the old archive")
   articles = short_and_long()
   Disk.write_at.answer_next(:done)  // This write is lost.
-  expect save(Collection.of(articles, 100), 4, "all") fails Unfaithful(_)
+  expect pack_to_file(Collection.of(articles, 100), 4, "all") fails Unfaithful(_)
   expect io.read_text("all") == "the old archive" and io.list_names(".") == ["all", "in"]
 }
