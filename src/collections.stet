@@ -31,10 +31,15 @@ pub fn Collection.confirm_unchanged(self) {
   if @origin is :folder(folder) { folder.confirm_unchanged() }
 }
 
-// The failure for an article that has changed. The empty name is the whole folder's.
-pub fn Collection.changed(self, name: Str) -> Changed {
+// The failure for an article that has changed.
+pub fn Collection.article_changed(self, name: Str) -> Changed { Changed.at(@listing().top, name) }
+
+// The same, when it isn't known which one has.
+pub fn Collection.folder_changed(self) -> Changed { Changed.whole(@listing().top) }
+
+fn Collection.listing(self) -> read Listing {
   :folder(folder) = @origin else panic("articles in memory can't change")
-  Changed.at(folder.top, name)
+  folder
 }
 
 // Whether the articles have these contents. For a folder, that's by every reading so far.

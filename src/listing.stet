@@ -64,7 +64,7 @@ pub fn Listing.confirm_unchanged(self) {
   // The folder was reached by this path, so the path has changed if it can't be followed now.
   reached = io.stat(@path) catch io.Error { reason: :denied | :invalid, .. } { none }
   if reached.map(stat => (stat.device, stat.inode)) != @seen[0].stamp.identity {
-    fail Changed.at(@top, "")
+    fail Changed.whole(@top)
   }
 }
 
@@ -93,6 +93,8 @@ fn difference(before: [Seen], now: [Seen]) -> Text? {
 }
 
 pub fn Changed.at(top: io.Folder, name: Str) -> Changed { Changed { path: top.name_of(name) } }
+
+pub fn Changed.whole(top: io.Folder) -> Changed { Changed.at(top, "") }
 
 // Passes on a failure to read what has been seen, as a change if that's what it means.
 pub fn fail_to_read(failure: io.Error) -> never {

@@ -1,4 +1,9 @@
-// The steps from a collection to an archive.
+// The steps from a collection to an archive:
+//
+//   1. Packer.new surveys the articles, and plans blocks of related ones.
+//   2. Packer.write packs and writes the plan's batches, and then the lookup table. If the blocks
+//      turn out no better than alphabetical ones, Packer.try_plans starts again with those.
+//   3. Packer.approve reads the archive back, and checks that the folder hasn't changed.
 import cores
 import io
 import system { Disk }
@@ -59,14 +64,13 @@ pub fn pack_to_memory(collection: Collection, effort: u16) -> (List<u8>, Report)
   }
 
   var planned = Packer.new(collection, effort), file = List<u8>()
-  last_report = planned.try_plans(packer => {
-    (sink, report) = packer.write(:memory([]))
-    file = sink.into_bytes()
-    report
-  })
+  report = planned.try_plans(packer => packer.write_memory(edit file))
 
-  planned.approve(:memory(file))
-  (file, last_report)
+  // So what's left to show is that the survey measured the alphabetical blocks rightly.
+  prove report.alphabetical.file_size
+    == archive.size_of(planned.alphabetical.file_size, Table.of(catalog))
+
+  (file, report)
 }
 
 type Packer {
@@ -74,12 +78,14 @@ type Packer {
   effort: u16,
   checksums: List<u32>,
   prints: PrintTable,
+  alphabetical: Stage,  // As the survey measured it.
+  grouping: Grouping,
   plan: List<Batch>,
-  alphabetical: Stage,
-  // What gathering came to, if it lost and the plan is now the alphabetical one.
-  gathered: Stage? = none,
 }
   claim plans.is_plan_for(@plan, @collection.catalog)
+
+// How the plan's blocks were filled.
+type Grouping = gathered | alphabetical
 
 fn Packer.new(collection: read Collection, effort: u16) -> Packer {
   Survey { alphabetical, sheets, checksums } = take Survey.of(collection)
@@ -87,7 +93,7 @@ fn Packer.new(collection: read Collection, effort: u16) -> Packer {
   prints = PrintTable.of(index, collection.catalog.spans.size)
   pairs = partners.closest_pairs(index, prints.by_piece())
   plan = plans.gathered(collection.catalog, pairs)
-  Packer { collection, effort, checksums, prints, plan, alphabetical }
+  Packer { collection, effort, checksums, prints, alphabetical, grouping: :gathered, plan }
 }
 
 // Gathering didn't beat alphabetical grouping. That's only known once its blocks have been written.
@@ -96,21 +102,44 @@ data GatheringLost { gathered: Stage }
 // Calls `attempt`, and if gathering loses, calls it again with the alphabetical plan.
 inline fn Packer.try_plans<E>(
   edit self,
-  attempt: fn(Packer) -> Report fails GatheringLost | E,
+  attempt: fn(Packer) -> Written fails GatheringLost | E,
 ) -> Report fails E {
-  attempt(self) catch GatheringLost(lost) {
+  written = attempt(self) catch GatheringLost(lost) {
+    @grouping = :alphabetical
     @plan = plans.alphabetical(@collection.catalog)
-    @gathered = lost.gathered
-    attempt(self) catch GatheringLost(_) { panic("gathering isn't tried twice") }
+    again = attempt(self) catch GatheringLost(_) { panic("gathering isn't tried twice") }
+    return @report(lost.gathered, again)
+  }
+
+  @report(written.totals.before, written)
+}
+
+// What an archive came to. `table_size` is all of it but the blocks.
+data Written { totals: Totals, table_size: Size }
+
+spec fn Written.file_size(self) -> Int { @totals.after.file_size + @table_size }
+
+// Whether it has this collection's table, and began with blocks no larger than alphabetical ones.
+spec fn Packer.could_write(self, written: Written) -> Bool {
+  written.table_size == archive.size_of(0, Table.of(@collection.catalog))
+    and written.totals.before.file_size <= @alphabetical.file_size
+}
+
+fn Packer.report(self, gathered: Stage, written: Written) -> Report {
+  Written { totals, table_size } = written
+  Report {
+    article_count: @collection.catalog.articles.size,
+    unpacked_size: @collection.catalog.articles.sum(article => article.size),
+    limit: @collection.catalog.limit,
+    alphabetical: @alphabetical.with_table(table_size),
+    gathered: gathered.with_table(table_size),
+    written: totals.after.with_table(table_size),
+    trials: totals.trials,
   }
 }
 
-fn Packer.write_file(self, to: Path) -> Report {
-  claim if succeeds {
-    result.is_no_worse()
-      and result.alphabetical.file_size
-        == archive.size_of(@alphabetical.file_size, Table.of(@collection.catalog))
-  }
+fn Packer.write_file(self, to: Path) -> Written {
+  claim if succeeds { @could_write(result) }
 
   // A draft takes the archive's name only once its articles have been read back from it.
   claim before Disk.publish(_, _, _) {
@@ -127,20 +156,29 @@ fn Packer.write_file(self, to: Path) -> Report {
   claim before Disk.publish(_, _, _) { last Collection.confirm_unchanged returned _ }
   claim before Packer.write(_, _) { Collection.confirm_unchanged never called }
 
-  var saved: Report? = none
+  var saved: Written? = none
 
   // allow(unused-provider): the provider only has to see std make the draft.
   drafts.save(
     to,
     (edit file) => {
-      (sink, report) = @write(:file(file.take()))
+      (sink, written) = @write(:file(file.take()))
       file = sink.into_file()
-      saved = report
+      saved = written
     },
     draft => @approve(:draft(draft)),
   )
 
   saved else panic("a save calls its function")
+}
+
+fn Packer.write_memory(self, edit file: List<u8>) -> Written {
+  claim if succeeds { @could_write(result) and file.size == result.file_size() }
+
+  (sink, written) = @write(:memory([]))
+  file = sink.into_bytes()
+  @approve(:memory(file))
+  written
 }
 
 // Fails unless the finished archive reads back, and the folder is still as it was.
@@ -152,14 +190,9 @@ fn Packer.approve(self, take source: Source) {
   @collection.confirm_unchanged()
 }
 
-fn Packer.write(self, take sink: Sink) -> (Sink, Report) {
+fn Packer.write(self, take sink: Sink) -> (Sink, Written) {
   claim if succeeds {
-    result.1.alphabetical.file_size
-      == archive.size_of(@alphabetical.file_size, Table.of(@collection.catalog))
-  }
-
-  claim if succeeds {
-    result.0.size() == result.1.written.file_size and result.1.is_no_worse()
+    @could_write(result.1) and result.0.size() == result.1.file_size()
   }
 
   prints = @prints.by_piece()
@@ -174,26 +207,23 @@ fn Packer.write(self, take sink: Sink) -> (Sink, Report) {
   // So each piece has been written once, since the plan has it once.
   prove batches == @plan
 
-  if @gathered is none and totals.before.file_size >= @alphabetical.file_size {
-    fail GatheringLost { gathered: totals.before }
-  }
-
-  // These are the blocks that the survey measured, unless an article changed and kept its checksum.
-  if @gathered is not none and totals.before != @alphabetical { fail @collection.changed("") }
-
+  @compare_with_alphabetical(totals.before)
   filled = writer.finish(Table.of(@collection.catalog))
   table_size = filled.size() - totals.after.file_size
-  report = Report {
-    article_count: @collection.catalog.articles.size,
-    unpacked_size: @collection.catalog.articles.sum(article => article.size),
-    limit: @collection.catalog.limit,
-    alphabetical: @alphabetical.with_table(table_size),
-    gathered: (@gathered else totals.before).with_table(table_size),
-    written: totals.after.with_table(table_size),
-    trials: totals.trials,
-  }
+  (filled, Written { totals, table_size })
+}
 
-  (filled, report)
+// Fails unless the plan's blocks, before any moves, are good enough to keep.
+fn Packer.compare_with_alphabetical(self, planned: Stage) {
+  claim if succeeds { planned.file_size <= @alphabetical.file_size }
+
+  match @grouping {
+    :gathered => if planned.file_size >= @alphabetical.file_size {
+      fail GatheringLost { gathered: planned }
+    }
+    // The survey measured these very blocks, unless an article changed and kept its checksum.
+    :alphabetical => if planned != @alphabetical { fail @collection.folder_changed() }
+  }
 }
 
 // The batches that have been written so far.
@@ -286,7 +316,7 @@ fn Packer.compare_with_survey(self, members: [Piece]) {
   catalog = @collection.catalog
   for piece in members {
     if pieces.checksum(piece.bytes) != @checksums[piece.id] {
-      fail @collection.changed(catalog.articles[catalog.spans[piece.id].article].name)
+      fail @collection.article_changed(catalog.articles[catalog.spans[piece.id].article].name)
     }
   }
 }

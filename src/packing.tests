@@ -102,6 +102,15 @@ test "an article that changes between its two readings is noticed"
   expect packer.write(:memory([])) fails Changed { path: "in/{article.name}" }
 }
 
+test "the folder has changed if the alphabetical blocks aren't as they were measured"
+    with Fs, Disk, FileInfo, FileControl = disk_with(short_and_long()) {
+  listed = Listing.of("in")
+  collection = Collection.in_folder(listed, 100)
+  var packer = Packer.new(collection, 4)
+  packer.alphabetical.file_size = 1  // So gathering loses too.
+  expect packer.try_plans(planned => planned.write(:memory([])).1) fails Changed { path: "in" }
+}
+
 test "an archive that doesn't read back from the disk isn't saved"
     with Fs, Disk, FileInfo, FileControl = disk_with(short_and_long()) {
   io.save("all", "the old archive")
