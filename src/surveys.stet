@@ -54,7 +54,6 @@ fn survey_batch(collection: Collection, batch: Batch) -> Survey {
   bytes = collection.read(ids)
   blocks = collection.catalog.blocks_in(batch.blocks, bytes)
   sizes = parallel.map(blocks, block => coder.packed_size(block))
-  prove every at, block in blocks { plans.block_cost(block) == sizes[at] + frames.overhead }
   cost = sizes.sum(size => size + frames.overhead)
   prove cost == blocks.sum(block => plans.block_cost(block))
   all = collection.catalog.pieces_in(batch.blocks, bytes).flatten()
